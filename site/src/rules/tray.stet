@@ -1,0 +1,79 @@
+// One student's bake: what it needs from an oven, and how it's prepared.
+import ./clock { Time, minutes_a_day }
+
+pub const min_celsius = 40
+pub const max_celsius = 400
+
+// This is long enough for a dough that spends a weekend in the fridge.
+pub const max_minutes = 3 * minutes_a_day
+
+pub type Celsius = Int where min_celsius <= it <= max_celsius
+pub type Minutes = Int where 0 <= it <= max_minutes
+
+pub table Steam | label: Str {
+  needed        | "Steam"
+  dry           | "Dry"
+  either        | "Steam or dry"
+}
+
+// Which drawing stands for a tray.
+pub table Picture | label: Str {
+  baguette        | "Baguette"
+  loaf            | "Round loaf"
+  croissant       | "Croissant"
+  brioche         | "Brioche"
+  swirl           | "Swirl"
+  eclair          | "Éclair"
+  macaron         | "Macaron"
+  tart            | "Tart"
+  souffle         | "Soufflé"
+  madeleine       | "Madeleine"
+}
+
+pub data Step { name: Text, minutes: Minutes }
+
+// What a bake needs from an oven. The door has to stay shut for its first `closed_minutes`.
+pub data Needs {
+  coolest: Celsius,
+  hottest: Celsius,
+  steam: Steam,
+  minutes: Minutes,
+  closed_minutes: Minutes,
+} where coolest <= hottest and 1 <= minutes and closed_minutes <= minutes
+
+// The dough can go in at any time from `from` to `until`. After that it has been left too long.
+pub data Window { from: Time, until: Time } where from <= until
+
+pub data Tray {
+  key id: Int,
+  student: Text,
+  pastry: Text,
+  picture: Picture,
+  needs: Needs,
+  ready: Window,
+  steps: List<Step>,
+}
+
+pub fn Needs.suits(self, celsius: Int) -> Bool { @coolest <= celsius <= @hottest }
+
+pub fn Needs.overlaps(self, other: Needs) -> Bool {
+  claim result == any celsius: Int { @suits(celsius) and other.suits(celsius) }
+
+  lowest = max(@coolest, other.coolest)
+  @suits(lowest) and other.suits(lowest)
+}
+
+pub table steam_agrees(one: Steam, other: Steam) -> Bool {
+  :needed | :dry    => false
+  :dry    | :needed => false
+  _       | _       => true
+}
+
+pub fn Tray.can_share_with(self, other: Tray) -> Bool {
+  @needs.overlaps(other.needs) and steam_agrees(@needs.steam, other.needs.steam)
+}
+
+// When the student has to begin, so that the last step ends as the dough is due to be ready.
+pub fn Tray.starts_at(self) -> Int { @ready.from - @steps.sum(step => Int(step.minutes)) }
+
+pub fn Tray.title(self) -> Text { "{@student}’s {@pastry}" }
