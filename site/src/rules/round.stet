@@ -31,6 +31,9 @@ pub type Round { pub readonly load: List<Shelved>, pub loading: Loading }
 
 pub fn Round.of(take first: Shelved) -> Round { Round { load: [first], loading: :together } }
 
+// How many times a tray is in the round. Claims count with this that none is lost or doubled.
+pub spec fn Round.copies(self, tray: Tray) -> Int { @load.count(shelved => shelved.tray == tray) }
+
 pub fn Round.on_shelf(self, shelf: Int) -> read Tray? {
   @load.first_where(shelved => shelved.shelf == shelf)?.tray
 }
