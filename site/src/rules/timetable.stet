@@ -1,0 +1,164 @@
+// Works out when everything happens in one oven. No time is ever stored, so none can be stale.
+import ./oven { Model, Oven }
+import ./round { Round }
+import ./tray { Tray }
+
+pub const room_celsius = 20
+
+// How long steam takes to clear, before a tray that has to stay dry goes in.
+pub const vent_minutes = 5
+
+// A tray's stay in the oven.
+pub data Bake { tray: Tray, shelf: Size, goes_in: Int, comes_out: Int }
+
+// The oven's move from one round's temperature to the next one's, which it makes while it's empty.
+pub data Changeover { from_celsius: Int, starts: Int, ends: Int, vents: Bool }
+
+// A round with its times.
+pub data Firing {
+  celsius: Int,
+  has_steam: Bool,
+  changeover: Changeover,
+  bakes: List<Bake>,
+  starts: Int,
+  ends: Int,
+}
+
+// What one round leaves to the next.
+data Handover { time: Int, celsius: Int, is_steamy: Bool = false, is_off: Bool = false }
+
+fn minutes_to_change(model: Model, from: Int, to: Int) -> Int {
+  if from <= to { (to - from).ceil_div(model.heats) } else { (from - to).ceil_div(model.cools) }
+}
+
+// When the round's first tray would go in, if the oven were waiting for it.
+fn first_ready(round: Round) -> Int {
+  times = round.load.map(shelved => Int(shelved.tray.ready.from))
+  first = match round.loading {
+    :together => times.max()
+    :as_ready => times.min()
+  }
+
+  first else panic("a round is never empty")
+}
+
+fn changeover(model: Model, round: Round, last: Handover) -> Changeover {
+  vents = last.is_steamy and round.load.any(shelved => shelved.tray.needs.steam == :dry)
+  change = minutes_to_change(model, last.celsius, round.celsius())
+  minutes = if vents { max(change, vent_minutes) } else { change }
+
+  // An oven that's off isn't switched on until it has to be.
+  starts = if last.is_off { max(last.time, first_ready(round) - minutes) } else { last.time }
+  Changeover { from_celsius: last.celsius, starts, ends: starts + minutes, vents }
+}
+
+fn fire(model: Model, round: Round, last: Handover) -> Firing {
+  claim bakes_as_asked(round, result)
+  claim has_time_to_change(model, result, last.time, last.celsius)
+
+  change = changeover(model, round, last)
+  starts = max(change.ends, first_ready(round))
+  bakes = round.load.map(shelved => {
+    goes_in = max(starts, shelved.tray.ready.from)
+    comes_out = goes_in + shelved.tray.needs.minutes
+    Bake { tray: shelved.tray, shelf: shelved.shelf, goes_in, comes_out }
+  })
+
+  ends = bakes.map(bake => bake.comes_out).max() else panic("a round is never empty")
+  Firing {
+    celsius: round.celsius(),
+    has_steam: round.has_steam(),
+    changeover: change,
+    bakes,
+    starts,
+    ends,
+  }
+}
+
+// Each of the round's trays is baked for its own time, at a temperature and with steam that suit
+// it. It doesn't go in before both its dough and the oven are ready.
+spec fn bakes_as_asked(round: Round, firing: Firing) -> Bool {
+  firing.bakes.size == round.load.size
+    and firing.changeover.ends <= firing.ends
+    and every i, bake in firing.bakes {
+      needs = bake.tray.needs
+      bake.tray == round.load[i].tray
+        and bake.shelf == round.load[i].shelf
+        and needs.coolest <= firing.celsius <= needs.hottest
+        and needs.steam != if firing.has_steam { :dry } else { :needed }
+        and bake.goes_in >= bake.tray.ready.from
+        and bake.goes_in >= firing.changeover.ends
+        and bake.comes_out == bake.goes_in + needs.minutes
+        and bake.comes_out <= firing.ends
+    }
+}
+
+// The changeover begins once the oven is free, and is long enough at the oven's own rates.
+spec fn has_time_to_change(model: Model, firing: Firing, free_at: Int, was_celsius: Int) -> Bool {
+  minutes = firing.changeover.ends - firing.changeover.starts
+  firing.changeover.starts >= free_at
+    and minutes >= 0
+    and was_celsius - minutes * model.cools <= firing.celsius
+    and firing.celsius <= was_celsius + minutes * model.heats
+}
+
+spec fn follows_on(model: Model, firings: [Firing], i: Size, opens_at: Int) -> Bool {
+  if i == 0 {
+    return has_time_to_change(model, firings[0], opens_at, room_celsius)
+  }
+
+  has_time_to_change(model, firings[i], firings[i - 1].ends, firings[i - 1].celsius)
+}
+
+// The oven's rounds with their times. It's off, and cold, until `opens_at`.
+pub fn firings(oven: Oven, opens_at: Int) -> List<Firing> {
+  claim result.size == oven.rounds.size
+  claim every i, firing in result { bakes_as_asked(oven.rounds[i], firing) }
+  claim every i in 0..result.size { follows_on(oven.model, result, i, opens_at) }
+  claim every later in 0..result.size {
+    every earlier in 0..later { result[earlier].ends <= result[later].changeover.starts }
+  }
+
+  var all = List<Firing>()
+  var last = Handover { time: opens_at, celsius: room_celsius, is_off: true }
+  for round in oven.rounds {
+    invariant (last.time, last.celsius)
+      == if all.last() is some(latest) {
+        (latest.ends, latest.celsius)
+      } else {
+        (opens_at, room_celsius)
+      }
+
+    invariant every i in 0..all.size { follows_on(oven.model, all, i, opens_at) }
+    invariant every earlier in all { earlier.ends <= last.time }
+
+    firing = fire(oven.model, round, last)
+    last = Handover { time: firing.ends, celsius: firing.celsius, is_steamy: firing.has_steam }
+    all.push(firing)
+  }
+
+  all
+}
+
+// The harm to rule out, whatever a round may be: two trays that are in an oven at the same moment
+// never have one shelf, ranges that are apart, or steam for one when the other has to stay dry.
+pub proof fn trays_inside_together_agree(
+  oven: Oven,
+  opens_at: Int,
+  a: Size,
+  i: Size,
+  b: Size,
+  j: Size,
+) {
+  all = firings(oven, opens_at)
+
+  require a < all.size and i < all[a].bakes.size and b < all.size and j < all[b].bakes.size
+
+  (one, other) = (all[a].bakes[i], all[b].bakes[j])
+
+  require (a, i) != (b, j) and one.goes_in < other.comes_out and other.goes_in < one.comes_out
+
+  claim one.shelf != other.shelf
+  claim one.tray.needs.coolest <= other.tray.needs.hottest
+  claim not (one.tray.needs.steam == :needed and other.tray.needs.steam == :dry)
+}
