@@ -1,4 +1,5 @@
-// Short ways for tests to make trays and ovens.
+// Short ways for tests to make trays, ovens and kitchens.
+import ./kitchen { Kitchen, Lesson, Spot }
 import ./oven { Model, Oven, Slot }
 import ./tray { Needs, Steam, Step, Tray, Window }
 
@@ -39,4 +40,22 @@ pub fn an_oven(rounds: [List<Tray>]) -> Oven {
 
 pub fn ids_by_round(oven: Oven) -> List<List<Int>> {
   oven.rounds.map(round => round.load.map(shelved => shelved.tray.id))
+}
+
+// A kitchen that's open from 08:00 to 13:00. Its first oven has these rounds, and its second none.
+pub fn a_kitchen(rounds: [List<Tray>], bench: [Tray] = []) -> Kitchen {
+  lesson = Lesson { title: "Test", opens: 480, closes: 780 }
+  var kitchen = Kitchen(lesson, [deck, Model { ..deck, name: "Spare" }])
+  for round, trays in rounds {
+    for shelf, tray in trays {
+      kitchen.save(tray)
+      kitchen.place(tray.id, Spot {
+        oven: 0,
+        slot: Slot { round, shelf, is_new_round: shelf == 0 },
+      })
+    }
+  }
+
+  for tray in bench { kitchen.save(tray) }
+  kitchen
 }

@@ -1,0 +1,124 @@
+// The whole plan: the lesson, its ovens, and the bench of trays that have no oven yet.
+import ./clock { Time }
+import ./oven { Model, Oven, Slot }
+import ./round { Loading, Refusal }
+import ./tray { Tray }
+
+pub data Lesson { title: Text, opens: Time, closes: Time } where opens < closes
+
+pub data Spot { oven: Size, slot: Slot }
+
+pub type Kitchen {
+  pub lesson: Lesson,
+  pub readonly ovens: List<Oven>,
+  pub readonly bench: List<Tray>,
+}
+
+pub fn Kitchen.new(take lesson: Lesson, models: [Model]) -> Kitchen {
+  Kitchen { lesson, ovens: models.map(model => Oven(model)), bench: [] }
+}
+
+spec fn Kitchen.copies(self, tray: Tray) -> Int {
+  @bench.count(other => other == tray) + @ovens.sum(oven => oven.copies(tray))
+}
+
+pub fn Kitchen.trays(self) -> List<Tray> { @ovens.flat_map(oven => oven.trays()) + @bench }
+
+pub fn Kitchen.find(self, id: Int) -> Tray? { @trays().first_where(tray => tray.id == id) }
+
+pub fn Kitchen.unused_id(self) -> Int { (@trays().map(tray => tray.id).max() else 0) + 1 }
+
+// A tray's oven, its round, and its position in that round's load.
+fn Kitchen.address_of(self, id: Int) -> (Size, Size, Size)? {
+  for oven_number, oven in @ovens {
+    for round_number, round in oven.rounds {
+      if round.load.find_where(shelved => shelved.tray.id == id) is some(position) {
+        return (oven_number, round_number, position)
+      }
+    }
+  }
+
+  none
+}
+
+// Where a tray is. If it has a round to itself, the spot is a new round, so putting the tray back
+// there after it's been lifted restores the plan.
+pub fn Kitchen.spot_of(self, id: Int) -> Spot? {
+  (oven, round, position) = try @address_of(id)
+  load = @ovens[oven].rounds[round].load
+  Spot { oven, slot: Slot { round, shelf: load[position].shelf, is_new_round: load.size == 1 } }
+}
+
+// Takes a tray out of the plan, from wherever it is.
+pub fn Kitchen.lift(edit self, id: Int) -> ignorable Tray? {
+  claim if result is some(tray) { tray.id == id }
+  claim every other: Tray {
+    @copies(other) == (old self).copies(other) - Int(result == other)
+  }
+
+  if @bench.find_where(tray => tray.id == id) is some(position) { return @bench.remove(position) }
+  (oven, round, position) = try @address_of(id)
+  @ovens[oven].take_out(round, position)
+}
+
+// Lifting a tray that's alone removes its round. This gives the spot that was meant, afterward.
+fn Spot.after_lifting_from(self, from: Spot) -> Spot {
+  if from.oven != @oven or not from.slot.is_new_round or @slot.round < from.slot.round {
+    return self
+  }
+
+  if @slot.round == from.slot.round {
+    return Spot { ..self, slot: Slot { ..@slot, is_new_round: true } }
+  }
+
+  Spot { ..self, slot: Slot { ..@slot, round: @slot.round - 1 } }
+}
+
+// Moves a tray to a spot, which is numbered as the plan is before the move.
+pub fn Kitchen.place(edit self, id: Int, spot: Spot) {
+  claim if fails { identical(self, old self) }
+  claim every tray: Tray { @copies(tray) == (old self).copies(tray) }
+
+  target = if @spot_of(id) is some(from) { spot.after_lifting_from(from) } else { spot }
+  var moved = copy self
+  tray = moved.lift(id) else fail Refusal.no_such_place
+  if target.oven >= moved.ovens.size { fail Refusal.no_such_place }
+  moved.ovens[target.oven].put(tray, target.slot)
+  self = moved
+}
+
+pub fn Kitchen.send_to_bench(edit self, id: Int) {
+  claim every tray: Tray { @copies(tray) == (old self).copies(tray) }
+
+  if @lift(id) is some(tray) { @bench.push(tray) }
+}
+
+// Adds a tray, or replaces the one that has its id. If it no longer suits the place that it had, it
+// goes to the bench, and the result says why.
+pub fn Kitchen.save(edit self, tray: Tray) -> ignorable Refusal? {
+  home = @spot_of(tray.id)
+  @lift(tray.id)
+  @bench.push(tray)
+  @place(tray.id, try home) catch refusal { return refusal }
+  none
+}
+
+pub fn Kitchen.empty_ovens(edit self) {
+  @bench = @trays()
+  @ovens = @ovens.map(oven => Oven(oven.model))
+}
+
+pub fn Kitchen.set_loading(edit self, oven: Size, round: Size, loading: Loading) {
+  if oven < @ovens.size { @ovens[oven].set_loading(round, loading) }
+}
+
+pub fn Kitchen.add_oven(edit self, take model: Model) { @ovens.push(Oven(model)) }
+
+// Trays that no longer fit go to the bench.
+pub fn Kitchen.refit_oven(edit self, oven: Size, model: Model) {
+  if oven < @ovens.size { @bench.append(@ovens[oven].refit(model)) }
+}
+
+pub fn Kitchen.remove_oven(edit self, oven: Size) {
+  if oven < @ovens.size { @bench.append(@ovens.remove(oven).trays()) }
+}

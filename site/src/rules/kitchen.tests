@@ -1,0 +1,74 @@
+import ./samples { a_kitchen, a_tray, deck, ids_by_round }
+import ./tray { Steam }
+
+fn shelf(round: Size, number: Size) -> Spot {
+  Spot { oven: 0, slot: Slot { round, shelf: number } }
+}
+
+fn gap(round: Size) -> Spot {
+  Spot { oven: 0, slot: Slot { round, shelf: 0, is_new_round: true } }
+}
+
+test "a tray that leaves a round of its own still lands where it was sent" {
+  (spot, expected) = each<(Spot, List<List<Int>>)>(
+    (shelf(0, 1), [[1, 2], [3]]),
+    (shelf(1, 2), [[1], [2], [3]]),
+    (shelf(2, 1), [[1], [3, 2]]),
+    (gap(0), [[2], [1], [3]]),
+    (gap(1), [[1], [2], [3]]),
+    (gap(2), [[1], [2], [3]]),
+    (gap(3), [[1], [3], [2]]),
+  )
+  var kitchen = a_kitchen([[a_tray(1)], [a_tray(2)], [a_tray(3)]])
+  kitchen.place(2, spot)
+  expect ids_by_round(kitchen.ovens[0]) == expected
+}
+
+test "an edited tray keeps its place only while it still suits its round" {
+  var kitchen = a_kitchen([[a_tray(1), a_tray(2)], [a_tray(3)]])
+  expect kitchen.save(a_tray(2, minutes: 35)) is none
+  expect kitchen.save(a_tray(3, coolest: 250, hottest: 260)) is none
+  expect ids_by_round(kitchen.ovens[0]) == [[1, 2], [3]]
+  expect kitchen.find(2)?.needs.minutes == 35
+
+  expect kitchen.save(a_tray(2, coolest: 250, hottest: 260)) is some(:temperature(_))
+  expect ids_by_round(kitchen.ovens[0]) == [[1], [3]]
+  expect kitchen.bench.map(tray => tray.needs.coolest) == [250]
+}
+
+type Few = Int where 0 <= it <= 3
+
+type Change =
+  | place(id: Few, oven: Few, round: Few, shelf: Few, is_new_round: Bool)
+  | bench(Few)
+  | edit_tray(id: Few, heat: Few, steam: Steam)
+  | refit(oven: Few, shelves: Few, has_steam: Bool)
+  | add_oven
+  | remove_oven(Few)
+  | empty_ovens
+
+test "whatever is done, each tray is in the plan exactly once" (changes: List<Change>) {
+  var kitchen = a_kitchen([[a_tray(0), a_tray(1)], [a_tray(2)]], bench: [a_tray(3)])
+  for change in changes {
+    match change {
+      :place(id, oven, round, number, is_new_round) => {
+        kitchen.place(id, Spot {
+          oven,
+          slot: Slot { round, shelf: number, is_new_round },
+        }) catch _ {}
+      }
+      :bench(id) => kitchen.send_to_bench(id)
+      :edit_tray(id, heat, steam) => {
+        kitchen.save(a_tray(id, coolest: 160 + heat * 15, hottest: 180 + heat * 15, steam: steam))
+      }
+      :refit(oven, shelves, has_steam) => {
+        kitchen.refit_oven(oven, Model { ..deck, shelves: shelves + 1, has_steam })
+      }
+      :add_oven => kitchen.add_oven(deck)
+      :remove_oven(oven) => kitchen.remove_oven(oven)
+      :empty_ovens => kitchen.empty_ovens()
+    }
+
+    expect kitchen.trays().map(tray => tray.id).sorted() == [0, 1, 2, 3]
+  }
+}
