@@ -1,0 +1,109 @@
+// What's allowed in a plan, but would spoil a bake or the lesson.
+import ./kitchen { Kitchen, Lesson }
+import ./oven { Oven }
+import ./timetable { Bake, Firing }
+import ./tray { Tray }
+
+pub type Opening = loading | removal
+
+pub type Warning =
+  | door(opener: Bake, opening: Opening, disturbed: Bake)
+  | left_too_long(Bake)
+  | after_closing(Bake)
+  | before_opening(Tray)
+
+pub fn opening_time(bake: Bake, opening: Opening) -> Int {
+  match opening {
+    :loading => bake.goes_in
+    :removal => bake.comes_out
+  }
+}
+
+pub fn closed_until(bake: Bake) -> Int { bake.goes_in + bake.tray.needs.closed_minutes }
+
+// The door is open anyway in the minute that a tray goes in, so that minute doesn't count.
+pub fn is_disturbed_at(bake: Bake, time: Int) -> Bool { bake.goes_in < time < closed_until(bake) }
+
+// The trays that a warning is about. The one that would suffer comes first.
+pub fn Warning.trays(self) -> List<Tray> {
+  match self {
+    :door(opener, _, disturbed) => [disturbed.tray, opener.tray]
+    :left_too_long(bake) | :after_closing(bake) => [bake.tray]
+    :before_opening(tray) => [tray]
+  }
+}
+
+pub fn Warning.involves(self, id: Int) -> Bool { @trays().any(tray => tray.id == id) }
+
+// These two give the rules again, without the helpers that the code uses.
+spec fn warns_of_door(warnings: [Warning], opener: Bake, bake: Bake) -> Bool {
+  (shut, until) = (bake.goes_in, bake.goes_in + bake.tray.needs.closed_minutes)
+  (if shut < opener.goes_in < until { warnings.has(:door(opener, :loading, bake)) })
+    and (if shut < opener.comes_out < until { warnings.has(:door(opener, :removal, bake)) })
+}
+
+spec fn is_real(warning: Warning) -> Bool {
+  match warning {
+    :door(opener, opening, bake) => {
+      time = if opening == :loading { opener.goes_in } else { opener.comes_out }
+      0 < time - bake.goes_in < bake.tray.needs.closed_minutes
+    }
+    :left_too_long(bake) => bake.goes_in > bake.tray.ready.until
+    :after_closing(_) | :before_opening(_) => true
+  }
+}
+
+// The warnings about one bake, among all those in its oven.
+fn about(bake: Bake, bakes: [Bake], lesson: Lesson) -> List<Warning> {
+  claim every opener in bakes { warns_of_door(result, opener, bake) }
+  claim if bake.goes_in > bake.tray.ready.until { result.has(:left_too_long(bake)) }
+  claim result.all(is_real)
+
+  var found = List<Warning>()
+  for opener in bakes {
+    if is_disturbed_at(bake, opener.goes_in) { found.push(:door(opener, :loading, bake)) }
+    if is_disturbed_at(bake, opener.comes_out) { found.push(:door(opener, :removal, bake)) }
+  }
+
+  if bake.goes_in > bake.tray.ready.until { found.push(:left_too_long(bake)) }
+  if bake.comes_out > lesson.closes { found.push(:after_closing(bake)) }
+  found
+}
+
+pub fn bakes_in(firings: [Firing]) -> List<Bake> {
+  claim every firing in firings {
+    every bake in firing.bakes { result.has(bake) }
+  }
+
+  firings.flat_map(firing => firing.bakes)
+}
+
+// Every bake in the oven is compared with every other, so this doesn't rest on rounds being apart.
+pub fn in_oven(oven: Oven, lesson: Lesson) -> List<Warning> {
+  spec all = bakes_in(timetable.firings(oven, lesson.opens))
+  claim every bake in all {
+    every opener in all { warns_of_door(result, opener, bake) }
+  }
+
+  claim every bake in all {
+    bake.goes_in <= bake.tray.ready.until or result.has(:left_too_long(bake))
+  }
+
+  claim result.all(is_real)
+
+  bakes = bakes_in(timetable.firings(oven, lesson.opens))
+  bakes.flat_map(bake => about(bake, bakes, lesson))
+}
+
+// A dough that's begun on an earlier day is taken to be meant, as for a night in the fridge.
+fn starts_too_early(tray: Tray, lesson: Lesson) -> Bool { 0 <= tray.starts_at() < lesson.opens }
+
+pub fn in_kitchen(kitchen: Kitchen) -> List<Warning> {
+  claim every oven in kitchen.ovens {
+    every warning in in_oven(oven, kitchen.lesson) { result.has(warning) }
+  }
+
+  early = kitchen.trays().filter(tray => starts_too_early(tray, kitchen.lesson))
+  kitchen.ovens.flat_map(oven => in_oven(oven, kitchen.lesson))
+    + early.map(tray => Warning.before_opening(tray))
+}

@@ -1,0 +1,42 @@
+import ./samples { a_kitchen, a_tray }
+
+fn summary(kitchen: Kitchen) -> List<Text> {
+  in_kitchen(kitchen).map(warning => match warning {
+    :door(opener, opening, bake) => "{opening.name} of {opener.tray.id} disturbs {bake.tray.id}"
+    :left_too_long(bake) => "{bake.tray.id} is late"
+    :after_closing(bake) => "{bake.tray.id} overruns"
+    :before_opening(tray) => "{tray.id} starts early"
+  })
+}
+
+test "a removal disturbs a tray up to the last minute of its closed-door time" {
+  choux = a_tray(1, minutes: 35, closed: 25)
+  expect summary(a_kitchen([[choux, a_tray(2, minutes: 24)]])) == ["removal of 2 disturbs 1"]
+  expect summary(a_kitchen([[choux, a_tray(2, minutes: 25)]])).is_empty()
+}
+
+test "a later loading disturbs a tray, and going in together doesn't" {
+  var kitchen = a_kitchen([[a_tray(1, closed: 15), a_tray(2, closed: 15, ready: 601)]])
+  expect summary(kitchen).is_empty()
+  kitchen.set_loading(0, 0, :as_ready)
+  expect summary(kitchen) == ["loading of 2 disturbs 1"]
+}
+
+test "a tray that's shut in to the end isn't disturbed by itself or by the next round" {
+  expect summary(a_kitchen([[a_tray(1, closed: 20)], [a_tray(2, closed: 20)]])).is_empty()
+}
+
+test "dough is late from the minute after its window" {
+  expect summary(a_kitchen([[a_tray(1)], [a_tray(2, keeps: 20)]])).is_empty()
+  expect summary(a_kitchen([[a_tray(1)], [a_tray(2, keeps: 19)]])) == ["2 is late"]
+}
+
+test "the lesson's hours are kept at both ends" {
+  expect summary(a_kitchen([[a_tray(1, ready: 540)], [a_tray(2, ready: 760)]])).is_empty()
+  expect summary(a_kitchen([[a_tray(2, ready: 761)]], bench: [a_tray(1, ready: 539)]))
+    == ["2 overruns", "1 starts early"]
+}
+
+test "a dough that's begun the day before isn't too early" {
+  expect summary(a_kitchen([], bench: [a_tray(1, ready: 59)])).is_empty()
+}
