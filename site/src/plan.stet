@@ -1,0 +1,7 @@
+// The plan that the page shows, and what follows from it.
+import ./example
+import ./rules/timetable
+
+pub var kitchen = example.class()
+
+pub live firings = @kitchen.ovens.map(oven => timetable.firings(oven, @kitchen.lesson.opens))

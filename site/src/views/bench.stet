@@ -1,0 +1,27 @@
+// The trays that have no oven yet, with the first to be ready first.
+import ../plan
+import ../rules/clock
+import ../wording
+import ./tray_card { TrayCard }
+
+pub view Bench() {
+  live waiting = plan.kitchen.bench.sorted_by(tray => (tray.ready.from, tray.id))
+
+  <section class="bench" aria-label="Bench">
+    <header class="panel-title">
+      <h2>"On the bench"</h2><span class="badge">"{@waiting.size}"</span>
+    </header>
+    <ul>
+      for tray in @waiting {
+        <li>
+          <TrayCard tray={tray}>
+            <span class="wants">
+              <span>"Ready {clock.span(tray.ready.from, tray.ready.until)}"</span>
+              <span>{wording.needs(tray.needs)}</span>
+            </span>
+          </TrayCard>
+        </li>
+      }
+    </ul>
+  </section>
+}

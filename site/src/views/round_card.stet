@@ -1,0 +1,52 @@
+// One round, drawn as an oven seen through its door.
+import icons { Icon }
+import ../rules/clock
+import ../rules/timetable { Bake, Firing }
+import ./tray_card { TrayCard }
+
+pub view RoundCard(round: Size, firing: Firing, shelves: Int) {
+  <article class="round" aria-label="Round {round + 1}">
+    <header>
+      <h3>"Round {round + 1}"</h3>
+      <span class="when">{clock.span(firing.starts, firing.ends)}</span>
+      if firing.has_steam {
+        <span class="steam"><Icon name={icons.droplets}/>"Steam"</span>
+      }
+      <strong class="readout">"{firing.celsius}°"</strong>
+    </header>
+    <ol class="cavity">
+      for shelf in 0..shelves {
+        <li>
+          if firing.bakes.first_where(bake => bake.shelf == shelf) is some(bake) {
+            <TrayCard tray={bake.tray}><Stay bake={bake} firing={firing}/></TrayCard>
+          } else {
+            <span class="vacant">"Shelf {shelf + 1}"</span>
+          }
+        </li>
+      }
+    </ol>
+  </article>
+}
+
+// A tray's times, and a bar that sets them against the whole round's.
+view Stay(bake: Bake, firing: Firing) {
+  fn percent(minutes: Int) -> F64 { 100.0 * F64(minutes) / F64(firing.ends - firing.starts) }
+
+  live left = percent(bake.goes_in - firing.starts)
+
+  <span class="stay">
+    <span class="times">"{clock.face(bake.goes_in)}–{clock.face(bake.comes_out)}"</span>
+    <span class="track">
+      <span
+        class="baking"
+        style.left="{@left}%"
+        style.width="{percent(bake.tray.needs.minutes)}%"
+      ></span>
+      <span
+        class="shut"
+        style.left="{@left}%"
+        style.width="{percent(bake.tray.needs.closed_minutes)}%"
+      ></span>
+    </span>
+  </span>
+}
