@@ -19,8 +19,9 @@
   --shut: repeating-linear-gradient(135deg, #6e2c0c 0 3px, #a8501c 3px 6px);
 }
 
-body { background: var(--paper) }
-h2 { font-size: 1.25rem }
+html, body { background: var(--paper) }
+h2, h3 { font-family: var(--font-heading) }
+h2 { font-size: 1.3rem }
 
 .panel-title { display: flex; align-items: center; gap: .6rem; min-height: 2.25rem; border-bottom: 2px solid var(--foreground) }
 .panel-title h2 { margin: 0; overflow-wrap: anywhere }

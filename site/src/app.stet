@@ -4,6 +4,7 @@ import ./rules/clock
 import ./views/bench { Bench }
 import ./views/board { Board }
 import ./views/pastry { Pastry }
+import ./views/warning_list { WarningList }
 
 view Page() {
   live lesson = plan.kitchen.lesson
@@ -17,7 +18,7 @@ view Page() {
       </hgroup>
     </header>
     <main class="planner">
-      <aside><Bench/></aside>
+      <aside><Bench/><WarningList/></aside>
       <Board/>
     </main>
   </div>

@@ -32,3 +32,12 @@ test "the bench lists the first dough to be ready first" {
   expect tab.texts(css(".bench li:first-child .wants span"))
     == ["Ready 10:35–11:00", "180–195° · 20 min"]
 }
+
+test "each warning is spelled out, and its trays are flagged" {
+  tab = open_tab("/")
+  expect tab.texts(css(".warnings li p")) == [
+    "Dev’s croissants would go in at 11:27, 2 min after the dough’s window ends at 11:25.",
+    "The door opens at 09:41 to take out Greta’s madeleines, but has to stay shut until 09:55 for Farid’s éclairs.",
+  ]
+  expect tab.texts(css(".troubled strong")) == ["Dev", "Farid", "Greta"]
+}

@@ -7,3 +7,10 @@
 .who { display: grid; flex: 1; min-width: 0 }
 .who > * { overflow: hidden; text-overflow: ellipsis; white-space: nowrap }
 .who small { color: #6d5946; font-size: .78rem }
+
+.troubled { background: #ffe9e2; box-shadow: 0 0 0 2px #e5483b }
+.flag {
+  position: absolute; top: -.35rem; left: -.35rem; display: grid; place-items: center; width: 1.3rem; height: 1.3rem;
+  border-radius: 50%; background: #c92f24; color: white;
+}
+.flag :global(svg) { width: .8rem; height: .8rem }

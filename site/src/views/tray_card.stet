@@ -1,11 +1,21 @@
 // A tray, as it looks on a shelf or on the bench. Its children go at the end of the row.
+import ../plan
 import ../rules/tray { Tray }
+import ../wording
 import ./pastry { Pastry }
+import ./warning_list { WarningIcon }
 
 pub view TrayCard(tray: Tray, children: view()) {
-  <div class="tray">
+  live trouble = plan.all_warnings.first_where(warning => warning.involves(tray.id))
+
+  <div class="tray" class.troubled={@trouble is not none}>
     <Pastry picture={tray.picture}/>
     <span class="who"><strong>{tray.student}</strong><small>{tray.pastry}</small></span>
     children()
+    if @trouble is some(warning) {
+      <span class="flag" role="img" aria-label={wording.heading(warning)}>
+        <WarningIcon warning={warning}/>
+      </span>
+    }
   </div>
 }
