@@ -41,3 +41,41 @@ test "each warning is spelled out, and its trays are flagged" {
   ]
   expect tab.texts(css(".troubled strong")) == ["Dev", "Farid", "Greta"]
 }
+
+test "loading each tray when it's ready changes the times, and is kept after a reload" {
+  tab = open_tab("/")
+  tab.type("Loading of Convection, round 1", "Each when ready")
+  tab.reload()
+  expect tab.texts(css("[aria-label=Convection] [aria-label='Round 1'] .times"))
+    == ["09:20–09:36", "09:25–09:41"]
+  expect tab.is_visible(
+    "The door opens at 09:25 to put in Kofi’s macarons, but has to stay shut until 09:28 for Jun’s macarons."
+  )
+}
+
+test "a change can be undone and redone, by button or by key" {
+  tab = open_tab("/")
+  expect tab.is_disabled("Undo")
+  tab.type("Loading of Convection, round 1", "Each when ready")
+  tab.click("Undo")
+  expect tab.count(css(".warnings li")) == 2 and tab.is_disabled("Undo")
+  tab.press("ctrl+shift+z")
+  expect tab.count(css(".warnings li")) == 3 and tab.is_disabled("Redo")
+}
+
+test "two tabs build on each other's changes, and neither can undo the other's" {
+  (one, other) = (open_tab("/"), open_tab("/"))
+  one.type("Loading of Convection, round 1", "Each when ready")
+  other.type("Loading of Combi, round 2", "Each when ready")
+  expect one.value("Loading of Combi, round 2") == "as_ready"
+  expect other.value("Loading of Convection, round 1") == "as_ready"
+  expect one.is_disabled("Undo")
+}
+
+test "a saved plan that can't be read is reported" {
+  tab = open_tab("/")
+  expect tab.count(css(".alert")) == 0
+  tab.store(:local, "kitchen", "[not a plan")
+  tab.reload()
+  expect tab.has_text(css(".alert"), "couldn’t be read")
+}

@@ -1,9 +1,49 @@
-// The plan that the page shows, and what follows from it.
+// The plan that the page shows, which is saved in the browser, and what follows from it. Every
+// change goes through `change`, so every change can be undone.
+import storage
+import extra/undo
 import ./example
+import ./rules/kitchen { Kitchen }
+import ./rules/plan_file
+import ./rules/round { Loading }
 import ./rules/timetable
 import ./rules/warnings
 
-pub var kitchen = example.class()
+var history = undo.History<Kitchen>.new(max_steps: 200)
+
+// Undoing after another tab's change would erase that tab's work.
+live store = storage.slot(
+  "kitchen",
+  example.class(),
+  from_text: plan_file.read,
+  on.outside_change: @history.clear(),
+)
+
+pub live kitchen = @store.value
+pub live is_unreadable = @store.is_unreadable
+pub live can_undo = @history.can_undo()
+pub live can_redo = @history.can_redo()
 
 pub live firings = @kitchen.ovens.map(oven => timetable.firings(oven, @kitchen.lesson.opens))
 pub live all_warnings = warnings.in_kitchen(@kitchen)
+
+fn change<R: Owned, E>(make_change: pure fn(edit Kitchen) -> R fails E) -> R fails E {
+  before = copy @kitchen
+  result = @store.change(make_change)
+  if @kitchen != before { @history.record(before) }
+  result
+}
+
+pub fn undo() {
+  var restored = copy @kitchen
+  if @history.undo(edit restored) { @store.set(restored) }
+}
+
+pub fn redo() {
+  var restored = copy @kitchen
+  if @history.redo(edit restored) { @store.set(restored) }
+}
+
+pub fn set_loading(oven: Size, round: Size, loading: Loading) {
+  change(it => it.set_loading(oven, round, loading))
+}

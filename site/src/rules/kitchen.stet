@@ -1,4 +1,5 @@
 // The whole plan: the lesson, its ovens, and the bench of trays that have no oven yet.
+import json { Json }
 import ./clock { Time }
 import ./oven { Model, Oven, Slot }
 import ./round { Loading, Refusal }
@@ -13,6 +14,8 @@ pub type Kitchen {
   pub readonly ovens: List<Oven>,
   pub readonly bench: List<Tray>,
 }
+
+pub Kitchen is Json
 
 pub fn Kitchen.new(take lesson: Lesson, models: [Model]) -> Kitchen {
   Kitchen { lesson, ovens: models.map(model => Oven(model)), bench: [] }

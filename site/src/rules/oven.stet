@@ -1,4 +1,5 @@
 // An oven, and the rounds that it bakes, in order.
+import json { Json }
 import ./round { Loading, Refusal, Round, Shelved }
 import ./tray { Tray }
 
@@ -21,6 +22,8 @@ pub type Oven { pub readonly model: Model, pub readonly rounds: List<Round> }
       shelved.shelf < @model.shelves and (@model.has_steam or shelved.tray.needs.steam != :needed)
     }
   }
+
+pub Oven is Json
 
 pub fn Oven.new(take model: Model) -> Oven { Oven { model, rounds: [] } }
 

@@ -1,4 +1,5 @@
 // A round is the trays that share one oven, at one temperature.
+import json { Json }
 import ./tray { Celsius, Tray, max_celsius, min_celsius, steam_agrees }
 
 // Oven dials are marked every five degrees.
@@ -28,6 +29,8 @@ pub type Round { pub readonly load: List<Shelved>, pub loading: Loading }
       i == j or (one.shelf != other.shelf and one.tray.can_share_with(other.tray))
     }
   }
+
+pub Round is Json
 
 pub fn Round.of(take first: Shelved) -> Round { Round { load: [first], loading: :together } }
 

@@ -9,12 +9,12 @@ import ./round_card { RoundCard }
 pub view Board() {
   <div class="board">
     for number, oven in plan.kitchen.ovens key number {
-      <OvenColumn oven={oven} firings={plan.firings[number]}/>
+      <OvenColumn number={number} oven={oven} firings={plan.firings[number]}/>
     }
   </div>
 }
 
-view OvenColumn(oven: Oven, firings: [Firing]) {
+view OvenColumn(number: Size, oven: Oven, firings: [Firing]) {
   <section class="oven" aria-label={oven.model.name}>
     <header class="panel-title">
       <h2>{oven.model.name}</h2>
@@ -25,7 +25,7 @@ view OvenColumn(oven: Oven, firings: [Firing]) {
     </header>
     for round, firing in firings key round {
       <div class="gap"><Changeover firing={firing} is_first={round == 0}/></div>
-      <RoundCard round={round} firing={firing} shelves={oven.model.shelves}/>
+      <RoundCard oven_number={number} oven={oven} round={round} firing={firing}/>
     }
   </section>
 }

@@ -14,3 +14,6 @@ h3 { margin: 0; font-size: 1rem; color: inherit }
 .track span { position: absolute; inset-block: 0; border-radius: 2px }
 .baking { background: var(--baking) }
 .shut { background: var(--shut) }
+
+footer { display: flex; align-items: center; justify-content: space-between; height: 2.1rem; padding: .4rem 0 0 .3rem; font-size: .78rem; color: #d5c6b5 }
+select { width: auto; height: 1.7rem; min-height: 0; padding-block: 0; border-color: #ffffff30; background-color: #2a211d; color: #f6ecdf; font-size: .78rem; color-scheme: dark }

@@ -1,10 +1,16 @@
 // One round, drawn as an oven seen through its door.
 import icons { Icon }
+import ../plan
 import ../rules/clock
+import ../rules/oven { Oven }
+import ../rules/round { Loading }
 import ../rules/timetable { Bake, Firing }
+import ../wording
 import ./tray_card { TrayCard }
 
-pub view RoundCard(round: Size, firing: Firing, shelves: Int) {
+pub view RoundCard(oven_number: Size, oven: Oven, round: Size, firing: Firing) {
+  live range = oven.rounds[round].shared_range()
+
   <article class="round" aria-label="Round {round + 1}">
     <header>
       <h3>"Round {round + 1}"</h3>
@@ -15,7 +21,7 @@ pub view RoundCard(round: Size, firing: Firing, shelves: Int) {
       <strong class="readout">"{firing.celsius}°"</strong>
     </header>
     <ol class="cavity">
-      for shelf in 0..shelves {
+      for shelf in 0..oven.model.shelves {
         <li>
           if firing.bakes.first_where(bake => bake.shelf == shelf) is some(bake) {
             <TrayCard tray={bake.tray}><Stay bake={bake} firing={firing}/></TrayCard>
@@ -25,6 +31,18 @@ pub view RoundCard(round: Size, firing: Firing, shelves: Int) {
         </li>
       }
     </ol>
+    <footer>
+      <span class="range">"Good at {wording.range(@range.0, @range.1)}"</span>
+      if firing.bakes.size > 1 {
+        <select
+          aria-label="Loading of {oven.model.name}, round {round + 1}"
+          value={oven.rounds[round].loading}
+          on.change={plan.set_loading(oven_number, round, value)}
+        >
+          for loading in Loading.all { <option value={loading.name}>{loading.label}</option> }
+        </select>
+      }
+    </footer>
   </article>
 }
 

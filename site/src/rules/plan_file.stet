@@ -1,0 +1,11 @@
+// A plan as text, for the browser's storage or a file.
+import json
+import ./kitchen { Kitchen }
+
+// Decoding refuses a plan that breaks the claims on its types, such as trays that can't share being
+// in one round. That leaves just the ids to check.
+pub fn read(text: Str) -> Kitchen? {
+  plan = try json.try_decode<Kitchen>(text)
+  ids = plan.trays().map(tray => tray.id)
+  if Set.of(ids).size == ids.size { plan } else { none }
+}

@@ -1,0 +1,22 @@
+import ./samples { a_kitchen, a_tray }
+
+fn small_plan() -> Kitchen {
+  a_kitchen([[a_tray(1, steam: :needed), a_tray(2, coolest: 195)]], bench: [a_tray(3)])
+}
+
+expect read(json.encode(small_plan())) == small_plan()
+
+test "a plan that was edited to break a rule isn't read" {
+  (sound, broken) = each(
+    (`"coolest":195,"hottest":200`, `"coolest":201,"hottest":210`),
+    (`"either"`, `"dry"`),
+    (`"shelf":1`, `"shelf":0`),
+    (`"shelf":1`, `"shelf":3`),
+    (`"has_steam":true`, `"has_steam":false`),
+    (`"closed_minutes":0`, `"closed_minutes":21`),
+    (`"id":3`, `"id":1`),
+  )
+  text = json.encode(small_plan())
+  expect text.contains(sound)
+  expect read(text.replace(sound, broken)) is none
+}
