@@ -1,25 +1,30 @@
 // A planner for a teaching kitchen, where many trays share a few ovens.
 import icons { Icon }
 import widgets/shortcuts
+import widgets/toasts
 import widgets/tooltips
+import ./hand
 import ./plan
 import ./rules/clock
 import ./views/bench { Bench }
 import ./views/board { Board }
+import ./views/hand_bar { HandBar }
 import ./views/pastry { Pastry }
 import ./views/warning_list { WarningList }
 
-type Shortcut = undo | redo
+type Shortcut = undo | redo | let_go
 
 const commands: List<shortcuts.Command<Shortcut>> = [
   shortcuts.Command { id: :undo, label: "Undo", keys: "mod+z" },
   shortcuts.Command { id: :redo, label: "Redo", keys: "mod+shift+z" },
+  shortcuts.Command { id: :let_go, label: "Let go of the tray", keys: "escape" },
 ]
 
 fn run(shortcut: Shortcut) {
   match shortcut {
     :undo => plan.undo()
     :redo => plan.redo()
+    :let_go => hand.let_go()
   }
 }
 
@@ -67,6 +72,8 @@ view Page() {
       <aside><Bench/><WarningList/></aside>
       <Board/>
     </main>
+    if hand.held is some(tray) { <HandBar tray={tray}/> }
+    <toasts.ToastList/>
     <tooltips.Tooltips/>
   </div>
 }

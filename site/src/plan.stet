@@ -3,7 +3,7 @@
 import storage
 import extra/undo
 import ./example
-import ./rules/kitchen { Kitchen }
+import ./rules/kitchen { Kitchen, Spot }
 import ./rules/plan_file
 import ./rules/round { Loading }
 import ./rules/timetable
@@ -47,3 +47,7 @@ pub fn redo() {
 pub fn set_loading(oven: Size, round: Size, loading: Loading) {
   change(it => it.set_loading(oven, round, loading))
 }
+
+pub fn place(id: Int, spot: Spot) { change(it => it.place(id, spot)) }
+
+pub fn send_to_bench(id: Int) { change(it => it.send_to_bench(id)) }

@@ -1,9 +1,11 @@
 // The page's sentences about a plan. A pastry's name may be singular or plural, so no verb here has
 // to agree with one.
 import ./rules/clock
-import ./rules/kitchen { Lesson }
+import ./rules/forecast { Forecast }
+import ./rules/kitchen { Kitchen, Lesson, Spot }
+import ./rules/round { Refusal }
 import ./rules/timetable { Firing }
-import ./rules/tray { Needs }
+import ./rules/tray { Needs, Tray }
 import ./rules/warnings { Warning, closed_until, opening_time }
 
 pub fn range(coolest: Int, hottest: Int) -> Text {
@@ -64,5 +66,56 @@ pub fn warning(about: Warning, lesson: Lesson) -> Text {
       "{tray.title()} would have to be begun at {clock.text(tray.starts_at())}, and the lesson "
         + "starts at {clock.text(lesson.opens)}."
     }
+  }
+}
+
+pub fn spot(place: Spot, kitchen: Kitchen) -> Text {
+  (oven, slot) = (kitchen.ovens[place.oven].model.name, place.slot)
+  if slot.is_new_round {
+    "{oven}, new round {slot.round + 1}"
+  } else {
+    "{oven}, round {slot.round + 1}, shelf {slot.shelf + 1}"
+  }
+}
+
+pub fn refusal(reason: Refusal, tray: Tray) -> Text {
+  match reason {
+    :temperature(other) => {
+      "No temperature suits both {tray.title()} ({range(tray.needs.coolest, tray.needs.hottest)}) "
+        + "and {other.title()} ({range(other.needs.coolest, other.needs.hottest)})."
+    }
+    :steam(other) => {
+      (steamed, dry) = if other.needs.steam == :needed { (other, tray) } else { (tray, other) }
+      "The steam for {steamed.title()} would spoil {dry.title()}."
+    }
+    :shelf_taken(other) => "That shelf is taken by {other.title()}."
+    :oven_has_no_steam => "That oven can’t make the steam for {tray.title()}."
+    :no_such_place => "That place is no longer in the plan."
+  }
+}
+
+// A few words, to fit on a shelf.
+pub fn forecast(outcome: Forecast, tray: Tray) -> Text {
+  match outcome {
+    :refused(:temperature(other)) if other.needs.coolest > tray.needs.hottest => "Too hot here"
+    :refused(:temperature(_)) => "Too cool here"
+    :refused(:steam(other)) if other.needs.steam == :needed => "This round has steam"
+    :refused(:steam(_)) => "This round stays dry"
+    :refused(:oven_has_no_steam) => "No steam in this oven"
+    :refused(:shelf_taken(_) | :no_such_place) => "Not free"
+    :allowed(booking, []) => "In at {clock.text(booking.bake.goes_in)}, {booking.celsius}°"
+    :allowed(_, [only]) => trouble(only, tray)
+    :allowed(_, troubles) => "{trouble(troubles[0], tray)}, and {troubles.size - 1} more"
+  }
+}
+
+fn trouble(about: Warning, held: Tray) -> Text {
+  match about {
+    :door(_, _, bake) => "Door opens on {bake.tray.student}"
+    :left_too_long(bake) => {
+      late = clock.length(bake.goes_in - bake.tray.ready.until)
+      if bake.tray.id == held.id { "{late} late" } else { "{bake.tray.student} {late} late" }
+    }
+    :after_closing(_) | :before_opening(_) => heading(about)
   }
 }

@@ -35,6 +35,16 @@ pub fn Warning.trays(self) -> List<Tray> {
 
 pub fn Warning.involves(self, id: Int) -> Bool { @trays().any(tray => tray.id == id) }
 
+// How bad it is, for comparing plans. Having a warning at all counts for more than its minutes do.
+pub fn Warning.weight(self, lesson: Lesson) -> Int {
+  match self {
+    :door(..) => 100
+    :left_too_long(bake) => 100 + bake.goes_in - bake.tray.ready.until
+    :after_closing(bake) => 50 + bake.comes_out - lesson.closes
+    :before_opening(tray) => 50 + lesson.opens - tray.starts_at()
+  }
+}
+
 // These two give the rules again, without the helpers that the code uses.
 spec fn warns_of_door(warnings: [Warning], opener: Bake, bake: Bake) -> Bool {
   (shut, until) = (bake.goes_in, bake.goes_in + bake.tray.needs.closed_minutes)

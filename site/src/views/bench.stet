@@ -11,6 +11,13 @@ pub view Bench() {
     <header class="panel-title">
       <h2>"On the bench"</h2><span class="badge">"{@waiting.size}"</span>
     </header>
+    <p class="hint">
+      if @waiting.is_empty() {
+        "Every tray has an oven."
+      } else {
+        "Pick up a tray to see where it fits."
+      }
+    </p>
     <ul>
       for tray in @waiting {
         <li>

@@ -1,10 +1,14 @@
 // The ovens side by side, each with its rounds from the first down to the last.
 import icons { Icon }
+import ../hand
 import ../plan
-import ../rules/oven { Oven }
+import ../rules/clock
+import ../rules/kitchen { Spot }
+import ../rules/oven { Oven, Slot }
 import ../rules/timetable { Firing }
 import ../wording
 import ./round_card { RoundCard }
+import ./target { Target }
 
 pub view Board() {
   <div class="board">
@@ -24,10 +28,30 @@ view OvenColumn(number: Size, oven: Oven, firings: [Firing]) {
       </small>
     </header>
     for round, firing in firings key round {
-      <div class="gap"><Changeover firing={firing} is_first={round == 0}/></div>
+      <Gap oven={number} round={round}><Changeover firing={firing} is_first={round == 0}/></Gap>
       <RoundCard oven_number={number} oven={oven} round={round} firing={firing}/>
     }
+    <Gap oven={number} round={firings.size}>
+      <p class="last-word">
+        if firings.last() is some(last) {
+          "Off at {clock.text(last.ends)}"
+        } else {
+          "Pick up a tray to start a round here."
+        }
+      </p>
+    </Gap>
   </section>
+}
+
+// The space before a round, or after the last. While a tray is held, it offers a new round.
+view Gap(oven: Size, round: Size, children: view()) {
+  <div class="gap">
+    if hand.held is some(tray) {
+      <Target tray={tray} spot={Spot { oven, slot: Slot { round, shelf: 0, is_new_round: true } }}/>
+    } else {
+      children()
+    }
+  </div>
 }
 
 view Changeover(firing: Firing, is_first: Bool) {

@@ -1,11 +1,14 @@
 // One round, drawn as an oven seen through its door.
 import icons { Icon }
+import ../hand
 import ../plan
 import ../rules/clock
-import ../rules/oven { Oven }
+import ../rules/kitchen { Spot }
+import ../rules/oven { Oven, Slot }
 import ../rules/round { Loading }
 import ../rules/timetable { Bake, Firing }
 import ../wording
+import ./target { Target }
 import ./tray_card { TrayCard }
 
 pub view RoundCard(oven_number: Size, oven: Oven, round: Size, firing: Firing) {
@@ -25,6 +28,8 @@ pub view RoundCard(oven_number: Size, oven: Oven, round: Size, firing: Firing) {
         <li>
           if firing.bakes.first_where(bake => bake.shelf == shelf) is some(bake) {
             <TrayCard tray={bake.tray}><Stay bake={bake} firing={firing}/></TrayCard>
+          } else if hand.held is some(tray) {
+            <Target tray={tray} spot={Spot { oven: oven_number, slot: Slot { round, shelf } }}/>
           } else {
             <span class="vacant">"Shelf {shelf + 1}"</span>
           }

@@ -1,4 +1,5 @@
 // A tray, as it looks on a shelf or on the bench. Its children go at the end of the row.
+import ../hand
 import ../plan
 import ../rules/tray { Tray }
 import ../wording
@@ -8,7 +9,15 @@ import ./warning_list { WarningIcon }
 pub view TrayCard(tray: Tray, children: view()) {
   live trouble = plan.all_warnings.first_where(warning => warning.involves(tray.id))
 
-  <div class="tray" class.troubled={@trouble is not none}>
+  live is_held = hand.is_holding(tray.id)
+
+  <button
+    id="tray-{tray.id}"
+    class="plain tray"
+    class.troubled={@trouble is not none}
+    aria-pressed={@is_held}
+    on.click={if @is_held { hand.let_go() } else { hand.pick_up(tray.id) }}
+  >
     <Pastry picture={tray.picture}/>
     <span class="who"><strong>{tray.student}</strong><small>{tray.pastry}</small></span>
     children()
@@ -17,5 +26,5 @@ pub view TrayCard(tray: Tray, children: view()) {
         <WarningIcon warning={warning}/>
       </span>
     }
-  </div>
+  </button>
 }

@@ -1,0 +1,69 @@
+// Picking trays up and putting them down.
+import test_tabs { css, open_tab }
+import ./steps { in_round, on_bench, pick_up, warning_texts }
+
+with test_tabs
+
+test "a tray goes from the bench to a shelf, and back" {
+  tab = open_tab("/")
+  pick_up(tab, "Oskar")
+  tab.click("Combi, round 2, shelf 3")
+  expect in_round(tab, "Combi", 2) == ["Hana", "Ivo", "Oskar"]
+  expect on_bench(tab) == ["Noor", "Priya"]
+  expect tab.is_focused(css("#tray-15")) and tab.count(css(".target")) == 0
+
+  pick_up(tab, "Oskar")
+  tab.click("Back to the bench")
+  expect on_bench(tab) == ["Oskar", "Noor", "Priya"]
+}
+
+test "every free place says what would come of it" {
+  tab = open_tab("/")
+  pick_up(tab, "Noor")
+  expect tab.texts(css("[aria-label=Convection] .target")) == [
+    "Jun 1 h 44 min late, and 3 more",
+    "Too cool here",
+    "Léa 17 min late, and 1 more",
+    "Door opens on Mateo, and 1 more",
+    "In at 11:00, 190°",
+  ]
+}
+
+test "a refused tray stays in the hand, and the reason is given" {
+  (student, place, reason) = each(
+    (
+      "Priya",
+      "Combi, round 2, shelf 3",
+      "No temperature suits both Priya’s baguettes (230–250°) and Hana’s brioche (170–190°).",
+    ),
+    ("Priya", "Convection, new round 3", "That oven can’t make the steam for Priya’s baguettes."),
+  )
+  tab = open_tab("/")
+  pick_up(tab, student)
+  tab.click(place)
+  expect tab.is_visible(reason) and tab.is_disabled("Undo")
+  tab.click("Combi, new round 3")
+  expect in_round(tab, "Combi", 3) == [student]
+}
+
+test "a new round between two others pushes the later one back" {
+  tab = open_tab("/")
+  pick_up(tab, "Greta")
+  tab.click("Combi, new round 2")
+  expect in_round(tab, "Combi", 2) == ["Greta"] and in_round(tab, "Combi", 3) == ["Hana", "Ivo"]
+  expect tab.texts(css("[aria-label=Combi] .when")) == ["09:30–10:02", "10:03–10:14", "10:40–11:08"]
+  expect warning_texts(tab).size == 1
+}
+
+test "Escape, Cancel and a second click each let go without a change" {
+  tab = open_tab("/")
+  pick_up(tab, "Noor")
+  expect tab.is_visible("Choose a place for Noor’s soufflés")
+  match each(0..3) {
+    0 => tab.press("escape")
+    1 => tab.click("Cancel")
+    else => pick_up(tab, "Noor")
+  }
+
+  expect tab.count(css(".hand")) == 0 and tab.is_disabled("Undo")
+}

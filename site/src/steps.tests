@@ -1,0 +1,12 @@
+// Steps and questions that the page's tests share.
+import test_tabs { BrowserTab, css }
+
+pub fn pick_up(tab: BrowserTab, student: Str) { tab.click(css(".tray strong", text: student)) }
+
+pub fn on_bench(tab: BrowserTab) -> List<Text> { tab.texts(css(".bench .who strong")) }
+
+pub fn in_round(tab: BrowserTab, oven: Str, round: Int) -> List<Text> {
+  tab.texts(css("[aria-label='{oven}'] [aria-label='Round {round}'] .who strong"))
+}
+
+pub fn warning_texts(tab: BrowserTab) -> List<Text> { tab.texts(css(".warnings li p")) }
