@@ -1,0 +1,114 @@
+// A tray's form while it's being filled in, when any field may be blank or wrong.
+import time { TimeOfDay }
+import unicode
+import ./recipes { Recipe }
+import ./rules/clock { Time }
+import ./rules/tray { Celsius, Minutes, Needs, Picture, Steam, Step, Tray, Window }
+import ./rules/tray { max_celsius, max_minutes, min_celsius }
+
+// The id keeps a row's fields with it when the steps are reordered.
+pub data StepDraft { key id: Int, name: Text, minutes: Int? }
+
+pub data TrayDraft {
+  student: Text = "",
+  pastry: Text = "",
+  picture: Picture = :loaf,
+  coolest: Int? = none,
+  hottest: Int? = none,
+  steam: Steam = :either,
+  minutes: Int? = none,
+  closed_minutes: Int? = 0,
+  ready_at: TimeOfDay? = none,
+  keeps: Int? = none,
+  steps: List<StepDraft> = [StepDraft { id: 0, name: "Mix", minutes: none }],
+}
+
+// What's wrong with a form, and the id of the field to mend.
+pub data Problem { field: Text, message: Text }
+
+pub fn time_of_day(minutes: Time) -> TimeOfDay {
+  TimeOfDay.from_ms_since_midnight(minutes * 60_000)
+}
+
+pub fn minutes_of(entered: TimeOfDay) -> Time { clock.at(entered.hour, entered.minute) }
+
+pub fn TrayDraft.of(saved: Tray) -> TrayDraft {
+  TrayDraft {
+    student: saved.student,
+    pastry: saved.pastry,
+    picture: saved.picture,
+    coolest: saved.needs.coolest,
+    hottest: saved.needs.hottest,
+    steam: saved.needs.steam,
+    minutes: saved.needs.minutes,
+    closed_minutes: saved.needs.closed_minutes,
+    ready_at: time_of_day(saved.ready.from),
+    keeps: saved.ready.until - saved.ready.from,
+    steps: List.filled_by(saved.steps.size, id => {
+      StepDraft { id, name: saved.steps[id].name, minutes: saved.steps[id].minutes }
+    }),
+  }
+}
+
+// Fills in all that a recipe knows, which leaves whose tray it is and when it's ready.
+pub fn TrayDraft.follow(edit self, recipe: Recipe) {
+  self = TrayDraft { ..TrayDraft.of(recipe.tray(0, @student, 0)), ready_at: @ready_at }
+}
+
+pub fn TrayDraft.add_step(edit self) -> Int {
+  id = (@steps.map(step => step.id).max() else 0) + 1
+  @steps.push(StepDraft { id, name: "", minutes: none })
+  id
+}
+
+pub fn filled(text: Str, field: Str, message: Str) -> Text {
+  trimmed = unicode.trim(text)
+  if trimmed.is_empty() { fail Problem { field, message } }
+  trimmed
+}
+
+pub fn within(number: Int?, low: Int, high: Int, field: Str, what: Str) -> Int {
+  if number is some(entered) and low <= entered <= high { return entered }
+  fail Problem { field, message: "{what} has to be from {low} to {high}." }
+}
+
+fn TrayDraft.needs(self) -> Needs {
+  coolest = within(@coolest, min_celsius, max_celsius, "coolest", "The lowest temperature")
+  hottest = within(@hottest, coolest, max_celsius, "hottest", "The highest temperature")
+  minutes = within(@minutes, 1, max_minutes, "minutes", "The baking time")
+  closed_minutes = within(@closed_minutes else 0, 0, minutes, "closed", "The closed-door time")
+  Needs { coolest, hottest, steam: @steam, minutes, closed_minutes }
+}
+
+fn TrayDraft.window(self) -> Window {
+  ready_at = @ready_at else fail Problem { field: "ready", message: "Say when the dough is ready." }
+  from = minutes_of(ready_at)
+  keeps = within(@keeps, 0, clock.minutes_a_day - 1 - from, "keeps", "The time that it can wait")
+  Window { from, until: from + keeps }
+}
+
+// A step that's half filled in is refused, since leaving it out would make the student start late.
+fn TrayDraft.checked_steps(self) -> List<Step> {
+  begun = @steps.filter(step => not step.name.is_blank() or step.minutes is not none)
+  begun.map(step => {
+    name = filled(step.name, "step-{step.id}", "Give each step a name.")
+    minutes =
+      within(step.minutes, 0, max_minutes, "step-minutes-{step.id}", "The time for “{name}”")
+    Step { name, minutes }
+  })
+}
+
+// Fails with the first problem, in the order of the form's fields.
+pub fn TrayDraft.tray(self, id: Int) -> Tray {
+  student = filled(@student, "student", "Say whose tray this is.")
+  pastry = filled(@pastry, "pastry", "Say what’s on the tray.")
+  needs = @needs()
+  ready = @window()
+  Tray { id, student, pastry, picture: @picture, needs, ready, steps: @checked_steps() }
+}
+
+// When the student would start, once enough has been filled in to tell.
+pub fn TrayDraft.starts_at(self) -> Int? {
+  steps = @checked_steps() catch _ { return none }
+  minutes_of(try @ready_at) - steps.sum(step => Int(step.minutes))
+}
