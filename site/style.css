@@ -31,3 +31,5 @@ h2 { font-size: 1.3rem }
   padding: .05rem .45rem; border-radius: .3rem; background: #140d09; color: #ffb347;
   font: 600 1.05rem/1.4 ui-monospace, Menlo, Consolas, "Liberation Mono", monospace; text-shadow: 0 0 8px #ff8a1f99;
 }
+
+legend { margin-bottom: .4rem; padding: 0; font: 700 1.05rem var(--font-heading); color: var(--primary-text) }

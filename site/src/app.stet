@@ -10,6 +10,7 @@ import ./views/bench { Bench }
 import ./views/board { Board }
 import ./views/hand_bar { HandBar }
 import ./views/pastry { Pastry }
+import ./views/tray_editor { TrayEditor }
 import ./views/warning_list { WarningList }
 
 type Shortcut = undo | redo | let_go
@@ -61,6 +62,7 @@ view Page() {
         >
           <Icon name={icons.redo_2}/>
         </button>
+        <button on.click={tray_editor.open_new()}><Icon name={icons.plus}/>"Add a tray"</button>
       </div>
     </header>
     if plan.is_unreadable {
@@ -73,6 +75,7 @@ view Page() {
       <Board/>
     </main>
     if hand.held is some(tray) { <HandBar tray={tray}/> }
+    <TrayEditor/>
     <toasts.ToastList/>
     <tooltips.Tooltips/>
   </div>

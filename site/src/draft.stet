@@ -76,7 +76,7 @@ fn TrayDraft.needs(self) -> Needs {
   coolest = within(@coolest, min_celsius, max_celsius, "coolest", "The lowest temperature")
   hottest = within(@hottest, coolest, max_celsius, "hottest", "The highest temperature")
   minutes = within(@minutes, 1, max_minutes, "minutes", "The baking time")
-  closed_minutes = within(@closed_minutes else 0, 0, minutes, "closed", "The closed-door time")
+  closed_minutes = within(@closed_minutes, 0, minutes, "closed", "The closed-door time")
   Needs { coolest, hottest, steam: @steam, minutes, closed_minutes }
 }
 

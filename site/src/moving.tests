@@ -21,11 +21,11 @@ test "every free place says what would come of it" {
   tab = open_tab("/")
   pick_up(tab, "Noor")
   expect tab.texts(css("[aria-label=Convection] .target")) == [
-    "Jun 1 h 44 min late, and 3 more",
+    "New round: Jun 1 h 44 min late, +3 more",
     "Too cool here",
-    "Léa 17 min late, and 1 more",
-    "Door opens on Mateo, and 1 more",
-    "In at 11:00, 190°",
+    "New round: Léa 17 min late, +1 more",
+    "Door opens on Mateo, +1 more",
+    "New round: In at 11:00, 190°",
   ]
 }
 

@@ -5,8 +5,9 @@ import extra/undo
 import ./example
 import ./rules/kitchen { Kitchen, Spot }
 import ./rules/plan_file
-import ./rules/round { Loading }
+import ./rules/round { Loading, Refusal }
 import ./rules/timetable
+import ./rules/tray { Tray }
 import ./rules/warnings
 
 var history = undo.History<Kitchen>.new(max_steps: 200)
@@ -51,3 +52,8 @@ pub fn set_loading(oven: Size, round: Size, loading: Loading) {
 pub fn place(id: Int, spot: Spot) { change(it => it.place(id, spot)) }
 
 pub fn send_to_bench(id: Int) { change(it => it.send_to_bench(id)) }
+
+// Returns the reason, if the tray has lost its place.
+pub fn save(tray: Tray) -> Refusal? { change(it => it.save(tray)) }
+
+pub fn remove(id: Int) { _ = change(it => it.lift(id)) }

@@ -105,7 +105,7 @@ pub fn forecast(outcome: Forecast, tray: Tray) -> Text {
     :refused(:shelf_taken(_) | :no_such_place) => "Not free"
     :allowed(booking, []) => "In at {clock.text(booking.bake.goes_in)}, {booking.celsius}°"
     :allowed(_, [only]) => trouble(only, tray)
-    :allowed(_, troubles) => "{trouble(troubles[0], tray)}, and {troubles.size - 1} more"
+    :allowed(_, troubles) => "{trouble(troubles[0], tray)}, +{troubles.size - 1} more"
   }
 }
 

@@ -11,9 +11,9 @@ pub type Celsius = Int where min_celsius <= it <= max_celsius
 pub type Minutes = Int where 0 <= it <= max_minutes
 
 pub table Steam | label: Str {
-  needed        | "Steam"
-  dry           | "Dry"
-  either        | "Steam or dry"
+  needed        | "Needs steam"
+  dry           | "Must stay dry"
+  either        | "Doesn’t mind"
 }
 
 // Which drawing stands for a tray.

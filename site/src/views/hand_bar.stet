@@ -5,6 +5,7 @@ import ../rules/clock
 import ../rules/tray { Tray }
 import ../wording
 import ./pastry { Pastry }
+import ./tray_editor
 
 pub view HandBar(tray: Tray) {
   <section class="hand" aria-label="Tray in hand">
@@ -19,6 +20,7 @@ pub view HandBar(tray: Tray) {
       </small>
     </div>
     <div class="buttons">
+      <button on.click={tray_editor.open_for(tray)}>"Edit"</button>
       if plan.kitchen.spot_of(tray.id) is not none {
         <button on.click={hand.put_on_bench()}>"Back to the bench"</button>
       }

@@ -25,6 +25,8 @@ pub view Target(tray: Tray, spot: Spot) {
     on.click={hand.put_down(spot)}
   >
     <Icon name={@icon}/>
-    <span>{@summary}</span>
+    <span>
+      if spot.slot.is_new_round and @tone != "refused" { "New round: " } {@summary}
+    </span>
   </button>
 }

@@ -1,0 +1,98 @@
+// Adding, changing and deleting trays.
+import test_tabs { css, open_tab, role }
+import ./steps { in_round, on_bench, pick_up }
+
+with test_tabs
+
+test "a tray is added from a recipe, and its start time follows the steps" {
+  tab = open_tab("/")
+  tab.click("Add a tray")
+  tab.type("Student", "Quinn")
+  tab.click("macarons")
+  tab.type("Dough is ready at", "10:45")
+  expect tab.is_visible("Start mixing at 09:30")
+
+  tab.click("Add a step")
+  expect tab.is_focused("Step 5")
+  tab.type("Step 5", "Tap out the bubbles")
+  tab.type("Minutes for step 5", "2")
+  tab.click("Remove step 2")
+  expect tab.is_visible("Start mixing at 09:43")
+
+  tab.click("Save")
+  expect on_bench(tab) == ["Oskar", "Quinn", "Noor", "Priya"]
+  expect tab.texts(css(".bench li:nth-child(2) .wants span"))
+    == ["Ready 10:45–11:05", "145–155° · dry · 16 min"]
+}
+
+test "a half-filled form says what's missing, and saves nothing" {
+  tab = open_tab("/")
+  tab.click("Add a tray")
+  tab.click("brioche")
+  tab.type("Student", "Quinn")
+  tab.click("Save")
+  expect tab.texts(css(".outcome")) == ["Say when the dough is ready."]
+  expect tab.is_focused("Dough is ready at")
+
+  tab.press("escape")
+  expect on_bench(tab).size == 3
+  tab.click("Add a tray")
+  expect tab.value("Student") == ""
+}
+
+test "saving and adding another keeps all but the name, so a second press adds no twin" {
+  tab = open_tab("/")
+  tab.click("Add a tray")
+  tab.click("brioche")
+  tab.type("Student", "Quinn")
+  tab.type("Dough is ready at", "12:00")
+  tab.click("Save and add another")
+  tab.click("Save and add another")
+  expect tab.texts(css(".outcome")) == ["Say whose tray this is."]
+  tab.type("Student", "Rosa")
+  tab.click("Save")
+  expect on_bench(tab) == ["Oskar", "Noor", "Priya", "Quinn", "Rosa"]
+}
+
+test "a longer bake keeps its shelf, and moves the round's end" {
+  tab = open_tab("/")
+  pick_up(tab, "Greta")
+  tab.click("Edit")
+  tab.type("Bakes for (min)", "40")
+  tab.click("Save")
+  expect in_round(tab, "Combi", 1) == ["Farid", "Greta"]
+  expect tab.texts(css("[aria-label=Combi] .when"))[0] == "09:30–10:10"
+}
+
+test "a tray that's changed to need steam leaves its dry round" {
+  tab = open_tab("/")
+  pick_up(tab, "Greta")
+  tab.click("Edit")
+  tab.type(role(:field, "Steam"), "Needs steam")
+  tab.click("Save")
+  expect tab.is_visible(
+    "Moved to the bench. The steam for Greta’s madeleines would spoil Farid’s éclairs."
+  )
+  expect in_round(tab, "Combi", 1) == ["Farid"] and on_bench(tab)[0] == "Greta"
+}
+
+test "a deleted tray comes back with Undo" {
+  tab = open_tab("/")
+  pick_up(tab, "Jun")
+  tab.click("Edit")
+  tab.click("Delete")
+  expect in_round(tab, "Convection", 1) == ["Kofi"]
+  tab.click("Undo")
+  expect in_round(tab, "Convection", 1) == ["Jun", "Kofi"]
+}
+
+test "a mistyped closed-door time is never taken for none" {
+  tab = open_tab("/")
+  tab.click("Add a tray")
+  tab.click("éclairs")
+  tab.type("Student", "Quinn")
+  tab.type("Dough is ready at", "12:00")
+  tab.type("Door shut for first (min)", "2o")
+  tab.click(each("Save", "Save and add another"))
+  expect on_bench(tab).size == 3
+}

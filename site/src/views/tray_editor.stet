@@ -1,0 +1,166 @@
+// The dialog for adding a tray or changing one.
+import icons { Icon }
+import widgets/dialog
+import widgets/toasts
+import ../draft { Problem, TrayDraft }
+import ../hand
+import ../plan
+import ../recipes { Recipe }
+import ../rules/clock
+import ../rules/tray { Picture, Steam, Tray }
+import ../wording
+import ./pastry { Pastry }
+import ./step_list { StepList }
+
+var is_open = false
+
+// This is none for a new tray.
+var edited_id: Int? = none
+var form = TrayDraft {}
+var problem: Problem? = none
+
+pub fn open_new() { open(none, TrayDraft {}) }
+
+pub fn open_for(tray: Tray) { open(tray.id, TrayDraft.of(tray)) }
+
+fn open(id: Int?, fields: TrayDraft) {
+  hand.let_go()
+  (@is_open, @edited_id, @form, @problem) = (true, id, fields, none)
+}
+
+// Returns false if the form has a mistake.
+fn save() -> Bool {
+  tray = @form.tray(@edited_id else plan.kitchen.unused_id()) catch found {
+    Window.focus(found.field)
+    @problem = found
+    return false
+  }
+
+  @problem = none
+  if plan.save(tray) is some(refusal) {
+    toasts.show(
+      "Moved to the bench. {wording.refusal(refusal, tray)}",
+      kind: :warning,
+      duration: 10s,
+    )
+  } else if @edited_id is none {
+    toasts.show("Put {tray.title()} on the bench.", kind: :success)
+  }
+
+  true
+}
+
+// Several students often make the same thing, so all but the name is kept.
+fn save_and_go_on() {
+  if not save() { return }
+  @form.student = ""
+  Window.focus("student")
+}
+
+fn delete(id: Int) {
+  plan.remove(id)
+  @is_open = false
+  toasts.show("The tray is deleted. Undo brings it back.")
+}
+
+pub view TrayEditor() {
+  live title = if @edited_id is none { "Add a tray" } else { "Edit the tray" }
+
+  if @is_open {
+    <dialog.AlertDialog class="editor" aria-label={@title} on.close={@is_open = false}>
+      <form on.submit={if save() { @is_open = false }} on.input={@problem = none}>
+        <h2>{@title}</h2>
+        if @edited_id is none { <RecipeBook/> }
+        <div class="halves">
+          <div class="half"><Who/><InTheOven/></div>
+          <div class="half"><Readiness/><StepList form={edit @form}/></div>
+        </div>
+        <Footer/>
+      </form>
+    </dialog.AlertDialog>
+  }
+}
+
+view RecipeBook() {
+  <div class="recipes" role="group" aria-label="Start from a recipe">
+    for recipe in Recipe.all {
+      <button
+        type="button"
+        class="plain recipe"
+        aria-pressed={@form.pastry == recipe.pastry}
+        on.click={
+          @form.follow(recipe)
+          @problem = none
+        }
+      >
+        <Pastry picture={recipe.picture}/>
+        {recipe.pastry}
+      </button>
+    }
+  </div>
+}
+
+view Who() {
+  <fieldset>
+    <legend>"The tray"</legend>
+    <label class="whole">
+      "Student" <input id="student" autofocus autocomplete="off" value={edit @form.student}/>
+    </label>
+    <label>"Pastry" <input id="pastry" value={edit @form.pastry}/></label>
+    <label>
+      "Picture"
+      <select value={edit @form.picture}>
+        for picture in Picture.all { <option value={picture.name}>{picture.label}</option> }
+      </select>
+    </label>
+  </fieldset>
+}
+
+view InTheOven() {
+  <fieldset>
+    <legend>"In the oven"</legend>
+    <label>"Lowest °C" <input id="coolest" inputmode="numeric" value={edit @form.coolest}/></label>
+    <label>"Highest °C" <input id="hottest" inputmode="numeric" value={edit @form.hottest}/></label>
+    <label>
+      "Bakes for (min)" <input id="minutes" inputmode="numeric" value={edit @form.minutes}/>
+    </label>
+    <label>
+      "Door shut for first (min)"
+      <input id="closed" inputmode="numeric" value={edit @form.closed_minutes}/>
+    </label>
+    <label class="whole">
+      "Steam"
+      <select value={edit @form.steam}>
+        for steam in Steam.all { <option value={steam.name}>{steam.label}</option> }
+      </select>
+    </label>
+  </fieldset>
+}
+
+view Readiness() {
+  <fieldset>
+    <legend>"Ready window"</legend>
+    <label>"Dough is ready at" <input id="ready" type="time" value={edit @form.ready_at}/></label>
+    <label>
+      "Can then wait (min)" <input id="keeps" inputmode="numeric" value={edit @form.keeps}/>
+    </label>
+  </fieldset>
+}
+
+view Footer() {
+  <footer>
+    if @problem is some(found) {
+      <p class="outcome danger" role="alert">{found.message}</p>
+    } else if @form.starts_at() is some(time) {
+      <p class="outcome"><Icon name={icons.alarm_clock}/>"Start mixing at {clock.text(time)}"</p>
+    }
+    if @edited_id is some(id) {
+      <button type="button" class="ghost danger" on.click={delete(id)}>"Delete"</button>
+    }
+    <button type="button" class="ghost" on.click={@is_open = false}>"Cancel"</button>
+    if @edited_id is none {
+      <button type="button" on.click={save_and_go_on()}>"Save and add another"</button>
+    }
+    <button class="primary">"Save"</button>
+  </footer>
+}
