@@ -33,3 +33,12 @@ h2 { font-size: 1.3rem }
 }
 
 legend { margin-bottom: .4rem; padding: 0; font: 700 1.05rem var(--font-heading); color: var(--primary-text) }
+
+/* The line of explanation and buttons at the top of a screen. */
+.screen-bar { display: flex; flex-wrap: wrap; align-items: center; justify-content: space-between; gap: .5rem 1rem; margin-bottom: 1rem }
+.screen-bar p { margin: 0; color: var(--muted-foreground) }
+
+@media print {
+  html, body { background: white }
+  .screen-bar { display: none }
+}

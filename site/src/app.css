@@ -4,7 +4,9 @@
 hgroup { min-width: 0 }
 h1 { margin: 0; font-size: 1.7rem; line-height: 1.1 }
 hgroup p { margin: 0; color: var(--muted-foreground); font-size: .85rem; overflow-wrap: anywhere }
-.tools { display: flex; align-items: center; gap: .25rem; margin-left: auto }
+.screens { gap: .15rem; margin-left: auto; padding: .25rem; border: 0; border-radius: 2rem; background: color-mix(in srgb, var(--foreground) 7%, transparent); box-shadow: none }
+.screens :global([role=tab]) { justify-content: center; min-height: 2.1rem; padding: 0 1.1rem; border: 0; border-radius: 2rem; box-shadow: none }
+.screens :global([aria-selected=true]) { background: var(--foreground); color: var(--paper) }
 .alert { margin-bottom: 1rem }
 
 .planner { display: grid; grid-template-columns: 21rem minmax(0, 1fr); gap: 1.75rem; align-items: start }
@@ -13,4 +15,11 @@ aside { display: grid; grid-template-columns: minmax(0, 1fr); gap: 1.4rem }
 @media (max-width: 760px) {
   .app { padding-inline: .8rem }
   .planner { grid-template-columns: minmax(0, 1fr) }
+  .screens { order: 1; width: 100% }
+  .screens :global([role=tab]) { flex: 1; padding: 0 }
+}
+
+@media print {
+  .app { padding: 0 }
+  .masthead { display: none }
 }

@@ -1,6 +1,6 @@
 // A planner for a teaching kitchen, where many trays share a few ovens.
-import icons { Icon }
 import widgets/shortcuts
+import widgets/tabs
 import widgets/toasts
 import widgets/tooltips
 import ./hand
@@ -10,8 +10,15 @@ import ./views/bench { Bench }
 import ./views/board { Board }
 import ./views/hand_bar { HandBar }
 import ./views/pastry { Pastry }
+import ./views/slip_sheet { SlipSheet }
+import ./views/toolbar { Toolbar }
 import ./views/tray_editor { TrayEditor }
 import ./views/warning_list { WarningList }
+
+table Screen | label: Str {
+  plan       | "Plan"
+  slips      | "Slips"
+}
 
 type Shortcut = undo | redo | let_go
 
@@ -20,6 +27,13 @@ const commands: List<shortcuts.Command<Shortcut>> = [
   shortcuts.Command { id: :redo, label: "Redo", keys: "mod+shift+z" },
   shortcuts.Command { id: :let_go, label: "Let go of the tray", keys: "escape" },
 ]
+
+var screen = Screen.plan
+
+fn show(chosen: Screen) {
+  hand.let_go()
+  @screen = chosen
+}
 
 fn run(shortcut: Shortcut) {
   match shortcut {
@@ -31,52 +45,51 @@ fn run(shortcut: Shortcut) {
 
 view Page() {
   var listener = shortcuts.Listener()
-  live lesson = plan.kitchen.lesson
 
   <div
     class="app"
     on.keydown={if @listener.press(event, commands) is some(shortcut) { run(shortcut) }}
   >
-    <header class="masthead">
-      <Pastry picture={:croissant} class="logo"/>
-      <hgroup>
-        <h1>"Oven Slots"</h1>
-        <p>"{@lesson.title} · {clock.span(@lesson.opens, @lesson.closes)}"</p>
-      </hgroup>
-      <div class="tools">
-        <button
-          class="ghost icon"
-          aria-label="Undo"
-          data-tip="Undo"
-          disabled={not plan.can_undo}
-          on.click={run(:undo)}
-        >
-          <Icon name={icons.undo_2}/>
-        </button>
-        <button
-          class="ghost icon"
-          aria-label="Redo"
-          data-tip="Redo"
-          disabled={not plan.can_redo}
-          on.click={run(:redo)}
-        >
-          <Icon name={icons.redo_2}/>
-        </button>
-        <button on.click={tray_editor.open_new()}><Icon name={icons.plus}/>"Add a tray"</button>
-      </div>
-    </header>
+    <Masthead/>
     if plan.is_unreadable {
       <p class="alert warning" role="alert">
         "The plan that was saved in this browser couldn’t be read, so this is the example class."
       </p>
     }
-    <main class="planner">
-      <aside><Bench/><WarningList/></aside>
-      <Board/>
+    <main>
+      <tabs.Panel id="screens">
+        match @screen {
+          :plan => <div class="planner"><aside><Bench/><WarningList/></aside><Board/></div>
+          :slips => <SlipSheet/>
+        }
+      </tabs.Panel>
     </main>
     if hand.held is some(tray) { <HandBar tray={tray}/> }
     <TrayEditor/>
     <toasts.ToastList/>
     <tooltips.Tooltips/>
   </div>
+}
+
+view Masthead() {
+  live lesson = plan.kitchen.lesson
+
+  <header class="masthead">
+    <Pastry picture={:croissant} class="logo"/>
+    <hgroup>
+      <h1>"Oven Slots"</h1>
+      <p>"{@lesson.title} · {clock.span(@lesson.opens, @lesson.closes)}"</p>
+    </hgroup>
+    <tabs.Tabs
+      id="screens"
+      class="screens"
+      aria-label="Screens"
+      items={Screen.all}
+      selected={@screen}
+      on.select={show(value)}
+    >
+      view label(item) { {item.label} }
+    </tabs.Tabs>
+    <Toolbar/>
+  </header>
 }

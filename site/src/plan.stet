@@ -3,6 +3,7 @@
 import storage
 import extra/undo
 import ./example
+import ./rules/bookings
 import ./rules/kitchen { Kitchen, Spot }
 import ./rules/plan_file
 import ./rules/round { Loading, Refusal }
@@ -26,6 +27,7 @@ pub live can_undo = @history.can_undo()
 pub live can_redo = @history.can_redo()
 
 pub live firings = @kitchen.ovens.map(oven => timetable.firings(oven, @kitchen.lesson.opens))
+pub live booked = bookings.by_tray(@kitchen)
 pub live all_warnings = warnings.in_kitchen(@kitchen)
 
 fn change<R: Owned, E>(make_change: pure fn(edit Kitchen) -> R fails E) -> R fails E {

@@ -1,0 +1,58 @@
+// What the students are handed.
+import test_tabs { css, open_tab }
+import ./steps { pick_up }
+
+with test_tabs
+
+test "every student has a slip, in the order that they start" {
+  tab = open_tab("/")
+  tab.click("Slips")
+  expect tab.texts(css(".slip h2")).join(" ")
+    == "Chloé Dev Amara Greta Jun Bruno Elif Hana Kofi Ivo Léa Oskar Farid Priya Mateo Noor"
+  expect tab.texts(css(".start strong")).join(" ")
+    == "08:00 08:00 08:05 08:05 08:05 08:10 08:10 08:10 08:10 08:30 08:30 08:35 08:50 09:05 09:15 10:15"
+}
+
+test "a slip lists every step, and then the oven" {
+  tab = open_tab("/")
+  tab.click("Slips")
+  expect tab.texts(css("[aria-label=Bruno] li")) == [
+    "08:10 Mix and knead 20 min",
+    "08:30 First rise 1 h",
+    "09:30 Shape 15 min",
+    "09:45 Final proof 40 min",
+    "10:25 Ready can wait until 10:45",
+    "10:35 In: Deck, round 1, shelf 2 235°C with steam, door shut until 10:45",
+    "10:57 Out",
+  ]
+  expect tab.count(css("[aria-label=Bruno] .caution")) == 0
+}
+
+test "both students in a door clash are told, and so is one who has no oven" {
+  tab = open_tab("/")
+  tab.click("Slips")
+  expect tab.has_text(
+    css("[aria-label={each("Farid", "Greta")}] .caution"),
+    "The door opens at 09:41",
+  )
+  expect tab.texts(css("[aria-label=Noor] .caution")) == ["No oven yet. Ask before you start."]
+}
+
+test "a night in the fridge moves the start to the day before" {
+  tab = open_tab("/")
+  pick_up(tab, "Hana")
+  tab.click("Edit")
+  tab.type("Minutes for step 2", "720")
+  tab.click("Save")
+  tab.click("Slips")
+  expect tab.texts(css(".start strong"))[0] == "21:10 the day before"
+}
+
+test "only the slips are printed" {
+  tab = open_tab("/")
+  tab.click("Slips")
+  expect tab.is_visible("Print the slips") and tab.is_visible("Add a tray")
+  tab.set_printing(true)
+  expect not tab.is_visible("Print the slips") and not tab.is_visible("Add a tray")
+  expect tab.is_visible("Chloé")
+}
