@@ -67,3 +67,22 @@ test "Escape, Cancel and a second click each let go without a change" {
 
   expect tab.count(css(".hand")) == 0 and tab.is_disabled("Undo")
 }
+
+test "the bench is placed at one press, and taken back at one Undo" {
+  tab = open_tab("/")
+  tab.click("Place them for me")
+  expect on_bench(tab).is_empty() and tab.count(css(".round .tray")) == 16
+  expect tab.is_visible("Every tray has an oven, with 2 warnings to look at.")
+  tab.click("Undo")
+  expect on_bench(tab) == ["Oskar", "Noor", "Priya"]
+}
+
+test "planning afresh mends the example, and emptying the ovens benches everyone" {
+  tab = open_tab("/")
+  tab.click("More")
+  tab.click("Plan every tray afresh")
+  expect warning_texts(tab).is_empty() and tab.count(css(".round .tray")) == 16
+  tab.click("More")
+  tab.click("Empty the ovens")
+  expect on_bench(tab).size == 16 and tab.count(css(".round")) == 0
+}

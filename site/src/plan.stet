@@ -3,6 +3,7 @@
 import storage
 import extra/undo
 import ./example
+import ./rules/arrange
 import ./rules/bookings
 import ./rules/kitchen { Kitchen, Spot }
 import ./rules/plan_file
@@ -59,3 +60,14 @@ pub fn send_to_bench(id: Int) { change(it => it.send_to_bench(id)) }
 pub fn save(tray: Tray) -> Refusal? { change(it => it.save(tray)) }
 
 pub fn remove(id: Int) { _ = change(it => it.lift(id)) }
+
+pub fn place_waiting() { change(it => arrange.place_waiting(edit it)) }
+
+pub fn plan_afresh() {
+  change(it => {
+    it.empty_ovens()
+    arrange.place_waiting(edit it)
+  })
+}
+
+pub fn empty_ovens() { change(it => it.empty_ovens()) }

@@ -1,4 +1,6 @@
 // The trays that have no oven yet, with the first to be ready first.
+import icons { Icon }
+import ../commands
 import ../plan
 import ../rules/clock
 import ../wording
@@ -7,7 +9,7 @@ import ./tray_card { TrayCard }
 pub view Bench() {
   live waiting = plan.kitchen.bench.sorted_by(tray => (tray.ready.from, tray.id))
 
-  <section class="bench" aria-label="Bench">
+  <section class="bench" aria-label="Bench" tabindex="-1">
     <header class="panel-title">
       <h2>"On the bench"</h2><span class="badge">"{@waiting.size}"</span>
     </header>
@@ -30,5 +32,10 @@ pub view Bench() {
         </li>
       }
     </ul>
+    if not @waiting.is_empty() {
+      <button class="primary" on.click={commands.place_waiting()}>
+        <Icon name={icons.wand_sparkles}/>"Place them for me"
+      </button>
+    }
   </section>
 }

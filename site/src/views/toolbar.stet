@@ -1,5 +1,8 @@
 // The buttons that are on every screen.
 import icons { Icon }
+import widgets/floating
+import widgets/menus
+import ../commands
 import ../plan
 import ./tray_editor
 
@@ -24,5 +27,14 @@ pub view Toolbar() {
       <Icon name={icons.redo_2}/>
     </button>
     <button on.click={tray_editor.open_new()}><Icon name={icons.plus}/>"Add a tray"</button>
+    <menus.Menu class="ghost icon" aria-label="More" placement={floating.Placement { align: :end }}>
+      view label() { <Icon name={icons.ellipsis}/> }
+      <menus.MenuItem on.click={commands.plan_afresh()}>
+        <Icon name={icons.wand_sparkles}/>"Plan every tray afresh"
+      </menus.MenuItem>
+      <menus.MenuItem on.click={commands.empty_ovens()}>
+        <Icon name={icons.eraser}/>"Empty the ovens"
+      </menus.MenuItem>
+    </menus.Menu>
   </div>
 }
