@@ -86,3 +86,20 @@ test "planning afresh mends the example, and emptying the ovens benches everyone
   tab.click("Empty the ovens")
   expect on_bench(tab).size == 16 and tab.count(css(".round")) == 0
 }
+
+test "each remedy does what it says" {
+  tab = open_tab("/")
+  tab.click("Move Farid to a new round in Deck")
+  expect in_round(tab, "Deck", 1) == ["Farid"] and warning_texts(tab).size == 1
+
+  tab.click("Start Dev 22 min later")
+  expect tab.is_visible("No dough waits too long, and no door opens too soon.")
+  tab.click("Slips")
+  expect tab.texts(css("[aria-label=Dev] .start strong")) == ["08:22"]
+}
+
+test "a double click accepts one remedy, and not the next warning's as well" {
+  tab = open_tab("/")
+  tab.double_click("Start Dev 22 min later")
+  expect warning_texts(tab).size == 1
+}

@@ -7,6 +7,7 @@ import ./rules/arrange
 import ./rules/bookings
 import ./rules/kitchen { Kitchen, Spot }
 import ./rules/plan_file
+import ./rules/remedies { Remedy }
 import ./rules/round { Loading, Refusal }
 import ./rules/timetable
 import ./rules/tray { Tray }
@@ -71,3 +72,5 @@ pub fn plan_afresh() {
 }
 
 pub fn empty_ovens() { change(it => it.empty_ovens()) }
+
+pub fn apply(remedy: Remedy) { change(it => remedy.apply(edit it)) }

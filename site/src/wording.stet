@@ -3,6 +3,7 @@
 import ./rules/clock
 import ./rules/forecast { Forecast }
 import ./rules/kitchen { Kitchen, Lesson, Spot }
+import ./rules/remedies { Remedy }
 import ./rules/round { Refusal }
 import ./rules/timetable { Firing }
 import ./rules/tray { Needs, Tray }
@@ -117,5 +118,18 @@ fn trouble(about: Warning, held: Tray) -> Text {
       if bake.tray.id == held.id { "{late} late" } else { "{bake.tray.student} {late} late" }
     }
     :after_closing(_) | :before_opening(_) => heading(about)
+  }
+}
+
+pub fn remedy(offer: Remedy, kitchen: Kitchen) -> Text {
+  match offer {
+    :move(tray, place) => {
+      target = if place.slot.is_new_round { "a new round" } else { "round {place.slot.round + 1}" }
+      "Move {tray.student} to {target} in {kitchen.ovens[place.oven].model.name}"
+    }
+    :start_later(tray, ready_at) =>
+      "Start {tray.student} {clock.length(ready_at - tray.ready.from)} later"
+    :change_loading(_, _, :together) => "Load the round all together"
+    :change_loading(_, _, :as_ready) => "Load each tray when it’s ready"
   }
 }

@@ -9,7 +9,7 @@ import ./warnings { Warning }
 pub type Forecast = refused(Refusal) | allowed(booking: Booking, troubles: List<Warning>)
 
 // Whether two warnings are about the same thing, though their times may differ.
-fn are_alike(one: Warning, other: Warning) -> Bool {
+pub fn are_alike(one: Warning, other: Warning) -> Bool {
   match (one, other) {
     (:door(..), :door(..))
         | (:left_too_long(_), :left_too_long(_))
@@ -21,7 +21,7 @@ fn are_alike(one: Warning, other: Warning) -> Bool {
   }
 }
 
-fn is_new_or_worse(warning: Warning, before: [Warning], lesson: Lesson) -> Bool {
+pub fn is_new_or_worse(warning: Warning, before: [Warning], lesson: Lesson) -> Bool {
   not before.any(
     earlier => are_alike(earlier, warning) and earlier.weight(lesson) >= warning.weight(lesson)
   )

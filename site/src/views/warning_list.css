@@ -8,3 +8,5 @@ h3 { display: flex; align-items: center; gap: .4rem; margin: 0; font: 600 .9rem 
 p { margin: 0; font-size: .86rem; line-height: 1.4 }
 .all-clear { display: flex; gap: .5rem; color: var(--fine) }
 .all-clear :global(svg) { flex: none; margin-top: .15rem }
+button { justify-self: start; height: auto; padding-block: .25rem; background: var(--card); border: 1px solid var(--border); white-space: normal; text-align: left }
+button:hover { border-color: var(--primary) }

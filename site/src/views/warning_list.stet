@@ -1,8 +1,13 @@
 // What's wrong with the plan.
 import icons { Icon }
+import ../hand
 import ../plan
+import ../rules/remedies { Remedy }
 import ../rules/warnings { Warning }
 import ../wording
+
+// Finding a remedy tries every move, which would be slow for each warning of a long list.
+const warnings_with_remedies = 4
 
 pub view WarningList() {
   <section class="warnings" aria-label="Warnings">
@@ -22,10 +27,29 @@ pub view WarningList() {
         <li>
           <h3><WarningIcon warning={warning}/>{wording.heading(warning)}</h3>
           <p>{wording.warning(warning, plan.kitchen.lesson)}</p>
+          if i < warnings_with_remedies { <Remedies warning={warning}/> }
         </li>
       }
     </ul>
   </section>
+}
+
+view Remedies(warning: Warning) {
+  live offers = remedies.for_warning(plan.kitchen, warning)
+
+  // The next warning's remedy slides under the pointer, so a double click's second half is ignored.
+  fn accept(remedy: Remedy, click: PointerEvent) {
+    if click.click_count > 1 { return }
+    hand.let_go()
+    plan.apply(remedy) catch _ { panic("a remedy is tried before it's offered") }
+  }
+
+  for i, remedy in @offers key i {
+    <button class="small" on.click={accept(remedy, event)}>
+      <Icon name={icons.corner_down_right}/>
+      {wording.remedy(remedy, plan.kitchen)}
+    </button>
+  }
 }
 
 pub view WarningIcon(warning: Warning) {
