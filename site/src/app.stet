@@ -10,6 +10,7 @@ import ./views/bench { Bench }
 import ./views/board { Board }
 import ./views/hand_bar { HandBar }
 import ./views/pastry { Pastry }
+import ./views/rehearsal { Rehearsal }
 import ./views/slip_sheet { SlipSheet }
 import ./views/toolbar { Toolbar }
 import ./views/tray_editor { TrayEditor }
@@ -17,6 +18,7 @@ import ./views/warning_list { WarningList }
 
 table Screen | label: Str {
   plan       | "Plan"
+  rehearse   | "Rehearse"
   slips      | "Slips"
 }
 
@@ -60,6 +62,7 @@ view Page() {
       <tabs.Panel id="screens">
         match @screen {
           :plan => <div class="planner"><aside><Bench/><WarningList/></aside><Board/></div>
+          :rehearse => <Rehearsal/>
           :slips => <SlipSheet/>
         }
       </tabs.Panel>
