@@ -52,3 +52,35 @@ test "emptying the ovens while it plays leaves a message" {
   wait(1s)
   expect tab.is_visible("There’s nothing to rehearse until a tray has an oven.")
 }
+
+// The chart runs from 09:00 to 12:00, so a minute is 1/180 of its width.
+fn minutes_covered(tab: BrowserTab, selector: Str) -> (Int, Int) {
+  chart = tab.bounding_box(css(".overlay"))
+  box = tab.bounding_box(css(selector))
+  [from, until] = [box.x, box.x + box.width].map(x => {
+    at(9, 0) + ((x - chart.x) * 180.0 / chart.width).round().to_int_clamped(0, 180)
+  }) else panic("two edges")
+
+  (from, until)
+}
+
+test "the chart draws each stretch of time where it belongs" {
+  tab = open_rehearsal()
+  expect tab.texts(css(".mark")) == ["09:00", "09:30", "10:00", "10:30", "11:00", "11:30", "12:00"]
+  expect tab.texts(css(".heat small")) == ["235°", "195°", "195°", "185°", "150°", "180°"]
+
+  // Farid's éclairs are the first tray in the Combi's top lane.
+  lane = "[aria-label='Timeline of Combi'] .heat + .lane"
+  expect minutes_covered(tab, "{lane} > :nth-child(1).window") == (at(9, 30), at(10, 0))
+  expect minutes_covered(tab, "{lane} > :nth-child(2).bar") == (at(9, 30), at(10, 2))
+  expect minutes_covered(tab, "{lane} > :nth-child(3).shut") == (at(9, 30), at(9, 55))
+  expect minutes_covered(tab, ".lane .late") == (at(11, 25), at(11, 27))
+  expect minutes_covered(tab, ".lanes .clash") == (at(9, 41), at(9, 41))
+  expect minutes_covered(tab, ".playhead") == (at(10, 41), at(10, 41))
+}
+
+test "the graph of an oven's temperature has a corner at each change" {
+  tab = open_rehearsal()
+  expect tab.attribute(css("[aria-label='Timeline of Deck'] polygon"), "points")
+    == "32.78,215 52.78,0 73.89,0 73.89,0 81.67,40 91.67,40 91.67,215"
+}

@@ -11,4 +11,6 @@ input { width: calc(100% + 16px); max-width: none; margin: 0 -8px }
 @media (max-width: 760px) {
   .windows { grid-template-columns: none; grid-auto-flow: column; grid-auto-columns: 82%; gap: .7rem; overflow-x: auto; scroll-snap-type: x mandatory }
   .windows > :global(*) { scroll-snap-align: center }
+  .player { padding-inline: 1.3rem }
+  input { grid-column: 1 / -1 }
 }

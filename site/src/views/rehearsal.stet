@@ -5,6 +5,7 @@ import ../rules/clock
 import ../rules/moment { Axis }
 import ../rules/warnings
 import ./oven_window { OvenWindow }
+import ./timeline { Timeline }
 
 // The lesson runs at about six of its minutes a second.
 const pace = 160ms
@@ -63,5 +64,6 @@ view Player(axis: Axis) {
         on.input={go_to(value)}
       />
     </div>
+    <Timeline axis={axis} time={@time}/>
   </section>
 }
