@@ -96,3 +96,15 @@ test "a mistyped closed-door time is never taken for none" {
   tab.click(each("Save", "Save and add another"))
   expect on_bench(tab).size == 3
 }
+
+test "a dry tray is refused by a round that has steam" {
+  tab = open_tab("/")
+  pick_up(tab, "Hana")
+  tab.click("Edit")
+  tab.type(role(:field, "Steam"), "Needs steam")
+  tab.click("Save")
+  pick_up(tab, "Noor")
+  expect tab.has_text("Combi, round 2, shelf 3", "This round has steam")
+  tab.click("Combi, round 2, shelf 3")
+  expect tab.is_visible("The steam for Hana’s brioche would spoil Noor’s soufflés.")
+}

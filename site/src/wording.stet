@@ -85,10 +85,9 @@ pub fn refusal(reason: Refusal, tray: Tray) -> Text {
       "No temperature suits both {tray.title()} ({range(tray.needs.coolest, tray.needs.hottest)}) "
         + "and {other.title()} ({range(other.needs.coolest, other.needs.hottest)})."
     }
-    :steam(other) => {
-      (steamed, dry) = if other.needs.steam == :needed { (other, tray) } else { (tray, other) }
-      "The steam for {steamed.title()} would spoil {dry.title()}."
-    }
+    :steam(other) if other.needs.steam == :needed =>
+      "The steam for {other.title()} would spoil {tray.title()}."
+    :steam(other) => "The steam for {tray.title()} would spoil {other.title()}."
     :shelf_taken(other) => "That shelf is taken by {other.title()}."
     :oven_has_no_steam => "That oven can’t make the steam for {tray.title()}."
     :no_such_place => "That place is no longer in the plan."

@@ -24,6 +24,7 @@ pub type Refusal =
 // Other files can't write `load`, and every function here has to keep these claims true.
 pub type Round { pub readonly load: List<Shelved>, pub loading: Loading }
   claim not @load.is_empty()
+  // allow(slow-guard): a round has no more trays than an oven has shelves.
   claim every i, one in @load {
     every j, other in @load {
       i == j or (one.shelf != other.shelf and one.tray.can_share_with(other.tray))
