@@ -42,3 +42,6 @@ legend { margin-bottom: .4rem; padding: 0; font: 700 1.05rem var(--font-heading)
   html, body { background: white }
   .screen-bar { display: none }
 }
+
+/* A sheet of paper that a table lies on. */
+.paper { --background: var(--card); padding: .5rem 1.25rem 1rem; border-radius: .9rem; background: var(--card); box-shadow: 0 1px 2px #2a160830 }

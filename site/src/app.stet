@@ -9,6 +9,7 @@ import ./rules/clock
 import ./views/bench { Bench }
 import ./views/board { Board }
 import ./views/hand_bar { HandBar }
+import ./views/job_table { JobTable }
 import ./views/pastry { Pastry }
 import ./views/rehearsal { Rehearsal }
 import ./views/slip_sheet { SlipSheet }
@@ -19,6 +20,7 @@ import ./views/warning_list { WarningList }
 table Screen | label: Str {
   plan       | "Plan"
   rehearse   | "Rehearse"
+  run_sheet  | "Run sheet"
   slips      | "Slips"
 }
 
@@ -63,6 +65,7 @@ view Page() {
         match @screen {
           :plan => <div class="planner"><aside><Bench/><WarningList/></aside><Board/></div>
           :rehearse => <Rehearsal/>
+          :run_sheet => <JobTable/>
           :slips => <SlipSheet/>
         }
       </tabs.Panel>

@@ -1,0 +1,43 @@
+import test_tabs { css, open_tab }
+import ./example
+import ./rules/samples { a_kitchen, a_tray }
+
+fn lines(plan: Kitchen, oven: Str) -> List<Text> {
+  theirs = jobs(plan).filter(job => job.oven == oven)
+  theirs.map(job => "{clock.text(job.time)} {job.task}. {job.caution}".trim())
+}
+
+test "an oven's jobs have its settings, and a warning on the one that opens the door" {
+  expect lines(example.class(), "Combi") == [
+    "09:15 Switch on and set to 195°C, no steam.",
+    "09:30 Put Farid’s éclairs on shelf 1, door shut until 09:55.",
+    "09:30 Put Greta’s madeleines on shelf 2, door shut until 09:36.",
+    "09:41 Take out Greta’s madeleines. Too soon for Farid’s éclairs.",
+    "10:02 Take out Farid’s éclairs.",
+    "10:02 Set to 185°C, no steam.",
+    "10:40 Put Hana’s brioche on shelf 1, door shut until 10:50.",
+    "10:40 Put Ivo’s cinnamon swirls on shelf 2.",
+    "11:00 Take out Ivo’s cinnamon swirls.",
+    "11:08 Take out Hana’s brioche.",
+    "11:08 Switch off.",
+  ]
+}
+
+test "steam is vented before a dry tray, which here makes it late" {
+  plan = a_kitchen([[a_tray(1, steam: :needed)], [a_tray(2, steam: :dry, keeps: 22)]])
+  expect lines(plan, "Deck")[..5] == [
+    "09:43 Switch on and set to 190°C, with steam.",
+    "10:00 Put Student 1’s buns on shelf 1.",
+    "10:20 Take out Student 1’s buns.",
+    "10:20 Vent, and set to 190°C, no steam.",
+    "10:25 Put Student 2’s buns on shelf 1. 3 min late.",
+  ]
+}
+
+test "the page lists all three ovens' jobs by time" with test_tabs {
+  tab = open_tab("/")
+  tab.click("Run sheet")
+  expect tab.texts(css("tbody td:nth-child(1)"))[..4] == ["09:08", "09:15", "09:25", "09:25"]
+  expect tab.texts(css("tbody td:nth-child(2)"))[..3] == ["Convection", "Combi", "Convection"]
+  expect tab.is_visible("Too soon for Farid’s éclairs.")
+}

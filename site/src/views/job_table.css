@@ -1,0 +1,2 @@
+.run-sheet { max-width: 54rem; margin-inline: auto }
+.caution { margin-left: .4rem; color: var(--trouble) }

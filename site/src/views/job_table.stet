@@ -1,0 +1,40 @@
+// The run sheet, which can be filtered to one oven and printed.
+import icons { Icon }
+import extra/data_table { column }
+import ../plan
+import ../rules/clock
+import ../run_sheet
+
+const columns = [
+  column("time", "Time", sortable: false, width: 90, cell_class: "wrap"),
+  column("oven", "Oven", sortable: false, filter: true, width: 170, cell_class: "card-top"),
+  column("task", "What to do", sortable: false, cell_class: "wrap"),
+]
+
+pub view JobTable() {
+  live jobs = run_sheet.jobs(plan.kitchen)
+  live table = data_table.table(@jobs, job => "{job.number}", columns, is_paged: false)
+
+  <div class="run-sheet">
+    <header class="screen-bar">
+      <p>"Everything that happens at the ovens, in order."</p>
+      <div class="row">
+        <data_table.Filter table={@table} field="oven"/>
+        <button class="primary" on.click={Window.print()}>
+          <Icon name={icons.printer}/>"Print the run sheet"
+        </button>
+      </div>
+    </header>
+    <div class="paper">
+      <data_table.Table table={@table} label="Run sheet" empty="No tray has an oven yet.">
+        view cell(job, field) {
+          match field {
+            "time" => <b>{clock.text(job.time)}</b>
+            "task" => <span>"{job.task} " <b class="caution">{job.caution}</b></span>
+            else => "{@table.cell_text(job, field)}"
+          }
+        }
+      </data_table.Table>
+    </div>
+  </div>
+}
