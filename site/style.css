@@ -44,4 +44,4 @@ legend { margin-bottom: .4rem; padding: 0; font: 700 1.05rem var(--font-heading)
 }
 
 /* A sheet of paper that a table lies on. */
-.paper { --background: var(--card); padding: .5rem 1.25rem 1rem; border-radius: .9rem; background: var(--card); box-shadow: 0 1px 2px #2a160830 }
+.paper { padding: .5rem 1.25rem 1rem; border-radius: .9rem; background: var(--background); box-shadow: 0 1px 2px #2a160830 }

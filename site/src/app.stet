@@ -15,10 +15,12 @@ import ./views/rehearsal { Rehearsal }
 import ./views/slip_sheet { SlipSheet }
 import ./views/toolbar { Toolbar }
 import ./views/tray_editor { TrayEditor }
+import ./views/tray_table { TrayTable }
 import ./views/warning_list { WarningList }
 
 table Screen | label: Str {
   plan       | "Plan"
+  trays      | "Trays"
   rehearse   | "Rehearse"
   run_sheet  | "Run sheet"
   slips      | "Slips"
@@ -64,6 +66,7 @@ view Page() {
       <tabs.Panel id="screens">
         match @screen {
           :plan => <div class="planner"><aside><Bench/><WarningList/></aside><Board/></div>
+          :trays => <TrayTable/>
           :rehearse => <Rehearsal/>
           :run_sheet => <JobTable/>
           :slips => <SlipSheet/>

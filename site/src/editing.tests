@@ -108,3 +108,24 @@ test "a dry tray is refused by a round that has steam" {
   tab.click("Combi, round 2, shelf 3")
   expect tab.is_visible("The steam for Hana’s brioche would spoil Noor’s soufflés.")
 }
+
+test "the table has a tray's figures, and follows an edit" {
+  tab = open_tab("/")
+  tab.click("Trays")
+  expect tab.texts(css("tbody b"))[..3] == ["Amara", "Bruno", "Chloé"]
+  tab.type(css("input[type=search]"), "lea")
+  tab.click("Edit Léa’s lemon tart")
+  tab.type("Door shut for first (min)", "12")
+  tab.click("Save")
+  expect tab.texts(css("tbody td:not(:last-child)")) == [
+    "Léa",
+    "lemon tart",
+    "165–185°",
+    "Must stay dry",
+    "25 min",
+    "12 min",
+    "08:30",
+    "10:00–11:00",
+    "Convection, round 2, shelf 1",
+  ]
+}

@@ -1,0 +1,1 @@
+.bake { display: inline-flex; align-items: center; gap: .6rem; vertical-align: middle }
