@@ -12,6 +12,7 @@ import ./views/hand_bar { HandBar }
 import ./views/job_table { JobTable }
 import ./views/pastry { Pastry }
 import ./views/rehearsal { Rehearsal }
+import ./views/setup_dialog { SetupDialog }
 import ./views/slip_sheet { SlipSheet }
 import ./views/toolbar { Toolbar }
 import ./views/tray_editor { TrayEditor }
@@ -75,6 +76,7 @@ view Page() {
     </main>
     if hand.held is some(tray) { <HandBar tray={tray}/> }
     <TrayEditor/>
+    <SetupDialog/>
     <toasts.ToastList/>
     <tooltips.Tooltips/>
   </div>

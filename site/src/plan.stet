@@ -74,3 +74,5 @@ pub fn plan_afresh() {
 pub fn empty_ovens() { change(it => it.empty_ovens()) }
 
 pub fn apply(remedy: Remedy) { change(it => remedy.apply(edit it)) }
+
+pub fn replace_with(other: Kitchen) { change(it => it = copy other) }

@@ -4,6 +4,7 @@ import widgets/floating
 import widgets/menus
 import ../commands
 import ../plan
+import ./setup_dialog
 import ./tray_editor
 
 pub view Toolbar() {
@@ -29,6 +30,9 @@ pub view Toolbar() {
     <button on.click={tray_editor.open_new()}><Icon name={icons.plus}/>"Add a tray"</button>
     <menus.Menu class="ghost icon" aria-label="More" placement={floating.Placement { align: :end }}>
       view label() { <Icon name={icons.ellipsis}/> }
+      <menus.MenuItem on.click={setup_dialog.open()}>
+        <Icon name={icons.settings_2}/>"Lesson and ovens"
+      </menus.MenuItem>
       <menus.MenuItem on.click={commands.plan_afresh()}>
         <Icon name={icons.wand_sparkles}/>"Plan every tray afresh"
       </menus.MenuItem>

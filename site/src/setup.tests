@@ -1,0 +1,65 @@
+import test_tabs { BrowserTab, css, open_tab }
+import ./steps { in_round, on_bench, warning_texts }
+
+with test_tabs
+
+fn open_setup() -> BrowserTab {
+  tab = open_tab("/")
+  tab.click("More")
+  tab.click("Lesson and ovens")
+  tab
+}
+
+test "an oven that cools faster is ready sooner" {
+  tab = open_setup()
+  tab.type(css("#cools-0"), "10")
+  tab.click("Save")
+  expect tab.texts(css("[aria-label=Deck] .when")) == ["10:35–11:13", "11:17–11:35"]
+  expect warning_texts(tab).size == 1
+}
+
+test "shorter hours bring warnings at both ends" {
+  tab = open_setup()
+  tab.type("Starts", "08:01")
+  tab.type("Ends", "11:40")
+  tab.click("Save")
+  expect tab.is_visible("Elif’s croissants would come out at 11:45, and the lesson ends at 11:40.")
+  expect tab.is_visible(
+    "Chloé’s country loaf would have to be begun at 08:00, and the lesson starts at 08:01."
+  )
+}
+
+test "removing, shrinking and adding ovens at once changes the right ones" {
+  tab = open_setup()
+  tab.type(css("#shelves-2"), "1")
+  tab.click("Remove oven 2")
+  tab.click("Add an oven")
+  tab.type(css("#name-3"), "Rack")
+  tab.click("Save")
+  expect tab.texts(css(".oven h2")) == ["Deck", "Convection", "Rack"]
+  expect in_round(tab, "Convection", 1) == ["Jun"] and in_round(tab, "Rack", 1).is_empty()
+  expect tab.is_visible("6 trays went back to the bench.") and on_bench(tab).size == 9
+}
+
+test "a mistake is explained, and nothing is saved" {
+  (field, typed, message) = each(
+    ("#closes", "08:00", "The lesson has to end after it starts."),
+    ("#name-1", " deck", "Two ovens are called “deck”."),
+    ("#heats-2", "0", "The heating rate has to be from 1 to 60."),
+  )
+  tab = open_setup()
+  tab.type(css(field), typed)
+  tab.click("Save")
+  expect tab.is_visible(message) and tab.is_focused(css(field))
+  tab.click("Cancel")
+  expect tab.is_disabled("Undo")
+}
+
+test "a form that's open while another tab removes an oven doesn't refit the wrong one" {
+  (slow, quick) = (open_setup(), open_setup())
+  quick.click("Remove oven 1")
+  quick.click("Save")
+  slow.click("Save")
+  expect slow.texts(css(".oven h2")) == ["Combi", "Convection"]
+  expect in_round(slow, "Combi", 1) == ["Farid", "Greta"]
+}
