@@ -1,4 +1,5 @@
 // A planner for a teaching kitchen, where many trays share a few ovens.
+import widgets/dialog
 import widgets/shortcuts
 import widgets/tabs
 import widgets/toasts
@@ -10,6 +11,7 @@ import ./views/bench { Bench }
 import ./views/board { Board }
 import ./views/hand_bar { HandBar }
 import ./views/job_table { JobTable }
+import ./views/open_dialog { OpenDialog }
 import ./views/pastry { Pastry }
 import ./views/rehearsal { Rehearsal }
 import ./views/setup_dialog { SetupDialog }
@@ -77,6 +79,8 @@ view Page() {
     if hand.held is some(tray) { <HandBar tray={tray}/> }
     <TrayEditor/>
     <SetupDialog/>
+    <OpenDialog/>
+    <dialog.ConfirmDialog/>
     <toasts.ToastList/>
     <tooltips.Tooltips/>
   </div>

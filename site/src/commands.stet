@@ -1,7 +1,13 @@
-// Changes to the whole plan. Each empties the hand first, and says how it went.
+// Changes to the whole plan.
+import browser
+import json
+import widgets/dialog
 import widgets/toasts
+import ./example
 import ./hand
 import ./plan
+import ./rules/kitchen { Kitchen, Lesson }
+import ./views/setup_dialog
 
 pub fn place_waiting() {
   hand.let_go()
@@ -34,4 +40,31 @@ fn report_placing() {
 pub fn empty_ovens() {
   hand.let_go()
   plan.empty_ovens()
+}
+
+// Undo doesn't outlast a reload, so this asks first.
+fn may_start_over(question: Str) -> Bool {
+  hand.let_go()
+  detail = "It takes the place of “{plan.kitchen.lesson.title}”, so download that first to keep it."
+  await dialog.confirm(question, detail: detail, accept: "Start over", is_destructive: true)
+}
+
+// The kitchen is likely to be the same one, so its ovens and its hours are kept.
+pub action new_class() {
+  skip if running
+
+  if not await may_start_over("Start a new class?") { return }
+  lesson = Lesson { ..plan.kitchen.lesson, title: "New class" }
+  plan.replace_with(Kitchen(lesson, plan.kitchen.ovens.map(oven => oven.model)))
+  setup_dialog.open()
+}
+
+pub action show_example() {
+  skip if running
+
+  if await may_start_over("Go back to the example class?") { plan.replace_with(example.class()) }
+}
+
+pub fn download() {
+  Files.download(File([json.encode(plan.kitchen)], "{plan.kitchen.lesson.title}.json"))
 }

@@ -14,7 +14,9 @@ pub view Bench() {
       <h2>"On the bench"</h2><span class="badge">"{@waiting.size}"</span>
     </header>
     <p class="hint">
-      if @waiting.is_empty() {
+      if plan.kitchen.trays().is_empty() {
+        "There are no trays yet. Add one for each bake."
+      } else if @waiting.is_empty() {
         "Every tray has an oven."
       } else {
         "Pick up a tray to see where it fits."

@@ -4,6 +4,7 @@ import widgets/floating
 import widgets/menus
 import ../commands
 import ../plan
+import ./open_dialog
 import ./setup_dialog
 import ./tray_editor
 
@@ -38,6 +39,19 @@ pub view Toolbar() {
       </menus.MenuItem>
       <menus.MenuItem on.click={commands.empty_ovens()}>
         <Icon name={icons.eraser}/>"Empty the ovens"
+      </menus.MenuItem>
+      <hr/>
+      <menus.MenuItem on.click={commands.download()}>
+        <Icon name={icons.download}/>"Download this class"
+      </menus.MenuItem>
+      <menus.MenuItem on.click={open_dialog.open()}>
+        <Icon name={icons.folder_open}/>"Open a class"
+      </menus.MenuItem>
+      <menus.MenuItem on.click={commands.new_class()}>
+        <Icon name={icons.file_plus}/>"New class"
+      </menus.MenuItem>
+      <menus.MenuItem on.click={commands.show_example()}>
+        <Icon name={icons.croissant}/>"Example class"
       </menus.MenuItem>
     </menus.Menu>
   </div>

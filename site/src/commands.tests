@@ -1,0 +1,55 @@
+// Starting over, and keeping a class in a file.
+import test_tabs { BrowserTab, css, open_tab }
+import ./rules/samples { a_kitchen, a_tray }
+import ./steps { in_round, on_bench }
+
+with test_tabs
+
+fn choose(tab: BrowserTab, item: Str) {
+  tab.click("More")
+  tab.click(item)
+}
+
+test "a new class keeps the ovens, and asks first" {
+  tab = open_tab("/")
+  choose(tab, "New class")
+  tab.click("Cancel")
+  expect tab.count(css(".tray")) == 16
+
+  choose(tab, "New class")
+  tab.click("Start over")
+  tab.type("Class", "Monday breads")
+  tab.click("Save")
+  expect tab.count(css(".tray")) == 0 and tab.count(css(".oven")) == 3
+  expect tab.is_visible("There are no trays yet. Add one for each bake.")
+  tab.click("Slips")
+  expect tab.is_visible("There are no slips yet. Add a tray, and its student gets one.")
+
+  choose(tab, "Example class")
+  tab.click("Start over")
+  expect tab.count(css(".slip")) == 16
+}
+
+test "a class that's downloaded opens in another browser" {
+  tab = open_tab("/")
+  tab.click("Place them for me")
+  choose(tab, "Download this class")
+  [file] = tab.downloads() else panic("one download")
+  expect file.name == "Friday pastry class.json"
+
+  other = open_tab("/", browser: "home")
+  other.add_file(file.name, "application/json", file.body)
+  choose(other, "Open a class")
+  other.drop_files(css(".drop-zone"), [file.name])
+  expect on_bench(other).is_empty() and other.texts(css(".round")) == tab.texts(css(".round"))
+}
+
+test "a file whose trays can't share their round is refused" {
+  sound = json.encode(a_kitchen([[a_tray(1, steam: :needed), a_tray(2)]]))
+  tab = open_tab("/")
+  tab.add_file("edited.json", "application/json", sound.replace("either", "dry").bytes)
+  choose(tab, "Open a class")
+  tab.drop_files(css(".drop-zone"), ["edited.json"])
+  expect tab.has_text(css("dialog [role=alert]"), "That isn’t a class from this page")
+  expect in_round(tab, "Deck", 1) == ["Amara", "Bruno", "Chloé"]
+}
