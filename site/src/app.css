@@ -9,12 +9,8 @@ hgroup p { margin: 0; color: var(--muted-foreground); font-size: .85rem; overflo
 .screens :global([aria-selected=true]) { background: var(--foreground); color: var(--paper) }
 .alert { margin-bottom: 1rem }
 
-.planner { display: grid; grid-template-columns: 21rem minmax(0, 1fr); gap: 1.75rem; align-items: start }
-aside { display: grid; grid-template-columns: minmax(0, 1fr); gap: 1.4rem }
-
 @media (max-width: 760px) {
   .app { padding-inline: .8rem }
-  .planner { grid-template-columns: minmax(0, 1fr) }
   .screens { order: 1; width: 100% }
   .screens :global([role=tab]) { flex: 1; padding: 0 }
 }

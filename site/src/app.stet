@@ -7,19 +7,16 @@ import widgets/tooltips
 import ./hand
 import ./plan
 import ./rules/clock
-import ./views/bench { Bench }
-import ./views/board { Board }
-import ./views/hand_bar { HandBar }
 import ./views/job_table { JobTable }
 import ./views/open_dialog { OpenDialog }
 import ./views/pastry { Pastry }
+import ./views/planner { Planner }
 import ./views/rehearsal { Rehearsal }
 import ./views/setup_dialog { SetupDialog }
 import ./views/slip_sheet { SlipSheet }
 import ./views/toolbar { Toolbar }
 import ./views/tray_editor { TrayEditor }
 import ./views/tray_table { TrayTable }
-import ./views/warning_list { WarningList }
 
 table Screen | label: Str {
   plan       | "Plan"
@@ -68,7 +65,7 @@ view Page() {
     <main>
       <tabs.Panel id="screens">
         match @screen {
-          :plan => <div class="planner"><aside><Bench/><WarningList/></aside><Board/></div>
+          :plan => <Planner/>
           :trays => <TrayTable/>
           :rehearse => <Rehearsal/>
           :run_sheet => <JobTable/>
@@ -76,7 +73,6 @@ view Page() {
         }
       </tabs.Panel>
     </main>
-    if hand.held is some(tray) { <HandBar tray={tray}/> }
     <TrayEditor/>
     <SetupDialog/>
     <OpenDialog/>

@@ -27,7 +27,7 @@ pub fn put_down(spot: Spot) {
 
 pub fn put_on_bench() {
   id = @held?.id else return
-  plan.send_to_bench(id)
+  if plan.kitchen.spot_of(id) is not none { plan.send_to_bench(id) }
   finish_with(id)
 }
 

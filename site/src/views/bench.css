@@ -4,3 +4,4 @@ li { margin: 0 }
 .wants { display: grid; gap: .1rem; font-size: .74rem; text-align: right; white-space: nowrap }
 .wants > :last-child { color: #6d5946 }
 .hint { margin: 0; font-size: .86rem; color: var(--muted-foreground) }
+.aimed { border-radius: .3rem; outline: 2px dashed var(--primary); outline-offset: .4rem }

@@ -1,5 +1,6 @@
 // The trays that have no oven yet, with the first to be ready first.
 import icons { Icon }
+import ../carry
 import ../commands
 import ../plan
 import ../rules/clock
@@ -9,7 +10,13 @@ import ./tray_card { TrayCard }
 pub view Bench() {
   live waiting = plan.kitchen.bench.sorted_by(tray => (tray.ready.from, tray.id))
 
-  <section class="bench" aria-label="Bench" tabindex="-1">
+  <section
+    id="bench"
+    class="bench"
+    class.aimed={carry.aimed_at == :bench}
+    aria-label="Bench"
+    tabindex="-1"
+  >
     <header class="panel-title">
       <h2>"On the bench"</h2><span class="badge">"{@waiting.size}"</span>
     </header>

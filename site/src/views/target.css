@@ -13,4 +13,4 @@
 .in-gap[data-tone=risky] { color: light-dark(#8a5a00, #ffd36e); font-weight: 400; border-width: 1px }
 .in-gap[data-tone=refused] { background: none }
 
-.target:not([data-tone=refused]):hover { border-style: solid; box-shadow: 0 0 0 3px color-mix(in srgb, currentColor 30%, transparent) }
+.target:not([data-tone=refused]):is(:hover, .aimed) { border-style: solid; box-shadow: 0 0 0 3px color-mix(in srgb, currentColor 30%, transparent) }

@@ -1,5 +1,6 @@
 // A place where the tray in hand could go. It says what would come of putting it there.
 import icons { Icon }
+import ../carry
 import ../hand
 import ../plan
 import ../rules/forecast
@@ -17,7 +18,9 @@ pub view Target(tray: Tray, spot: Spot) {
   }
 
   <button
+    id={carry.element_id(spot)}
     class="plain target"
+    class.aimed={carry.aimed_at == :oven(spot)}
     class.in-gap={spot.slot.is_new_round}
     data-tone={@tone}
     aria-label={wording.spot(spot, plan.kitchen)}

@@ -2,7 +2,7 @@
 .tray {
   position: relative; display: flex; align-items: center; gap: .5rem; width: 100%; height: 3.1rem; padding: 0 .55rem;
   border: 0; border-radius: .45rem; background: #fff9ee; color: #33241a; text-align: left; line-height: 1.2;
-  box-shadow: 0 0 0 1px #5a3a1a2e, 0 2px 0 #9c8a76; cursor: grab; transition: rotate .15s, background-color .15s;
+  box-shadow: 0 0 0 1px #5a3a1a2e, 0 2px 0 #9c8a76; cursor: grab; user-select: none; transition: rotate .15s, background-color .15s;
 }
 .who { display: grid; flex: 1; min-width: 0 }
 .who > * { overflow: hidden; text-overflow: ellipsis; white-space: nowrap }

@@ -1,4 +1,5 @@
 // A tray, as it looks on a shelf or on the bench. Its children go at the end of the row.
+import ../carry
 import ../hand
 import ../plan
 import ../rules/tray { Tray }
@@ -16,6 +17,7 @@ pub view TrayCard(tray: Tray, children: view()) {
     class="plain tray"
     class.troubled={@trouble is not none}
     aria-pressed={@is_held}
+    on.pointerdown={carry.begin(tray.id, event)}
     on.click={if @is_held { hand.let_go() } else { hand.pick_up(tray.id) }}
   >
     <Pastry picture={tray.picture}/>
