@@ -12,7 +12,11 @@ hgroup p { margin: 0; color: var(--muted-foreground); font-size: .85rem; overflo
 @media (max-width: 760px) {
   .app { padding-inline: .8rem }
   .screens { order: 1; width: 100% }
-  .screens :global([role=tab]) { flex: 1; padding: 0 }
+  .screens :global([role=tab]) { flex: auto; padding: 0 .5rem }
+  .masthead { column-gap: .6rem }
+  .masthead .logo { display: none }
+  hgroup { flex: 1 1 8rem }
+  h1 { font-size: 1.4rem }
 }
 
 @media print {

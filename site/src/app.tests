@@ -79,3 +79,13 @@ test "a saved plan that can't be read is reported" {
   tab.reload()
   expect tab.has_text(css(".alert"), "couldn’t be read")
 }
+
+test "every screen fits a phone and a tablet" {
+  set_time_limit(120s)
+  tab = open_tab("/")
+  tab.resize(each(360, 900), 800)
+  for screen in ["Plan", "Trays", "Rehearse", "Run sheet", "Slips"] {
+    tab.click(screen)
+    expect not tab.overflows_horizontally(css("html"))
+  }
+}

@@ -21,7 +21,7 @@ test "every free place says what would come of it" {
   tab = open_tab("/")
   pick_up(tab, "Noor")
   expect tab.texts(css("[aria-label=Convection] .target")) == [
-    "New round: Jun 1 h 44 min late, +3 more",
+    "New round: 4 warnings",
     "Too cool here",
     "New round: Léa 17 min late, +1 more",
     "Door opens on Mateo, +1 more",
@@ -73,6 +73,7 @@ test "the bench is placed at one press, and taken back at one Undo" {
   tab.click("Place them for me")
   expect on_bench(tab).is_empty() and tab.count(css(".round .tray")) == 16
   expect tab.is_visible("Every tray has an oven, with 2 warnings to look at.")
+  expect tab.is_visible("Every tray has an oven, and the last comes out at 11:45.")
   tab.click("Undo")
   expect on_bench(tab) == ["Oskar", "Noor", "Priya"]
 }

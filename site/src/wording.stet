@@ -105,7 +105,8 @@ pub fn forecast(outcome: Forecast, tray: Tray) -> Text {
     :refused(:shelf_taken(_) | :no_such_place) => "Not free"
     :allowed(booking, []) => "In at {clock.text(booking.bake.goes_in)}, {booking.celsius}°"
     :allowed(_, [only]) => trouble(only, tray)
-    :allowed(_, troubles) => "{trouble(troubles[0], tray)}, +{troubles.size - 1} more"
+    :allowed(_, [first, _]) => "{trouble(first, tray)}, +1 more"
+    :allowed(_, troubles) => "{troubles.size} warnings"
   }
 }
 

@@ -9,6 +9,7 @@ import ./tray_card { TrayCard }
 
 pub view Bench() {
   live waiting = plan.kitchen.bench.sorted_by(tray => (tray.ready.from, tray.id))
+  live last_out = plan.firings.flatten().map(firing => firing.ends).max()
 
   <section
     id="bench"
@@ -23,10 +24,10 @@ pub view Bench() {
     <p class="hint">
       if plan.kitchen.trays().is_empty() {
         "There are no trays yet. Add one for each bake."
-      } else if @waiting.is_empty() {
-        "Every tray has an oven."
+      } else if @waiting.is_empty() and @last_out is some(time) {
+        "Every tray has an oven, and the last comes out at {clock.text(time)}."
       } else {
-        "Pick up a tray to see where it fits."
+        "Click or drag a tray to see where it fits."
       }
     </p>
     <ul>

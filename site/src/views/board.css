@@ -1,4 +1,4 @@
-.board { display: grid; grid-template-columns: repeat(auto-fit, minmax(min(16.5rem, 100%), 1fr)); gap: 1.25rem; align-items: start }
+.board { display: grid; grid-template-columns: repeat(auto-fit, minmax(min(15.5rem, 100%), 1fr)); gap: 1.25rem; align-items: start }
 .oven { max-width: 30rem }
 small { color: var(--muted-foreground); white-space: nowrap }
 

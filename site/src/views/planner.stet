@@ -22,7 +22,14 @@ pub view Planner() {
     on.mount={@root = element}
     on.touchmove={if carry.drag.is_lifted { event.prevent_default() }}
   >
-    <aside><Bench/><WarningList/></aside>
+    <aside>
+      <Bench/>
+      <WarningList/>
+      <p class="key">
+        <span><i class="baking"></i>"Baking"</span>
+        <span><i class="shut"></i>"Door has to stay shut"</span>
+      </p>
+    </aside>
     <Board/>
   </div>
   if hand.held is some(tray) {

@@ -1,8 +1,8 @@
 .round { padding: .5rem; border-radius: .9rem; background: var(--enamel); color: #f6ecdf; box-shadow: 0 6px 14px -8px #2a160899 }
-header { display: flex; flex-wrap: wrap; align-items: center; gap: .1rem .5rem; padding: 0 0 .45rem .3rem; font-size: .8rem }
-h3 { margin: 0; font-size: 1rem; color: inherit }
+header { display: flex; align-items: center; gap: .1rem .5rem; padding: 0 0 .45rem .3rem; font-size: .8rem }
+h3 { margin: 0; white-space: nowrap; font-size: 1rem; color: inherit }
 .when { margin-right: auto; color: #d5c6b5; font-variant-numeric: tabular-nums }
-.steam { display: inline-flex; align-items: center; gap: .15rem; color: #a6dcf5 }
+.steam { display: inline-flex; align-items: center; font-size: 1.05rem; color: #8fd8fa }
 
 .cavity { display: grid; gap: .3rem; margin: 0; padding: .4rem; list-style: none; border-radius: .55rem; background: var(--glow) }
 .cavity li { display: grid; grid-template-columns: minmax(0, 1fr); height: 3.1rem; margin: 0 }

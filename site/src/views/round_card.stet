@@ -19,7 +19,9 @@ pub view RoundCard(oven_number: Size, oven: Oven, round: Size, firing: Firing) {
       <h3>"Round {round + 1}"</h3>
       <span class="when">{clock.span(firing.starts, firing.ends)}</span>
       if firing.has_steam {
-        <span class="steam"><Icon name={icons.droplets}/>"Steam"</span>
+        <span class="steam" role="img" aria-label="With steam" data-tip="With steam">
+          <Icon name={icons.droplets}/>
+        </span>
       }
       <strong class="readout">"{firing.celsius}°"</strong>
     </header>

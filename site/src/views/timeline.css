@@ -34,5 +34,6 @@ i.window { height: 3px }
   .overlay { left: 0 }
   .oven-lanes { grid-template-columns: minmax(0, 1fr) }
   .mark:nth-child(even) small { display: none }
+  .name b { padding: 0 1px; font-size: .6rem }
   .legend { margin-left: 0 }
 }

@@ -28,7 +28,9 @@ pub view Toolbar() {
     >
       <Icon name={icons.redo_2}/>
     </button>
-    <button on.click={tray_editor.open_new()}><Icon name={icons.plus}/>"Add a tray"</button>
+    <button class="add" aria-label="Add a tray" on.click={tray_editor.open_new()}>
+      <Icon name={icons.plus}/><span class="wide-only">"Add a tray"</span>
+    </button>
     <menus.Menu class="ghost icon" aria-label="More" placement={floating.Placement { align: :end }}>
       view label() { <Icon name={icons.ellipsis}/> }
       <menus.MenuItem on.click={setup_dialog.open()}>

@@ -30,14 +30,14 @@ pub Row is fields.Fields
 
 const columns = [
   column("student", "Student", cell_class: "wrap"),
-  column("pastry", "Pastry", cell_class: "wrap"),
+  column("pastry", "Pastry"),
   column("coolest", "Temperature", searchable: false),
   column("steam", "Steam"),
   column("minutes", "Bakes", searchable: false),
   column("closed_minutes", "Door shut", searchable: false),
   column("starts", "Starts", searchable: false),
   column("ready_from", "Ready", searchable: false),
-  column("place", "Place", cell_class: "wrap"),
+  column("place", "Place"),
   actions_column("Edit"),
 ]
 
