@@ -129,3 +129,20 @@ test "the table has a tray's figures, and follows an edit" {
     "Convection, round 2, shelf 1",
   ]
 }
+
+test "a form that's left open never overwrites another tab's new tray" {
+  (slow, quick) = (open_tab("/"), open_tab("/"))
+  for tab in [slow, quick] {
+    pick_up(tab, "Priya")
+    tab.click("Edit")
+  }
+
+  quick.click("Delete")
+  quick.click("Add a tray")
+  quick.click("brioche")
+  quick.type("Student", "Quinn")
+  quick.type("Dough is ready at", "12:00")
+  quick.click("Save")
+  slow.click("Save")
+  expect on_bench(slow) == ["Oskar", "Noor", "Priya", "Quinn"]
+}

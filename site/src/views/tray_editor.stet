@@ -15,17 +15,25 @@ import ./step_list { StepList }
 var is_open = false
 
 // This is none for a new tray.
-var edited_id: Int? = none
+var original: Tray? = none
 var form = TrayDraft {}
 var problem: Problem? = none
 
+// Another tab may delete the tray and give its id to someone else's. The form then adds a tray.
+live edited_id: Int? = if @original is some(tray)
+    and plan.kitchen.find(tray.id)?.student == tray.student {
+  tray.id
+} else {
+  none
+}
+
 pub fn open_new() { open(none, TrayDraft {}) }
 
-pub fn open_for(tray: Tray) { open(tray.id, TrayDraft.of(tray)) }
+pub fn open_for(tray: Tray) { open(tray, TrayDraft.of(tray)) }
 
-fn open(id: Int?, fields: TrayDraft) {
+fn open(tray: Tray?, fields: TrayDraft) {
   hand.let_go()
-  (@is_open, @edited_id, @form, @problem) = (true, id, fields, none)
+  (@is_open, @original, @form, @problem) = (true, tray, fields, none)
 }
 
 // Returns false if the form has a mistake.
@@ -37,13 +45,14 @@ fn save() -> Bool {
   }
 
   @problem = none
+  is_new = @edited_id is none
   if plan.save(tray) is some(refusal) {
     toasts.show(
       "Moved to the bench. {wording.refusal(refusal, tray)}",
       kind: :warning,
       duration: 10s,
     )
-  } else if @edited_id is none {
+  } else if is_new {
     toasts.show("Put {tray.title()} on the bench.", kind: :success)
   }
 
