@@ -1,4 +1,7 @@
+import json
 import test_tabs { css, open_tab }
+import ./example
+import ./recipes { Recipe }
 
 with test_tabs
 
@@ -88,4 +91,41 @@ test "every screen fits a phone and a tablet" {
     tab.click(screen)
     expect not tab.overflows_horizontally(css("html"))
   }
+}
+
+test "a tray's bar sets its baking and its closed door against the round" {
+  tab = open_tab("/")
+  tab.type("Loading of Convection, round 1", "Each when ready")
+
+  // The round runs for 21 minutes, and Kofi's macarons go in after 5 of them.
+  track = tab.bounding_box(css("#tray-11 .track"))
+  for (part, minutes) in [("baking", 16.0), ("shut", 8.0)] {
+    bar = tab.bounding_box(css("#tray-11 .{part}"))
+    expect ((bar.x - track.x) * 21.0 / track.width).round() == 5.0
+    expect (bar.width * 21.0 / track.width).round() == minutes
+  }
+}
+
+test "each round shows the range that all its trays share, and each oven when it's off" {
+  tab = open_tab("/")
+  expect tab.texts(css("[aria-label=Deck] .range")) == ["Good at 230–245°", "Good at 190–205°"]
+  expect tab.texts(css(".last-word")) == ["Off at 11:45", "Off at 11:08", "Off at 10:32"]
+}
+
+test "a class that's far too large for its ovens is still placed, with warnings" {
+  set_time_limit(120s)
+  var crowd = example.class()
+  for id in 17..=48 {
+    crowd.save(Recipe.all[id % 10].tray(id, "Student {id}", 660 + id))
+  }
+
+  tab = open_tab("/")
+  tab.store(:local, "kitchen", json.encode(crowd))
+  tab.click("Place them for me")
+  expect tab.count(css(".round .tray")) == 48 and tab.count(css(".warnings li")) > 0
+}
+
+test "no run of random presses makes the page panic" {
+  set_time_limit(120s)
+  open_tab("/").run_random_steps(120)
 }

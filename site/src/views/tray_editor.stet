@@ -29,9 +29,9 @@ live edited_id: Int? = if @original is some(tray)
 
 pub fn open_new() { open(none, TrayDraft {}) }
 
-pub fn open_for(tray: Tray) { open(tray, TrayDraft.of(tray)) }
+pub fn open_for(tray: Tray) { open(copy tray, TrayDraft.of(tray)) }
 
-fn open(tray: Tray?, fields: TrayDraft) {
+fn open(take tray: Tray?, fields: TrayDraft) {
   hand.let_go()
   (@is_open, @original, @form, @problem) = (true, tray, fields, none)
 }
