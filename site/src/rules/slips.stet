@@ -41,6 +41,8 @@ fn slip_for(trays: [Tray]) -> Slip {
   require not trays.is_empty()
   claim starts_in_time(result)
   claim every tray in trays { result.trays.has(tray) }
+  claim every tray in result.trays { trays.has(tray) }
+  claim trays.any(tray => tray.student == result.student)
 
   in_order = trays.sorted_by(tray => tray.starts_at())
   Slip { student: in_order[0].student, starts: in_order[0].starts_at(), trays: in_order }
@@ -50,6 +52,11 @@ fn slip_for(trays: [Tray]) -> Slip {
 pub fn for_class(trays: [Tray]) -> List<Slip> {
   claim result.all(starts_in_time)
   claim every tray in trays { result.any(slip => slip.trays.has(tray)) }
+
+  // Nobody is handed someone else's start time.
+  claim every slip in result {
+    slip.trays.all(tray => student_key(tray) == unicode.name_key(slip.student))
+  }
 
   slips = trays.group_by(student_key).values().map(theirs => slip_for(theirs))
   slips.sorted_by(slip => (slip.starts, slip.student[..]))
