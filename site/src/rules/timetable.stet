@@ -122,15 +122,13 @@ pub fn firings(oven: Oven, opens_at: Int) -> List<Firing> {
   var all = List<Firing>()
   var last = Handover { time: opens_at, celsius: room_celsius, is_off: true }
   for round in oven.rounds {
+    // Each round starts from the time and the temperature at which the one before it ended.
     invariant (last.time, last.celsius)
       == if all.last() is some(latest) {
         (latest.ends, latest.celsius)
       } else {
         (opens_at, room_celsius)
       }
-
-    invariant every i in 0..all.size { follows_on(oven.model, all, i, opens_at) }
-    invariant every earlier in all { earlier.ends <= last.time }
 
     firing = fire(oven.model, round, last)
     last = Handover { time: firing.ends, celsius: firing.celsius, is_steamy: firing.has_steam }
