@@ -39,3 +39,9 @@ test "no form makes the check panic" (form: TrayDraft) {
   _ = form.starts_at()
   _ = form.tray(1) catch _ { return }
 }
+
+test "following another recipe keeps the student and the time" {
+  var form = brioche()
+  form.follow(:macarons)
+  expect form.tray(1) == Recipe.macarons.tray(1, "Ada", 600)
+}

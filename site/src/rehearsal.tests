@@ -14,6 +14,7 @@ test "it opens at the busiest moment" {
   tab = open_rehearsal()
   expect tab.texts(css(".now")) == ["10:41"]
   expect tab.texts(css(".readout")) == ["235°", "185°", "Off"]
+  expect tab.texts(css(".stove:has(.steaming) h2")) == ["Deck"]
   expect tab.texts(css(".owner")) == [
     "Amara 16 min left", "Bruno 16 min left", "Chloé 32 min left", "Hana 27 min left",
     "Ivo 19 min left",

@@ -56,3 +56,21 @@ test "only the slips are printed" {
   expect not tab.is_visible("Print the slips") and not tab.is_visible("Add a tray")
   expect tab.is_visible("Chloé")
 }
+
+test "a dry round in an oven that can steam says nothing of steam" {
+  tab = open_tab("/")
+  tab.click("Slips")
+  expect tab.texts(css("[aria-label=Farid] .setting")) == ["195°C, door shut until 09:55"]
+}
+
+test "steps that are reordered get new times, from the same start" {
+  tab = open_tab("/")
+  pick_up(tab, "Farid")
+  tab.click("Edit")
+  tab.focus(css(".editor li:first-child button:not(.ghost)"))
+  for key in ["space", "down", "space"] { tab.press(key) }
+  tab.click("Save")
+  tab.click("Slips")
+  expect tab.texts(css("[aria-label=Farid] li"))[..3]
+    == ["08:50 Beat in the eggs 10 min", "09:00 Cook the panade 15 min", "09:15 Pipe 15 min"]
+}
