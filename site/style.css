@@ -23,19 +23,43 @@ html, body { background: var(--paper) }
 h2, h3 { font-family: var(--font-heading) }
 h2 { font-size: 1.3rem }
 
-.panel-title { display: flex; align-items: center; gap: .6rem; min-height: 2.25rem; border-bottom: 2px solid var(--foreground) }
+.panel-title {
+  display: flex;
+  align-items: center;
+  gap: .6rem;
+  min-height: 2.25rem;
+  border-bottom: 2px solid var(--foreground);
+}
+
 .panel-title h2 { margin: 0; overflow-wrap: anywhere }
 
 /* An oven's temperature display. */
 .readout {
-  padding: .05rem .45rem; border-radius: .3rem; background: #140d09; color: #ffb347;
-  font: 600 1.05rem/1.4 ui-monospace, Menlo, Consolas, "Liberation Mono", monospace; text-shadow: 0 0 8px #ff8a1f99;
+  padding: .05rem .45rem;
+  border-radius: .3rem;
+  background: #140d09;
+  color: #ffb347;
+  font: 600 1.05rem/1.4 ui-monospace, Menlo, Consolas, "Liberation Mono", monospace;
+  text-shadow: 0 0 8px #ff8a1f99;
 }
 
-legend { margin-bottom: .4rem; padding: 0; font: 700 1.05rem var(--font-heading); color: var(--primary-text) }
+legend {
+  margin-bottom: .4rem;
+  padding: 0;
+  font: 700 1.05rem var(--font-heading);
+  color: var(--primary-text);
+}
 
 /* The line of explanation and buttons at the top of a screen. */
-.screen-bar { display: flex; flex-wrap: wrap; align-items: center; justify-content: space-between; gap: .5rem 1rem; margin-bottom: 1rem }
+.screen-bar {
+  display: flex;
+  flex-wrap: wrap;
+  align-items: center;
+  justify-content: space-between;
+  gap: .5rem 1rem;
+  margin-bottom: 1rem;
+}
+
 .screen-bar p { margin: 0; color: var(--muted-foreground) }
 
 @media print {
@@ -44,4 +68,9 @@ legend { margin-bottom: .4rem; padding: 0; font: 700 1.05rem var(--font-heading)
 }
 
 /* A sheet of paper that a table lies on. */
-.paper { padding: .5rem 1.25rem 1rem; border-radius: .9rem; background: var(--background); box-shadow: 0 1px 2px #2a160830 }
+.paper {
+  padding: .5rem 1.25rem 1rem;
+  border-radius: .9rem;
+  background: var(--background);
+  box-shadow: 0 1px 2px #2a160830;
+}

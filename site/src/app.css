@@ -1,11 +1,37 @@
 .app { max-width: 96rem; margin: 0 auto; padding: 0 1.5rem 7rem }
-.masthead { display: flex; flex-wrap: wrap; align-items: center; gap: .5rem .9rem; padding: .9rem 0 }
+
+.masthead {
+  display: flex;
+  flex-wrap: wrap;
+  align-items: center;
+  gap: .5rem .9rem;
+  padding: .9rem 0;
+}
+
 .masthead .logo { width: 3.4rem }
 hgroup { min-width: 0 }
 h1 { margin: 0; font-size: 1.7rem; line-height: 1.1 }
 hgroup p { margin: 0; color: var(--muted-foreground); font-size: .85rem; overflow-wrap: anywhere }
-.screens { gap: .15rem; margin-left: auto; padding: .25rem; border: 0; border-radius: 2rem; background: color-mix(in srgb, var(--foreground) 7%, transparent); box-shadow: none }
-.screens :global([role=tab]) { justify-content: center; min-height: 2.1rem; padding: 0 1.1rem; border: 0; border-radius: 2rem; box-shadow: none }
+
+.screens {
+  gap: .15rem;
+  margin-left: auto;
+  padding: .25rem;
+  border: 0;
+  border-radius: 2rem;
+  background: color-mix(in srgb, var(--foreground) 7%, transparent);
+  box-shadow: none;
+}
+
+.screens :global([role=tab]) {
+  justify-content: center;
+  min-height: 2.1rem;
+  padding: 0 1.1rem;
+  border: 0;
+  border-radius: 2rem;
+  box-shadow: none;
+}
+
 .screens :global([aria-selected=true]) { background: var(--foreground); color: var(--paper) }
 .alert { margin-bottom: 1rem }
 

@@ -1,5 +1,14 @@
 .bench { display: grid; gap: .7rem; outline: none }
-ul { display: grid; grid-template-columns: minmax(0, 1fr); gap: .45rem; margin: 0; padding: 0; list-style: none }
+
+ul {
+  display: grid;
+  grid-template-columns: minmax(0, 1fr);
+  gap: .45rem;
+  margin: 0;
+  padding: 0;
+  list-style: none;
+}
+
 li { margin: 0 }
 .wants { display: grid; gap: .1rem; font-size: .74rem; text-align: right; white-space: nowrap }
 .wants > :last-child { color: #6d5946 }

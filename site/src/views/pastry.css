@@ -1,4 +1,12 @@
-.pastry { flex: none; width: 2.5rem; overflow: visible; stroke: #6b3a14; stroke-linejoin: round; stroke-linecap: round }
+.pastry {
+  flex: none;
+  width: 2.5rem;
+  overflow: visible;
+  stroke: #6b3a14;
+  stroke-linejoin: round;
+  stroke-linecap: round;
+}
+
 .pale { fill: #f0c070 }
 .golden { fill: #dfa049 }
 .brown { fill: #bf7430 }

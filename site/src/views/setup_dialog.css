@@ -6,7 +6,13 @@ input:not([type=checkbox]) { width: 100%; min-width: 0 }
 
 .lesson, .oven { display: grid; gap: .6rem; align-items: end }
 .lesson { grid-template-columns: minmax(0, 2fr) repeat(2, minmax(0, 1fr)) }
-.oven { grid-template-columns: minmax(0, 1.7fr) repeat(3, minmax(0, 1fr)) auto auto; padding-top: .8rem; border-top: 1px solid var(--border) }
+
+.oven {
+  grid-template-columns: minmax(0, 1.7fr) repeat(3, minmax(0, 1fr)) auto auto;
+  padding-top: .8rem;
+  border-top: 1px solid var(--border);
+}
+
 .steam { padding: 0 .3rem .4rem }
 .add { margin-right: auto }
 
