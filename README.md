@@ -22,7 +22,7 @@ It opens on an example class of sixteen, with three trays to place and two mista
 - **Slips** tell each student when to start mixing, and the **Run sheet** tells the instructor what
   to do at the ovens. Both print.
 - The **⋯** menu has the lesson's hours and the ovens, a new class, and downloading or opening one.
-  Changes can be undone until the page is reloaded, or another tab changes the plan.
+  The last 200 changes can be undone, until the page is reloaded or another tab changes the plan.
 
 ## The rules, and what's proved
 
@@ -59,8 +59,8 @@ break these rules, but it's a heuristic, and may leave warnings that a better pl
 - A round's temperature is the middle of the shared range, moved to the nearest 5° if that suits.
 - Ovens are cold, at 20°C, when the lesson starts, and heat and cool at steady rates.
 - A start before the lesson gets a warning, unless it's on an earlier day, as for overnight dough.
-- Trays with one student's name share a slip. Nothing checks that the student has a free hand for
-  both.
+- Trays with one student's name, in any case, share a slip, so two students need different names.
+  Nothing checks that a student has a free hand for two trays at once.
 - Temperatures are Celsius, times are on a 24-hour clock, and the recipes' figures are only typical.
 
 ## Stet's parts
