@@ -28,6 +28,36 @@ test "a slip lists every step, and then the oven" {
   expect tab.count(css("[aria-label=Bruno] .caution")) == 0
 }
 
+test "a student's second bake is printed on the same slip, under the earlier start" {
+  tab = open_tab("/")
+  tab.click("Add a tray")
+  tab.type("Student", "farid")
+  tab.click("lemon tart")
+  tab.type("Dough is ready at", "10:00")
+  tab.click("Save")
+  tab.click("Slips")
+  tab.set_printing(true)
+  expect tab.count(css(".slip")) == 16
+  expect tab.texts(css("[aria-label=farid] .start strong")) == ["08:30"]
+  expect tab.texts(css("[aria-label=farid] :is(h3, li, .caution)")) == [
+    "lemon tart",
+    "08:30 Mix the pastry 15 min",
+    "08:45 Chill 45 min",
+    "09:30 Line the tin 15 min",
+    "09:45 Cook the curd 15 min",
+    "10:00 Ready can wait until 11:00",
+    "No oven yet. Ask before you start.",
+    "éclairs",
+    "08:50 Cook the panade 15 min",
+    "09:05 Beat in the eggs 10 min",
+    "09:15 Pipe 15 min",
+    "09:30 Ready can wait until 10:00",
+    "09:30 In: Combi, round 1, shelf 1 195°C, door shut until 09:55",
+    "10:02 Out",
+    "The door opens at 09:41 to take out Greta’s madeleines, but has to stay shut until 09:55 for Farid’s éclairs.",
+  ]
+}
+
 test "both students in a door clash are told, and so is one who has no oven" {
   tab = open_tab("/")
   tab.click("Slips")

@@ -37,12 +37,17 @@ spec fn starts_in_time(slip: Slip) -> Bool {
     and slip.trays.any(tray => slip.starts + total_minutes(tray.steps) == tray.ready.from)
 }
 
+spec fn is_for(slip: Slip, tray: Tray) -> Bool {
+  unicode.name_key(tray.student) == unicode.name_key(slip.student)
+}
+
 fn slip_for(trays: [Tray]) -> Slip {
   require not trays.is_empty()
   claim starts_in_time(result)
   claim every tray in trays { result.trays.has(tray) }
   claim every tray in result.trays { trays.has(tray) }
   claim trays.any(tray => tray.student == result.student)
+  claim is_permutation(result.trays, trays)
 
   in_order = trays.sorted_by(tray => tray.starts_at())
   Slip { student: in_order[0].student, starts: in_order[0].starts_at(), trays: in_order }
@@ -52,12 +57,33 @@ fn slip_for(trays: [Tray]) -> Slip {
 pub fn for_class(trays: [Tray]) -> List<Slip> {
   claim result.all(starts_in_time)
   claim every tray in trays { result.any(slip => slip.trays.has(tray)) }
+  claim every i in 1..result.size { result[i - 1].starts <= result[i].starts }
 
   // Nobody is handed someone else's start time.
   claim every slip in result {
     slip.trays.all(tray => student_key(tray) == unicode.name_key(slip.student))
   }
 
-  slips = trays.group_by(student_key).values().map(theirs => slip_for(theirs))
+  // A student has just one slip, and it has each of their trays once.
+  claim result.all_distinct(slip => unicode.name_key(slip.student))
+  claim every slip in result {
+    is_permutation(slip.trays, trays.filter(tray => is_for(slip, tray)))
+  }
+
+  // The harm to rule out: a student follows a slip with their name, and one of their doughs is
+  // late.
+  claim every slip in result {
+    every tray in trays {
+      if is_for(slip, tray) { slip.starts + total_minutes(tray.steps) <= tray.ready.from }
+    }
+  }
+
+  groups = trays.group_by(student_key)
+  slips = groups.values().map(theirs => slip_for(theirs))
+
+  // Each slip is named for its group, and no two groups have one key.
+  prove every i, slip in slips { unicode.name_key(slip.student) == groups.keys()[i] }
+  prove slips.all_distinct(slip => unicode.name_key(slip.student))
+
   slips.sorted_by(slip => (slip.starts, slip.student[..]))
 }
