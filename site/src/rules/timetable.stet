@@ -24,8 +24,9 @@ pub data Firing {
   ends: Int,
 }
 
-// What one round leaves to the next.
-data Handover { time: Int, celsius: Int, is_steamy: Bool = false, is_off: Bool = false }
+// What one round leaves to the next. Steam can outlast a round that's very short, so `clear_at` is
+// when the steam of all the rounds so far has gone.
+data Handover { time: Int, celsius: Int, clear_at: Int, is_off: Bool = false }
 
 fn minutes_to_change(model: Model, from: Int, to: Int) -> Int {
   if from <= to { (to - from).ceil_div(model.heats) } else { (from - to).ceil_div(model.cools) }
@@ -43,9 +44,10 @@ fn first_ready(round: Round) -> Int {
 }
 
 fn changeover(model: Model, round: Round, last: Handover) -> Changeover {
-  vents = last.is_steamy and round.load.any(shelved => shelved.tray.needs.steam == :dry)
+  is_steamy = last.time < last.clear_at
+  vents = is_steamy and round.load.any(shelved => shelved.tray.needs.steam == :dry)
   change = minutes_to_change(model, last.celsius, round.celsius())
-  minutes = if vents { max(change, vent_minutes) } else { change }
+  minutes = if vents { max(change, last.clear_at - last.time) } else { change }
 
   // An oven that's off isn't switched on until it has to be.
   starts = if last.is_off { max(last.time, first_ready(round) - minutes) } else { last.time }
@@ -55,6 +57,8 @@ fn changeover(model: Model, round: Round, last: Handover) -> Changeover {
 fn fire(model: Model, round: Round, last: Handover) -> Firing {
   claim bakes_as_asked(round, result)
   claim has_time_to_change(model, result, last.time, last.celsius)
+  claim result.changeover.vents == (has_dry_tray(result) and last.time < last.clear_at)
+  claim if has_dry_tray(result) { result.changeover.ends >= last.clear_at }
 
   change = changeover(model, round, last)
   starts = max(change.ends, first_ready(round))
@@ -102,6 +106,10 @@ spec fn has_time_to_change(model: Model, firing: Firing, free_at: Int, was_celsi
     and firing.celsius <= was_celsius + minutes * model.heats
 }
 
+spec fn has_dry_tray(firing: Firing) -> Bool {
+  firing.bakes.any(bake => bake.tray.needs.steam == :dry)
+}
+
 spec fn follows_on(model: Model, firings: [Firing], i: Size, opens_at: Int) -> Bool {
   if i == 0 {
     return has_time_to_change(model, firings[0], opens_at, room_celsius)
@@ -119,8 +127,17 @@ pub fn firings(oven: Oven, opens_at: Int) -> List<Firing> {
     every earlier in 0..later { result[earlier].ends <= result[later].changeover.starts }
   }
 
+  // A round with a dry tray waits for the steam of every earlier round to clear.
+  claim every later in 0..result.size {
+    every earlier in 0..later {
+      if result[earlier].has_steam and has_dry_tray(result[later]) {
+        result[later].changeover.ends >= result[earlier].ends + vent_minutes
+      }
+    }
+  }
+
   var all = List<Firing>()
-  var last = Handover { time: opens_at, celsius: room_celsius, is_off: true }
+  var last = Handover { time: opens_at, celsius: room_celsius, clear_at: opens_at, is_off: true }
   for round in oven.rounds {
     // Each round starts from the time and the temperature at which the one before it ended.
     invariant (last.time, last.celsius)
@@ -130,8 +147,13 @@ pub fn firings(oven: Oven, opens_at: Int) -> List<Firing> {
         (opens_at, room_celsius)
       }
 
+    invariant every earlier in all {
+      if earlier.has_steam { earlier.ends + vent_minutes <= last.clear_at }
+    }
+
     firing = fire(oven.model, round, last)
-    last = Handover { time: firing.ends, celsius: firing.celsius, is_steamy: firing.has_steam }
+    clear_at = if firing.has_steam { firing.ends + vent_minutes } else { last.clear_at }
+    last = Handover { time: firing.ends, celsius: firing.celsius, clear_at }
     all.push(firing)
   }
 
@@ -159,4 +181,20 @@ pub proof fn trays_inside_together_agree(
   claim one.shelf != other.shelf
   claim one.tray.needs.coolest <= other.tray.needs.hottest
   claim not (one.tray.needs.steam == :needed and other.tray.needs.steam == :dry)
+}
+
+// The harm to rule out, whatever comes between: a tray that has to stay dry never goes in within
+// five minutes of a tray that needed steam coming out.
+pub proof fn steam_clears_first(oven: Oven, opens_at: Int, earlier: Size, later: Size) {
+  all = firings(oven, opens_at)
+
+  require earlier < later < all.size
+
+  claim every steamed in all[earlier].bakes {
+    every bake in all[later].bakes {
+      if steamed.tray.needs.steam == :needed and bake.tray.needs.steam == :dry {
+        bake.goes_in >= steamed.comes_out + 5
+      }
+    }
+  }
 }

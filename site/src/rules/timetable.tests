@@ -39,3 +39,16 @@ test "steam has time to clear before a dry tray, but not before one that doesn't
   all = firings(an_oven([[a_tray(1, steam: :needed)], [a_tray(2, steam: steam)]]), 480)
   expect all[1].starts == expected
 }
+
+test "one dry tray is enough for a round to be vented" {
+  (dry, easy) = (a_tray(2, steam: :dry), a_tray(3, steam: :either))
+  all = firings(an_oven([[a_tray(1, steam: :needed)], each([dry, easy], [easy, dry])]), 480)
+  expect all[1].changeover.vents and times(all[1]) == [(625, 645), (625, 645)]
+}
+
+test "a very short bake in between doesn't cut the venting short" {
+  (minutes, vents, goes_in) = each((1, true, 625), (4, true, 625), (5, false, 625), (6, false, 626))
+  (steamed, dry) = (a_tray(1, steam: :needed), a_tray(3, steam: :dry))
+  last = firings(an_oven([[steamed], [a_tray(2, minutes: minutes)], [dry]]), 480)[2]
+  expect (last.changeover.vents, last.starts) == (vents, goes_in)
+}
