@@ -26,7 +26,8 @@ pub data Firing {
 
 // What one round leaves to the next. Steam can outlast a round that's very short, so `clear_at` is
 // when the steam of all the rounds so far has gone.
-data Handover { time: Int, celsius: Int, clear_at: Int, is_off: Bool = false }
+type Handover { time: Int, celsius: Int, clear_at: Int, is_off: Bool = false }
+  claim @clear_at <= if @is_off { @time } else { @time + vent_minutes }
 
 fn minutes_to_change(model: Model, from: Int, to: Int) -> Int {
   if from <= to { (to - from).ceil_div(model.heats) } else { (from - to).ceil_div(model.cools) }
@@ -57,6 +58,12 @@ fn changeover(model: Model, round: Round, last: Handover) -> Changeover {
 fn fire(model: Model, round: Round, last: Handover) -> Firing {
   claim bakes_as_asked(round, result)
   claim has_time_to_change(model, result, last.time, last.celsius)
+  claim loads_promptly(round, result)
+  claim result.changeover.from_celsius == last.celsius
+  claim result.changeover.starts == last.time
+    or (last.is_off and is_hot_just_in_time(round, result))
+  claim is_no_longer_than_needed(model, result)
+    or (result.changeover.vents and result.changeover.ends == last.clear_at)
   claim result.changeover.vents == (has_dry_tray(result) and last.time < last.clear_at)
   claim if has_dry_tray(result) { result.changeover.ends >= last.clear_at }
 
@@ -80,10 +87,12 @@ fn fire(model: Model, round: Round, last: Handover) -> Firing {
 }
 
 // Each of the round's trays is baked for its own time, at a temperature and with steam that suit
-// it. It doesn't go in before both its dough and the oven are ready.
+// it. It doesn't go in before both its dough and the oven are ready. There's no steam unless a tray
+// needs it, so an oven that has none is never asked for it.
 spec fn bakes_as_asked(round: Round, firing: Firing) -> Bool {
   firing.bakes.size == round.load.size
     and firing.changeover.ends <= firing.ends
+    and firing.has_steam == firing.bakes.any(bake => bake.tray.needs.steam == :needed)
     and every i, bake in firing.bakes {
       needs = bake.tray.needs
       bake.tray == round.load[i].tray
@@ -104,6 +113,64 @@ spec fn has_time_to_change(model: Model, firing: Firing, free_at: Int, was_celsi
     and minutes >= 0
     and was_celsius - minutes * model.cools <= firing.celsius
     and firing.celsius <= was_celsius + minutes * model.heats
+}
+
+// The bake goes in as soon as the oven and the doughs that it waits for are ready, which is all of
+// the round's if they go in together, and otherwise its own.
+spec fn goes_in_promptly(round: Round, firing: Firing, bake: Bake) -> Bool {
+  match round.loading {
+    :as_ready => bake.goes_in == max(firing.changeover.ends, bake.tray.ready.from)
+    :together => {
+      round.load.all(shelved => shelved.tray.ready.from <= bake.goes_in)
+        and (bake.goes_in == firing.changeover.ends
+          or round.load.any(shelved => shelved.tray.ready.from == bake.goes_in))
+    }
+  }
+}
+
+// No tray waits for nothing, and the round runs from its first loading to its last removal.
+spec fn loads_promptly(round: Round, firing: Firing) -> Bool {
+  firing.bakes.all(bake => goes_in_promptly(round, firing, bake) and firing.starts <= bake.goes_in)
+    and firing.bakes.any(bake => bake.goes_in == firing.starts)
+    and firing.bakes.any(bake => bake.comes_out == firing.ends)
+}
+
+// The oven is hot in the very minute that the first tray could go in, so no dough waits for it.
+spec fn is_hot_just_in_time(round: Round, firing: Firing) -> Bool {
+  hot_at = firing.changeover.ends
+  round.load.any(shelved => shelved.tray.ready.from == hot_at) and every shelved in round.load {
+    if round.loading == :together {
+      shelved.tray.ready.from <= hot_at
+    } else {
+      shelved.tray.ready.from >= hot_at
+    }
+  }
+}
+
+// With a minute less, the oven wouldn't reach the temperature.
+spec fn is_no_longer_than_needed(model: Model, firing: Firing) -> Bool {
+  change = firing.changeover
+  fewer = change.ends - change.starts - 1
+  firing.celsius > change.from_celsius + fewer * model.heats
+    or firing.celsius < change.from_celsius - fewer * model.cools
+}
+
+// The changeover begins as soon as it's of use, and lasts only until the temperature is right and
+// any steam has cleared.
+spec fn wastes_no_time(oven: Oven, firings: [Firing], i: Size, opens_at: Int) -> Bool {
+  change = firings[i].changeover
+  begins_promptly = if i == 0 {
+    change.from_celsius == room_celsius
+      and (change.starts == opens_at or is_hot_just_in_time(oven.rounds[0], firings[0]))
+  } else {
+    change.from_celsius == firings[i - 1].celsius and change.starts == firings[i - 1].ends
+  }
+
+  waits_for_steam = has_dry_tray(firings[i]) and any earlier in 0..i {
+    firings[earlier].has_steam and firings[earlier].ends + vent_minutes == change.ends
+  }
+
+  begins_promptly and (is_no_longer_than_needed(oven.model, firings[i]) or waits_for_steam)
 }
 
 spec fn has_dry_tray(firing: Firing) -> Bool {
@@ -127,6 +194,18 @@ pub fn firings(oven: Oven, opens_at: Int) -> List<Firing> {
     every earlier in 0..later { result[earlier].ends <= result[later].changeover.starts }
   }
 
+  // No tray waits longer than it has to, with its rounds in this order.
+  claim every i, firing in result { loads_promptly(oven.rounds[i], firing) }
+  claim every i in 0..result.size { wastes_no_time(oven, result, i, opens_at) }
+
+  // The instructor is told to vent just when a dry tray would otherwise meet steam.
+  claim every i, firing in result {
+    firing.changeover.vents
+      == (has_dry_tray(firing) and any earlier in 0..i {
+        result[earlier].has_steam and firing.changeover.starts < result[earlier].ends + vent_minutes
+      })
+  }
+
   // A round with a dry tray waits for the steam of every earlier round to clear.
   claim every later in 0..result.size {
     every earlier in 0..later {
@@ -147,6 +226,9 @@ pub fn firings(oven: Oven, opens_at: Int) -> List<Firing> {
         (opens_at, room_celsius)
       }
 
+    invariant last.is_off == all.is_empty()
+    invariant last.clear_at <= last.time
+      or all.any(earlier => earlier.has_steam and earlier.ends + vent_minutes == last.clear_at)
     invariant every earlier in all {
       if earlier.has_steam { earlier.ends + vent_minutes <= last.clear_at }
     }
