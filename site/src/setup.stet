@@ -68,6 +68,8 @@ fn OvenDraft.model(self, earlier: [OvenDraft]) -> Model {
 // The plan with these settings. A tray that loses its shelf, its steam or its oven goes to the
 // bench.
 pub fn SetupDraft.applied_to(self, plan: Kitchen) -> Kitchen {
+  claim if succeeds { result.has_same_trays_as(plan) }
+
   var changed = copy plan
   changed.lesson = @lesson()
   for i, form in @ovens {

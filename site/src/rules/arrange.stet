@@ -69,6 +69,8 @@ fn has_trouble(plan: Kitchen) -> Bool {
 
 // Trays that already have an oven keep their shelves and their order, though their times may move.
 pub fn place_waiting(edit plan: Kitchen) {
+  claim plan.has_same_trays_as(old plan)
+
   waiting = plan.bench.sorted_by(tray => (tray.ready.until, tray.id))
   if waiting.is_empty() { return }
   place_each(edit plan, waiting)

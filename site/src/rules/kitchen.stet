@@ -21,11 +21,20 @@ pub fn Kitchen.new(take lesson: Lesson, models: [Model]) -> Kitchen {
   Kitchen { lesson, ovens: models.map(model => Oven(model)), bench: [] }
 }
 
-spec fn Kitchen.copies(self, tray: Tray) -> Int {
+pub spec fn Kitchen.copies(self, tray: Tray) -> Int {
   @bench.count(other => other == tray) + @ovens.sum(oven => oven.copies(tray))
 }
 
-pub fn Kitchen.trays(self) -> List<Tray> { @ovens.flat_map(oven => oven.trays()) + @bench }
+// No tray has been lost, doubled or changed.
+pub spec fn Kitchen.has_same_trays_as(self, before: Kitchen) -> Bool {
+  every tray: Tray { @copies(tray) == before.copies(tray) }
+}
+
+pub fn Kitchen.trays(self) -> List<Tray> {
+  claim every tray: Tray { result.count(other => other == tray) == @copies(tray) }
+
+  @ovens.flat_map(oven => oven.trays()) + @bench
+}
 
 pub fn Kitchen.find(self, id: Int) -> Tray? { @trays().first_where(tray => tray.id == id) }
 
@@ -107,21 +116,33 @@ pub fn Kitchen.save(edit self, tray: Tray) -> ignorable Refusal? {
 }
 
 pub fn Kitchen.empty_ovens(edit self) {
+  claim @has_same_trays_as(old self)
+
   @bench = @trays()
   @ovens = @ovens.map(oven => Oven(oven.model))
 }
 
 pub fn Kitchen.set_loading(edit self, oven: Size, round: Size, loading: Loading) {
+  claim @has_same_trays_as(old self)
+
   if oven < @ovens.size { @ovens[oven].set_loading(round, loading) }
 }
 
-pub fn Kitchen.add_oven(edit self, take model: Model) { @ovens.push(Oven(model)) }
+pub fn Kitchen.add_oven(edit self, take model: Model) {
+  claim @has_same_trays_as(old self)
+
+  @ovens.push(Oven(model))
+}
 
 // Trays that no longer fit go to the bench.
 pub fn Kitchen.refit_oven(edit self, oven: Size, model: Model) {
+  claim @has_same_trays_as(old self)
+
   if oven < @ovens.size { @bench.append(@ovens[oven].refit(model)) }
 }
 
 pub fn Kitchen.remove_oven(edit self, oven: Size) {
+  claim @has_same_trays_as(old self)
+
   if oven < @ovens.size { @bench.append(@ovens.remove(oven).trays()) }
 }

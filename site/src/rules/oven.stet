@@ -30,6 +30,8 @@ pub fn Oven.new(take model: Model) -> Oven { Oven { model, rounds: [] } }
 pub spec fn Oven.copies(self, tray: Tray) -> Int { @rounds.sum(round => round.copies(tray)) }
 
 pub fn Oven.trays(self) -> List<Tray> {
+  claim every tray: Tray { result.count(other => other == tray) == @copies(tray) }
+
   @rounds.flat_map(round => round.load.map(shelved => shelved.tray))
 }
 
@@ -81,6 +83,8 @@ pub fn Oven.take_out(edit self, round: Size, position: Size) -> Tray {
 }
 
 pub fn Oven.set_loading(edit self, round: Size, loading: Loading) {
+  claim every tray: Tray { @copies(tray) == (old self).copies(tray) }
+
   if round < @rounds.size { @rounds[round].loading = loading }
 }
 
@@ -102,10 +106,28 @@ pub fn Oven.free_slots(self) -> List<Slot> {
 
 // Changes the model, and returns the trays that no longer fit. The others stay where they were.
 pub fn Oven.refit(edit self, model: Model) -> List<Tray> {
+  claim @model == model
+  claim every tray: Tray {
+    @copies(tray) + result.count(other => other == tray) == (old self).copies(tray)
+  }
+
   var refitted = Oven(model), evicted = List<Tray>()
-  for round in @rounds {
+  for done, round in @rounds {
+    invariant refitted.model == model
+    invariant every tray: Tray {
+      refitted.copies(tray) + evicted.count(other => other == tray)
+        == @rounds[..done].sum(it => it.copies(tray))
+    }
+
     number = refitted.rounds.size
-    for shelved in round.load {
+    for position, shelved in round.load {
+      invariant refitted.model == model
+      invariant every tray: Tray {
+        refitted.copies(tray) + evicted.count(other => other == tray)
+          == @rounds[..done].sum(it => it.copies(tray))
+            + round.load[..position].count(it => it.tray == tray)
+      }
+
       is_new_round = refitted.rounds.size == number
       refitted.put(shelved.tray, Slot {
         round: number,
