@@ -1,5 +1,6 @@
 // The whole plan: the lesson, its ovens, and the bench of trays that have no oven yet.
 import json { Json }
+import ./census
 import ./clock { Time }
 import ./oven { Model, Oven, Slot }
 import ./round { Loading, Refusal }
@@ -14,6 +15,10 @@ pub type Kitchen {
   pub readonly ovens: List<Oven>,
   pub readonly bench: List<Tray>,
 }
+  // An id stands for one tray, in one place. Moves, bookings and warnings all find a tray by its
+  // id.
+  // allow(slow-guard): a class has a few dozen trays, and its warnings already compare every two.
+  claim census.has_distinct_ids(@ovens, @bench)
 
 pub Kitchen is Json
 
@@ -21,9 +26,7 @@ pub fn Kitchen.new(take lesson: Lesson, models: [Model]) -> Kitchen {
   Kitchen { lesson, ovens: models.map(model => Oven(model)), bench: [] }
 }
 
-pub spec fn Kitchen.copies(self, tray: Tray) -> Int {
-  @bench.count(other => other == tray) + @ovens.sum(oven => oven.copies(tray))
-}
+pub spec fn Kitchen.copies(self, tray: Tray) -> Int { census.copies(@ovens, @bench, tray) }
 
 // No tray has been lost, doubled or changed.
 pub spec fn Kitchen.has_same_trays_as(self, before: Kitchen) -> Bool {
@@ -36,12 +39,36 @@ pub fn Kitchen.trays(self) -> List<Tray> {
   @ovens.flat_map(oven => oven.trays()) + @bench
 }
 
-pub fn Kitchen.find(self, id: Int) -> Tray? { @trays().first_where(tray => tray.id == id) }
+pub fn Kitchen.find(self, id: Int) -> Tray? {
+  claim every tray: Tray { (result == tray) == (tray.id == id and @copies(tray) > 0) }
 
-pub fn Kitchen.unused_id(self) -> Int { (@trays().map(tray => tray.id).max() else 0) + 1 }
+  @trays().first_where(tray => tray.id == id)
+}
+
+pub fn Kitchen.unused_id(self) -> Int {
+  // So a new tray never takes the place of another.
+  claim every tray: Tray {
+    if @copies(tray) > 0 { tray.id != result }
+  }
+
+  (@trays().map(tray => tray.id).max() else 0) + 1
+}
 
 // A tray's oven, its round, and its position in that round's load.
 fn Kitchen.address_of(self, id: Int) -> (Size, Size, Size)? {
+  claim if result is some((oven, round, position)) {
+    oven < @ovens.size
+      and round < @ovens[oven].rounds.size
+      and position < @ovens[oven].rounds[round].load.size
+      and @ovens[oven].rounds[round].load[position].tray.id == id
+  } else {
+    every oven in @ovens {
+      every round in oven.rounds {
+        every shelved in round.load { shelved.tray.id != id }
+      }
+    }
+  }
+
   for oven_number, oven in @ovens {
     for round_number, round in oven.rounds {
       if round.load.find_where(shelved => shelved.tray.id == id) is some(position) {
@@ -64,6 +91,10 @@ pub fn Kitchen.spot_of(self, id: Int) -> Spot? {
 // Takes a tray out of the plan, from wherever it is.
 pub fn Kitchen.lift(edit self, id: Int) -> ignorable Tray? {
   claim if result is some(tray) { tray.id == id }
+  claim every other: Tray {
+    if other.id == id { @copies(other) == 0 }
+  }
+
   claim every other: Tray {
     @copies(other) == (old self).copies(other) - Int(result == other)
   }
@@ -108,6 +139,11 @@ pub fn Kitchen.send_to_bench(edit self, id: Int) {
 // Adds a tray, or replaces the one that has its id. If it no longer suits the place that it had, it
 // goes to the bench, and the result says why.
 pub fn Kitchen.save(edit self, tray: Tray) -> ignorable Refusal? {
+  claim every other: Tray {
+    @copies(other)
+      == if other.id == tray.id { Int(other == tray) } else { (old self).copies(other) }
+  }
+
   home = @spot_of(tray.id)
   @lift(tray.id)
   @bench.push(tray)

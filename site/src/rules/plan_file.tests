@@ -15,6 +15,7 @@ test "a plan that was edited to break a rule isn't read" {
     (`"has_steam":true`, `"has_steam":false`),
     (`"closed_minutes":0`, `"closed_minutes":21`),
     (`"id":3`, `"id":1`),
+    (`"id":2`, `"id":1`),
     (`"id":3`, `"id":9223372036854775807`),
   )
   text = json.encode(small_plan())
