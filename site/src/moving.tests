@@ -1,6 +1,8 @@
 // Picking trays up and putting them down.
 import test_tabs { css, open_tab }
-import ./steps { in_round, on_bench, pick_up, warning_texts }
+import ./rules/oven { Model }
+import ./rules/samples { a_kitchen, a_tray, deck }
+import ./steps { in_round, on_bench, open_with, pick_up, warning_texts }
 
 with test_tabs
 
@@ -15,6 +17,19 @@ test "a tray goes from the bench to a shelf, and back" {
   pick_up(tab, "Oskar")
   tab.click("Back to the bench")
   expect on_bench(tab) == ["Oskar", "Noor", "Priya"]
+}
+
+test "every shelf of the tallest oven takes a tray, and shows it there" {
+  var tall = a_kitchen([[a_tray(1)]], bench: List.filled_by(7, i => a_tray(i + 2)))
+  tall.refit_oven(0, Model { ..deck, shelves: 8 })
+  tab = open_with(tall)
+  for shelf in reverse 2..=8 {
+    pick_up(tab, "Student {shelf}")
+    tab.click("Deck, round 1, shelf {shelf}")
+    expect tab.texts(css(".cavity > li:nth-child({shelf}) .who strong")) == ["Student {shelf}"]
+  }
+
+  expect in_round(tab, "Deck", 1).size == 8 and on_bench(tab).is_empty()
 }
 
 test "every free place says what would come of it" {

@@ -1,5 +1,13 @@
 // Steps and questions that the page's tests share.
-import test_tabs { BrowserTab, css }
+import json
+import test_tabs { BrowserTab, css, open_tab }
+import ./rules/kitchen { Kitchen }
+
+pub fn open_with(plan: Kitchen) -> BrowserTab {
+  tab = open_tab("/")
+  tab.store(:local, "kitchen", json.encode(plan))
+  tab
+}
 
 pub fn pick_up(tab: BrowserTab, student: Str) { tab.click(css(".tray strong", text: student)) }
 

@@ -2,9 +2,11 @@
 import json { Json }
 import ./census
 import ./clock { Time }
-import ./oven { Model, Oven, Slot }
-import ./round { Loading, Refusal }
+import ./oven { Model, Oven, Slot, with_tray }
+import ./round { Loading, Refusal, Shelved }
 import ./tray { Tray }
+
+part proofs/kitchen
 
 pub data Lesson { title: Text, opens: Time, closes: Time } where opens < closes
 
@@ -88,6 +90,12 @@ pub fn Kitchen.spot_of(self, id: Int) -> Spot? {
   Spot { oven, slot: Slot { round, shelf: load[position].shelf, is_new_round: load.size == 1 } }
 }
 
+spec fn without_tray(loads: [[Shelved]], id: Int) -> [[Shelved]] {
+  loads.map(load => load.filter(shelved => shelved.tray.id != id))
+}
+
+spec fn in_use(loads: [[Shelved]]) -> [[Shelved]] { loads.filter(load => load.size > 0) }
+
 // Takes a tray out of the plan, from wherever it is.
 pub fn Kitchen.lift(edit self, id: Int) -> ignorable Tray? {
   claim if result is some(tray) { tray.id == id }
@@ -97,6 +105,14 @@ pub fn Kitchen.lift(edit self, id: Int) -> ignorable Tray? {
 
   claim every other: Tray {
     @copies(other) == (old self).copies(other) - Int(result == other)
+  }
+
+  claim @ovens.size == old @ovens.size
+  claim every number, oven in old @ovens {
+    @ovens[number].model == oven.model
+      and @ovens[number].loads() == in_use(without_tray(oven.loads(), id))
+  } by {
+    leaves(old self, id, number)
   }
 
   if @bench.find_where(tray => tray.id == id) is some(position) { return @bench.remove(position) }
@@ -117,21 +133,59 @@ fn Spot.after_lifting_from(self, from: Spot) -> Spot {
   Spot { ..self, slot: Slot { ..@slot, round: @slot.round - 1 } }
 }
 
+// Whether the rules allow this move, put as plainly as possible. A tray is never in its own way.
+spec fn Kitchen.allows(self, tray: Tray, spot: Spot) -> Bool {
+  oven = @ovens.get(spot.oven) else return false
+  slot = spot.slot
+  fits = slot.shelf < oven.model.shelves and (oven.model.has_steam or tray.needs.steam != :needed)
+  if slot.is_new_round { return fits and slot.round <= oven.rounds.size }
+  fits and slot.round < oven.rounds.size and every other in oven.rounds[slot.round].load {
+    other.tray.id == tray.id or (other.shelf != slot.shelf and tray.can_share_with(other.tray))
+  }
+}
+
 // Moves a tray to a spot, which is numbered as the plan is before the move.
 pub fn Kitchen.place(edit self, id: Int, spot: Spot) {
+  claim if succeeds {
+    any tray: Tray { tray.id == id and (old self).copies(tray) > 0 }
+  }
+
+  // Every move that the rules allow is made, and no other.
+  claim every tray: Tray {
+    if tray.id == id and (old self).copies(tray) > 0 { succeeds == (old self).allows(tray, spot) }
+  }
+
   claim if fails { identical(self, old self) }
   claim every tray: Tray { @copies(tray) == (old self).copies(tray) }
+
+  // The tray leaves its place and takes the one it was sent to, and any round that's left empty
+  // goes. Nothing else moves.
+  claim @ovens.size == old @ovens.size
+  claim every tray: Tray {
+    if succeeds and tray.id == id and (old self).copies(tray) > 0 {
+      every number, oven in old @ovens {
+        others = without_tray(oven.loads(), id)
+        @ovens[number].loads()
+          == in_use(if number == spot.oven { with_tray(others, tray, spot.slot) } else { others })
+      }
+    }
+  }
 
   target = if @spot_of(id) is some(from) { spot.after_lifting_from(from) } else { spot }
   var moved = copy self
   tray = moved.lift(id) else fail Refusal.no_such_place
   if target.oven >= moved.ovens.size { fail Refusal.no_such_place }
+  proof allowed_alike(self, moved.ovens[target.oven], tray, spot, target)
   moved.ovens[target.oven].put(tray, target.slot)
+  proof lands(self, tray, spot, target)
   self = moved
 }
 
 pub fn Kitchen.send_to_bench(edit self, id: Int) {
   claim every tray: Tray { @copies(tray) == (old self).copies(tray) }
+  claim every tray: Tray {
+    if tray.id == id and @copies(tray) > 0 { @bench.has(tray) }
+  }
 
   if @lift(id) is some(tray) { @bench.push(tray) }
 }

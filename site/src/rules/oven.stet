@@ -29,6 +29,20 @@ pub fn Oven.new(take model: Model) -> Oven { Oven { model, rounds: [] } }
 
 pub spec fn Oven.copies(self, tray: Tray) -> Int { @rounds.sum(round => round.copies(tray)) }
 
+// What's in each round.
+pub spec fn Oven.loads(self) -> [[Shelved]] { @rounds.map(round => round.load[..]) }
+
+// The rounds with one more tray, in this slot.
+pub spec fn with_tray(loads: [[Shelved]], tray: Tray, slot: Slot) -> [[Shelved]] {
+  shelved = Shelved { shelf: slot.shelf, tray }
+  if slot.round > loads.size { return loads }
+  if slot.is_new_round or slot.round == loads.size {
+    return loads[..slot.round] + [[shelved]] + loads[slot.round..]
+  }
+
+  loads.with_item_at(slot.round, loads[slot.round] + [shelved])
+}
+
 pub fn Oven.trays(self) -> List<Tray> {
   claim every tray: Tray { result.count(other => other == tray) == @copies(tray) }
 
@@ -47,6 +61,10 @@ pub spec fn Oven.allows(self, tray: Tray, slot: Slot) -> Bool {
 pub fn Oven.put(edit self, tray: Tray, slot: Slot) {
   claim succeeds == (old self).allows(tray, slot)
   claim if fails { identical(self, old self) }
+  claim if succeeds {
+    @model == old @model and @loads() == with_tray((old self).loads(), tray, slot)
+  }
+
   claim if succeeds {
     @rounds[slot.round].load.has(Shelved { shelf: slot.shelf, tray })
   }
@@ -74,6 +92,14 @@ pub fn Oven.put(edit self, tray: Tray, slot: Slot) {
 pub fn Oven.take_out(edit self, round: Size, position: Size) -> Tray {
   require round < @rounds.size and position < @rounds[round].load.size
   claim result == (old self).rounds[round].load[position].tray
+  claim @model == old @model
+  claim @loads()
+    == if (old self).rounds[round].load.size == 1 {
+      (old self).loads().without(round)
+    } else {
+      (old self).loads().with_item_at(round, (old self).rounds[round].load.without(position))
+    }
+
   claim every other: Tray {
     @copies(other) == (old self).copies(other) - Int(other == result)
   }
@@ -88,16 +114,42 @@ pub fn Oven.set_loading(edit self, round: Size, loading: Loading) {
   if round < @rounds.size { @rounds[round].loading = loading }
 }
 
+spec fn has_if_free(slots: [Slot], round: Round, number: Int, shelf: Int) -> Bool {
+  round.load.any(shelved => shelved.shelf == shelf)
+    or slots.any(slot => slot.round == number and slot.shelf == shelf and not slot.is_new_round)
+}
+
+spec fn has_free_shelves(slots: [Slot], rounds: [Round], shelves: Int) -> Bool {
+  every number, round in rounds {
+    every shelf in 0..shelves { has_if_free(slots, round, number, shelf) }
+  }
+}
+
 // Every shelf that has nothing on it, and then a new round in each gap.
 pub fn Oven.free_slots(self) -> List<Slot> {
+  // So a drag, the automatic placing and the remedies are offered every place that the rules allow.
+  claim every tray: Tray, slot: Slot {
+    if @allows(tray, slot) and (slot.shelf == 0 or not slot.is_new_round) { result.has(slot) }
+  }
+
   var slots = List<Slot>()
   for number, round in @rounds {
+    invariant has_free_shelves(slots, @rounds[..number], @model.shelves)
+
     for shelf in 0..@model.shelves {
+      invariant has_free_shelves(slots, @rounds[..number], @model.shelves)
+      invariant every above in 0..shelf { has_if_free(slots, round, number, above) }
+
       if round.on_shelf(shelf) is none { slots.push(Slot { round: number, shelf }) }
     }
   }
 
-  for number in 0..=@rounds.size {
+  for number in 0..@rounds.size + 1 {
+    invariant has_free_shelves(slots, @rounds, @model.shelves)
+    invariant every gap in 0..number {
+      slots.has(Slot { round: gap, shelf: 0, is_new_round: true })
+    }
+
     slots.push(Slot { round: number, shelf: 0, is_new_round: true })
   }
 

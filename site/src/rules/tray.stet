@@ -70,6 +70,14 @@ pub table steam_agrees(one: Steam, other: Steam) -> Bool {
 }
 
 pub fn Tray.can_share_with(self, other: Tray) -> Bool {
+  // The claims about rounds, ovens and moves all rest on this, so here is the rule with no helpers.
+  claim result
+    == (@needs.coolest <= other.needs.hottest
+      and other.needs.coolest <= @needs.hottest
+      and (@needs.steam == other.needs.steam
+        or @needs.steam == :either
+        or other.needs.steam == :either))
+
   @needs.overlaps(other.needs) and steam_agrees(@needs.steam, other.needs.steam)
 }
 
