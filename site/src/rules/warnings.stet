@@ -52,14 +52,17 @@ spec fn warns_of_door(warnings: [Warning], opener: Bake, bake: Bake) -> Bool {
     and (if shut < opener.comes_out < until { warnings.has(:door(opener, :removal, bake)) })
 }
 
-spec fn is_real(warning: Warning) -> Bool {
+spec fn is_real(warning: Warning, bakes: [Bake], lesson: Lesson) -> Bool {
   match warning {
     :door(opener, opening, bake) => {
       time = if opening == :loading { opener.goes_in } else { opener.comes_out }
-      0 < time - bake.goes_in < bake.tray.needs.closed_minutes
+      bakes.has(opener)
+        and bakes.has(bake)
+        and 0 < time - bake.goes_in < bake.tray.needs.closed_minutes
     }
-    :left_too_long(bake) => bake.goes_in > bake.tray.ready.until
-    :after_closing(_) | :before_opening(_) => true
+    :left_too_long(bake) => bakes.has(bake) and bake.goes_in > bake.tray.ready.until
+    :after_closing(bake) => bakes.has(bake) and bake.comes_out > lesson.closes
+    :before_opening(_) => false
   }
 }
 
@@ -67,7 +70,8 @@ spec fn is_real(warning: Warning) -> Bool {
 fn about(bake: Bake, bakes: [Bake], lesson: Lesson) -> List<Warning> {
   claim every opener in bakes { warns_of_door(result, opener, bake) }
   claim if bake.goes_in > bake.tray.ready.until { result.has(:left_too_long(bake)) }
-  claim result.all(is_real)
+  claim if bake.comes_out > lesson.closes { result.has(:after_closing(bake)) }
+  claim if bakes.has(bake) { result.all(warning => is_real(warning, bakes, lesson)) }
 
   var found = List<Warning>()
   for opener in bakes {
@@ -85,6 +89,8 @@ pub fn bakes_in(firings: [Firing]) -> List<Bake> {
     every bake in firing.bakes { result.has(bake) }
   }
 
+  claim every bake in result { firings.any(firing => firing.bakes.has(bake)) }
+
   firings.flat_map(firing => firing.bakes)
 }
 
@@ -99,7 +105,11 @@ pub fn in_oven(oven: Oven, lesson: Lesson) -> List<Warning> {
     bake.goes_in <= bake.tray.ready.until or result.has(:left_too_long(bake))
   }
 
-  claim result.all(is_real)
+  claim every bake in all {
+    bake.comes_out <= lesson.closes or result.has(:after_closing(bake))
+  }
+
+  claim result.all(warning => is_real(warning, all, lesson))
 
   bakes = bakes_in(timetable.firings(oven, lesson.opens))
   bakes.flat_map(bake => about(bake, bakes, lesson))
@@ -108,9 +118,30 @@ pub fn in_oven(oven: Oven, lesson: Lesson) -> List<Warning> {
 // A dough that's begun on an earlier day is taken to be meant, as for a night in the fridge.
 fn starts_too_early(tray: Tray, lesson: Lesson) -> Bool { 0 <= tray.starts_at() < lesson.opens }
 
+// The steps don't fit between the lesson's start and the dough's time, but do fit into that day.
+spec fn needs_longer(tray: Tray, lesson: Lesson) -> Bool {
+  minutes = tray.steps.sum(step => Int(step.minutes))
+  tray.ready.from - lesson.opens < minutes <= tray.ready.from
+}
+
 pub fn in_kitchen(kitchen: Kitchen) -> List<Warning> {
   claim every oven in kitchen.ovens {
     every warning in in_oven(oven, kitchen.lesson) { result.has(warning) }
+  }
+
+  claim every tray: Tray {
+    if kitchen.copies(tray) > 0 and needs_longer(tray, kitchen.lesson) {
+      result.has(:before_opening(tray))
+    }
+  }
+
+  // There are no false alarms.
+  claim every warning in result {
+    if warning is :before_opening(tray) {
+      kitchen.copies(tray) > 0 and needs_longer(tray, kitchen.lesson)
+    } else {
+      any oven in kitchen.ovens { in_oven(oven, kitchen.lesson).has(warning) }
+    }
   }
 
   early = kitchen.trays().filter(tray => starts_too_early(tray, kitchen.lesson))
