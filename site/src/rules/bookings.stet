@@ -1,16 +1,61 @@
 // The timetable from each tray's point of view.
 import ./kitchen { Kitchen }
-import ./timetable { Bake }
+import ./oven { Oven }
+import ./timetable { Bake, Firing }
 
 pub data Booking { oven: Text, round: Size, celsius: Int, has_steam: Bool, bake: Bake }
 
+spec fn has_bake(
+  all: Map<Int, Booking>,
+  oven: Oven,
+  round: Int,
+  firing: Firing,
+  bake: Bake,
+) -> Bool {
+  all.get(bake.tray.id) is some(booking)
+    and booking.oven == oven.model.name
+    and booking.round == round
+    and booking.celsius == firing.celsius
+    and booking.has_steam == firing.has_steam
+    and booking.bake == bake
+}
+
+spec fn has_oven(all: Map<Int, Booking>, oven: Oven, firings: [Firing]) -> Bool {
+  every round, firing in firings {
+    every bake in firing.bakes { has_bake(all, oven, round, firing, bake) }
+  }
+}
+
+spec fn has_ovens(all: Map<Int, Booking>, kitchen: Kitchen, count: Size) -> Bool {
+  every number, oven in kitchen.ovens {
+    number >= count or has_oven(all, oven, timetable.firings(oven, kitchen.lesson.opens))
+  }
+}
+
 // The booking of each tray that's in an oven, by the tray's id.
 pub fn by_tray(kitchen: Kitchen) -> Map<Int, Booking> {
+  claim every oven in kitchen.ovens {
+    has_oven(result, oven, timetable.firings(oven, kitchen.lesson.opens))
+  }
+
+  claim every tray in kitchen.bench { not result.has(tray.id) }
+
   var all = Map<Int, Booking>()
-  for oven in kitchen.ovens {
-    for round, firing in timetable.firings(oven, kitchen.lesson.opens) {
+  for number, oven in kitchen.ovens {
+    invariant has_ovens(all, kitchen, number)
+
+    firings = timetable.firings(oven, kitchen.lesson.opens)
+    for round, firing in firings {
+      invariant has_ovens(all, kitchen, number) and has_oven(all, oven, firings[..round])
+
       (celsius, has_steam) = (firing.celsius, firing.has_steam)
-      for bake in firing.bakes {
+      for position, bake in firing.bakes {
+        invariant has_ovens(all, kitchen, number) and has_oven(all, oven, firings[..round])
+        invariant every earlier in firing.bakes[..position] {
+          has_bake(all, oven, round, firing, earlier)
+        }
+
+        prove bake.tray == kitchen.ovens[number].rounds[round].load[position].tray
         all[bake.tray.id] = Booking { oven: oven.model.name, round, celsius, has_steam, bake }
       }
     }
