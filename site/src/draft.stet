@@ -87,8 +87,15 @@ fn TrayDraft.window(self) -> Window {
   Window { from, until: from + keeps }
 }
 
+spec fn TrayDraft.typed_minutes(self) -> Int { @steps.sum(step => step.minutes else 0) }
+
 // A step that's half filled in is refused, since leaving it out would make the student start late.
 fn TrayDraft.checked_steps(self) -> List<Step> {
+  claim if succeeds { result.sum(step => Int(step.minutes)) == @typed_minutes() }
+  claim if succeeds {
+    every step in @steps { step.name.is_blank() or step.minutes is not none }
+  }
+
   begun = @steps.filter(step => not step.name.is_blank() or step.minutes is not none)
   begun.map(step => {
     name = filled(step.name, "step-{step.id}", "Give each step a name.")
@@ -100,6 +107,24 @@ fn TrayDraft.checked_steps(self) -> List<Step> {
 
 // Fails with the first problem, in the order of the form's fields.
 pub fn TrayDraft.tray(self, id: Int) -> Tray {
+  // Every minute that's typed for a step counts toward the start, and the figures are as typed.
+  claim if succeeds {
+    result.steps.sum(step => Int(step.minutes)) == @typed_minutes()
+  }
+
+  claim if succeeds {
+    (needs, ready) = (result.needs, result.ready)
+    result.id == id
+      and @coolest == Int(needs.coolest)
+      and @hottest == Int(needs.hottest)
+      and @steam == needs.steam
+      and @minutes == Int(needs.minutes)
+      and @closed_minutes == Int(needs.closed_minutes)
+      and @keeps == ready.until - ready.from
+      and @ready_at is some(entered)
+      and ready.from == entered.hour * 60 + entered.minute
+  }
+
   student = filled(@student, "student", "Say whose tray this is.")
   pastry = filled(@pastry, "pastry", "Say what’s on the tray.")
   needs = @needs()
@@ -109,6 +134,10 @@ pub fn TrayDraft.tray(self, id: Int) -> Tray {
 
 // When the student would start, once enough has been filled in to tell.
 pub fn TrayDraft.starts_at(self) -> Int? {
+  claim if result is some(starts) {
+    @ready_at is some(entered) and starts + @typed_minutes() == entered.hour * 60 + entered.minute
+  }
+
   steps = @checked_steps() catch _ { return none }
   minutes_of(try @ready_at) - steps.sum(step => Int(step.minutes))
 }

@@ -6,6 +6,13 @@ test "a tray that's opened and saved is unchanged" {
   expect TrayDraft.of(saved).starts_at() == saved.starts_at()
 }
 
+test "any tray comes back from its form, with every step in order" (any_tray: Tray) {
+  steps = List.filled_by(any_tray.steps.size, i => Step { ..any_tray.steps[i], name: "Step {i}" })
+  saved = Tray { ..any_tray, student: "Ada", pastry: "buns", steps }
+  expect TrayDraft.of(saved).tray(saved.id) == saved
+  expect TrayDraft.of(saved).starts_at() == saved.starts_at()
+}
+
 test "each mistake names its field" {
   (wrong, field) = each(
     (TrayDraft { ..brioche(), student: "  " }, "student"),
