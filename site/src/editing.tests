@@ -146,3 +146,17 @@ test "a form that's left open never overwrites another tab's new tray" {
   slow.click("Save")
   expect on_bench(slow) == ["Oskar", "Noor", "Priya", "Quinn"]
 }
+
+test "a tray that another tab has deleted is added again, and the next one doesn't overwrite it" {
+  (slow, quick) = (open_tab("/"), open_tab("/"))
+  for tab in [slow, quick] {
+    pick_up(tab, "Priya")
+    tab.click("Edit")
+  }
+
+  quick.click("Delete")
+  slow.click("Save and add another")
+  slow.type("Student", "Quinn")
+  slow.click("Save")
+  expect on_bench(slow) == ["Oskar", "Noor", "Priya", "Quinn"]
+}

@@ -53,7 +53,12 @@ pub fn Kitchen.unused_id(self) -> Int {
     if @copies(tray) > 0 { tray.id != result }
   }
 
-  (@trays().map(tray => tray.id).max() else 0) + 1
+  // A saved plan can't be read unless its ids fit in a u32, so past that they start again from 0.
+  ids = @trays().map(tray => tray.id)
+  var id = (ids.max() else 0) + 1
+  if u32.of(id) is none { id = 0 }
+  while ids.has(id) { id += 1 }
+  id
 }
 
 // A tray's oven, its round, and its position in that round's load.

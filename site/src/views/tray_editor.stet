@@ -62,7 +62,7 @@ fn save() -> Bool {
 // Several students often make the same thing, so all but the name is kept.
 fn save_and_go_on() {
   if not save() { return }
-  @form.student = ""
+  (@original, @form.student) = (none, "")
   Window.focus("student")
 }
 
