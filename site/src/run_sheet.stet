@@ -22,7 +22,17 @@ fn setting(firing: Firing, is_first: Bool) -> Text {
   "{start} to {firing.celsius}°C, {if firing.has_steam { "with steam" } else { "no steam" }}"
 }
 
+spec fn is_about(warning: Warning, bake: Bake, opening: Opening) -> Bool {
+  match warning {
+    :door(opener, when, _) => opener == bake and when == opening
+    :left_too_long(late) => late == bake and opening == :loading
+    else => false
+  }
+}
+
 fn caution(found: [Warning], bake: Bake, opening: Opening) -> Text {
+  claim result.is_empty() == not found.any(warning => is_about(warning, bake, opening))
+
   notes = found.filter_map(warning => match warning {
     :door(opener, when, disturbed) if opener == bake and when == opening => {
       some("Too soon for {disturbed.tray.title()}.")
@@ -43,24 +53,51 @@ fn task(bake: Bake, opening: Opening) -> Text {
   "{loading}, door shut until {clock.text(warnings.closed_until(bake))}"
 }
 
+// The job is this loading or removal, at its time, with a caution just if there's a warning of it.
+spec fn is_job(job: Job, oven: Str, found: [Warning], bake: Bake, opening: Opening) -> Bool {
+  job.oven == oven
+    and job.time == (if opening == :loading { bake.goes_in } else { bake.comes_out })
+    and job.task == task(bake, opening)
+    and job.caution.is_empty() == not found.any(warning => is_about(warning, bake, opening))
+}
+
+fn door_job(oven: Str, found: [Warning], bake: Bake, opening: Opening) -> Job {
+  claim is_job(result, oven, found, bake, opening)
+
+  time = warnings.opening_time(bake, opening)
+  Job { time, oven, task: task(bake, opening), caution: caution(found, bake, opening) }
+}
+
+spec fn has_job(sheet: [Job], oven: Oven, found: [Warning], bake: Bake, opening: Opening) -> Bool {
+  sheet.any(job => is_job(job, oven.model.name, found, bake, opening))
+}
+
+spec fn has_jobs(sheet: [Job], oven: Oven, found: [Warning], firings: [Firing]) -> Bool {
+  every firing in firings {
+    every bake in firing.bakes {
+      has_job(sheet, oven, found, bake, :loading) and has_job(sheet, oven, found, bake, :removal)
+    }
+  }
+}
+
 fn jobs_at(oven: Oven, lesson: Lesson) -> List<Job> {
+  claim has_jobs(
+    result,
+    oven,
+    warnings.in_oven(oven, lesson),
+    timetable.firings(oven, lesson.opens),
+  )
+
   found = warnings.in_oven(oven, lesson)
   name = oven.model.name
   firings = timetable.firings(oven, lesson.opens)
   var jobs = List<Job>()
   for round, firing in firings {
+    invariant has_jobs(jobs, oven, found, firings[..round])
+
     jobs.push(Job { time: firing.changeover.starts, oven: name, task: setting(firing, round == 0) })
-    for opening in Opening.all {
-      for bake in firing.bakes {
-        time = warnings.opening_time(bake, opening)
-        jobs.push(Job {
-          time,
-          oven: name,
-          task: task(bake, opening),
-          caution: caution(found, bake, opening),
-        })
-      }
-    }
+    jobs.append(firing.bakes.map(bake => door_job(name, found, bake, :loading)))
+    jobs.append(firing.bakes.map(bake => door_job(name, found, bake, :removal)))
   }
 
   if firings.last() is some(last) {
@@ -72,6 +109,34 @@ fn jobs_at(oven: Oven, lesson: Lesson) -> List<Job> {
 
 // The sort is stable, so within a minute an oven is emptied, then set, and then filled again.
 pub fn jobs(plan: Kitchen) -> List<Job> {
+  claim every oven in plan.ovens {
+    has_jobs(
+      result,
+      oven,
+      warnings.in_oven(oven, plan.lesson),
+      timetable.firings(oven, plan.lesson.opens),
+    )
+  }
+
+  claim every i in 1..result.size { result[i - 1].time <= result[i].time }
+
   in_order = plan.ovens.flat_map(oven => jobs_at(oven, plan.lesson)).sorted_by(job => job.time)
-  List.filled_by(in_order.size, number => Job { ..in_order[number], number })
+  sheet = List.filled_by(in_order.size, number => Job { ..in_order[number], number })
+  prove every oven in plan.ovens {
+    has_jobs(
+      in_order,
+      oven,
+      warnings.in_oven(oven, plan.lesson),
+      timetable.firings(oven, plan.lesson.opens),
+    )
+  }
+
+  prove every i, job in in_order {
+    sheet[i].time == job.time
+      and sheet[i].oven == job.oven
+      and sheet[i].task == job.task
+      and sheet[i].caution == job.caution
+  }
+
+  sheet
 }

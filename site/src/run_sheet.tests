@@ -34,6 +34,22 @@ test "steam is vented before a dry tray, which here makes it late" {
   ]
 }
 
+test "a loading is cautioned for each tray that it disturbs, or for being late" {
+  shut_in = [
+    a_tray(1, closed: 15),
+    a_tray(2, closed: 15, keeps: 0),
+    a_tray(3, ready: 605, keeps: 0),
+  ]
+  var plan = a_kitchen([shut_in])
+  plan.set_loading(0, 0, :as_ready)
+  plan.lesson = Lesson { ..plan.lesson, opens: 585 }
+  expect lines(plan, "Deck")[1..4] == [
+    "10:02 Put Student 1’s buns on shelf 1, door shut until 10:17.",
+    "10:02 Put Student 2’s buns on shelf 2, door shut until 10:17. 2 min late.",
+    "10:05 Put Student 3’s buns on shelf 3. Too soon for Student 1’s buns. Too soon for Student 2’s buns.",
+  ]
+}
+
 test "the page lists all three ovens' jobs by time" with test_tabs {
   tab = open_tab("/")
   tab.click("Run sheet")

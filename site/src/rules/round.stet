@@ -85,6 +85,13 @@ pub fn Round.celsius(self) -> Celsius {
     shelved.tray.needs.coolest <= result <= shelved.tray.needs.hottest
   }
 
+  spec range = @shared_range()
+  claim every mark in range.0..=range.1 {
+    if mark % 5 == 0 { result % 5 == 0 }
+  }
+
+  claim (2 * result - range.0 - range.1).abs() <= if result % 5 == 0 { 5 } else { 1 }
+
   (coolest, hottest) = @shared_range()
   middle = (coolest + hottest) / 2
   mark = (middle + dial_step / 2) / dial_step * dial_step
