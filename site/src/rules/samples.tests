@@ -1,4 +1,5 @@
 // Short ways for tests to make trays, ovens and kitchens.
+import random
 import ./kitchen { Kitchen, Lesson, Spot }
 import ./oven { Model, Oven, Slot }
 import ./tray { Needs, Steam, Step, Tray, Window }
@@ -57,5 +58,50 @@ pub fn a_kitchen(rounds: [List<Tray>], bench: [Tray] = []) -> Kitchen {
   }
 
   for tray in bench { kitchen.save(tray) }
+  kitchen
+}
+
+fn a_random_tray(id: Int, students: Int, edit rng: random.Rng) -> Tray {
+  (coolest, minutes) = (170 + rng.below(40), 1 + rng.below(40))
+  tray = a_tray(
+    id,
+    coolest: coolest,
+    hottest: coolest + rng.below(80),
+    steam: [Steam.needed, :dry, :either, :either][rng.below(4)],
+    minutes: minutes,
+    closed: rng.below(3) * minutes / 2,
+    ready: 540 + id * 5 + rng.below(20),
+    keeps: rng.below(60),
+  )
+  steps = List.filled_by(rng.below(10), i => Step { name: "Step {i + 1}", minutes: rng.below(60) })
+  student = "{["Student", "student"][rng.below(2)]} {rng.below(students)}"
+  Tray { ..tray, student, pastry: "bake {id}", steps }
+}
+
+// A class that's been planned carelessly, in ovens of 8, 5, 2 and 1 shelves. Students have three
+// trays on average, and the lesson is too short, so there are warnings of every kind.
+pub fn a_crowd(seed: Int, trays: Int) -> Kitchen {
+  var rng = random.new(seed)
+  var kitchen = Kitchen(Lesson { title: "Crowd", opens: 480, closes: 840 }, [
+    Model { ..deck, shelves: 8 },
+    Model { name: "Rack", shelves: 5, has_steam: true, heats: 3, cools: 2 },
+    Model { name: "Fan", shelves: 2, has_steam: false, heats: 60, cools: 60 },
+    Model { name: "Mini", shelves: 1, has_steam: true, heats: 1, cools: 1 },
+  ])
+  for id in 1..=trays {
+    kitchen.save(a_random_tray(id, trays / 3 + 1, edit rng))
+    if rng.below(8) == 0 { continue }
+
+    // It joins the oven's last round if it can, and else starts one.
+    oven = [0, 0, 0, 0, 1, 1, 2, 3][rng.below(8)]
+    last = kitchen.ovens[oven].rounds.size - 1
+    for slot in kitchen.ovens[oven].free_slots() {
+      if slot.round < last + Int(slot.is_new_round) { continue }
+      kitchen.place(id, Spot { oven, slot }) catch _ { continue }
+      kitchen.set_loading(oven, slot.round, if rng.below(4) == 0 { :together } else { :as_ready })
+      break
+    }
+  }
+
   kitchen
 }

@@ -1,0 +1,151 @@
+// Reads whole screens back for a class that's far larger and more troubled than the example. What
+// they should say is worked out here from the proved timetable, and not by the page's own lists.
+import test_tabs { css }
+import ./example
+import ./recipes { Recipe }
+import ./rules/clock { length, span, text }
+import ./rules/kitchen { Kitchen }
+import ./rules/oven { Oven }
+import ./rules/samples { a_crowd }
+import ./rules/timetable { Bake }
+import ./rules/tray { Tray }
+import ./steps { open_with, warning_texts }
+
+with test_tabs
+
+// That's more than the table of trays has on a page.
+const class_size = 60
+
+fn crowd() -> Kitchen { a_crowd(23, class_size) }
+
+fn title(tray: Tray) -> Text { "{tray.student}’s {tray.pastry}" }
+
+fn start(tray: Tray) -> Int { tray.ready.from - tray.steps.sum(step => Int(step.minutes)) }
+
+fn shut_until(bake: Bake) -> Int { bake.goes_in + bake.tray.needs.closed_minutes }
+
+fn bakes(plan: Kitchen, oven: Oven) -> List<Bake> {
+  timetable.firings(oven, plan.lesson.opens).flat_map(firing => firing.bakes)
+}
+
+fn shut_in(all: [Bake], time: Int) -> List<Bake> {
+  all.filter(bake => bake.goes_in < time < shut_until(bake))
+}
+
+// A warning's sentence, and the trays that it's about.
+data Trouble { sentence: Text, ids: List<Int> }
+
+fn troubles_of(bake: Bake, all: [Bake], closes: Int) -> List<Trouble> {
+  (tray, name) = (bake.tray, title(bake.tray))
+  var found = List<Trouble>()
+  for (time, errand) in [(bake.goes_in, "put in"), (bake.comes_out, "take out")] {
+    for other in shut_in(all, time) {
+      sentence = "The door opens at {text(time)} to {errand} {name}, but has to stay shut until "
+        + "{text(shut_until(other))} for {title(other.tray)}."
+      found.push(Trouble { sentence, ids: [tray.id, other.tray.id] })
+    }
+  }
+
+  if bake.goes_in > tray.ready.until {
+    sentence =
+      "{name} would go in at {text(bake.goes_in)}, {length(bake.goes_in - tray.ready.until)} "
+        + "after the dough’s window ends at {text(tray.ready.until)}."
+    found.push(Trouble { sentence, ids: [tray.id] })
+  }
+
+  if bake.comes_out > closes {
+    sentence =
+      "{name} would come out at {text(bake.comes_out)}, and the lesson ends at {text(closes)}."
+    found.push(Trouble { sentence, ids: [tray.id] })
+  }
+
+  found
+}
+
+fn troubles(plan: Kitchen) -> List<Trouble> {
+  (opens, closes) = (plan.lesson.opens, plan.lesson.closes)
+  in_ovens = plan.ovens.flat_map(oven => {
+    all = bakes(plan, oven)
+    all.flat_map(bake => troubles_of(bake, all, closes))
+  })
+
+  in_ovens + plan.trays().filter(tray => 0 <= start(tray) < opens).map(tray => Trouble {
+    sentence: "{title(tray)} would have to be begun at {text(start(tray))}, and the lesson starts at {text(opens)}.",
+    ids: [tray.id],
+  })
+}
+
+test "the crowd has what the example lacks" {
+  plan = crowd()
+  for kind in ["to put in", "to take out", "window ends", "lesson ends", "lesson starts"] {
+    expect troubles(plan).count(trouble => trouble.sentence.contains(kind)) > 5
+  }
+
+  expect plan.ovens.all(oven => not oven.rounds.is_empty()) and plan.bench.size > 5
+  expect plan.ovens[0].rounds.any(round => round.load.size == 8)
+  expect plan.ovens.any(oven => timetable.firings(oven, 480).any(firing => firing.changeover.vents))
+  expect plan.trays()
+    .group_by(tray => tray.student.lower_ascii())
+    .any((_, theirs) => theirs.size > 4)
+}
+
+test "every warning is listed and counted, and flags its trays" {
+  set_time_limit(120s)
+  plan = crowd()
+  expected = troubles(plan)
+  tab = open_with(plan)
+  expect warning_texts(tab).sorted() == expected.map(trouble => trouble.sentence).sorted()
+  expect tab.texts(css(".warnings .badge")) == ["{expected.size}"]
+  expect tab.count(css(".all-clear")) == 0
+
+  flagged = plan.trays().filter(tray => expected.any(trouble => trouble.ids.has(tray.id)))
+  expect tab.texts(css(".troubled:has(.flag) .who small")).sorted()
+    == flagged.map(tray => tray.pastry).sorted()
+}
+
+test "sixteen baguettes that are ready at once get all ten of their warnings" {
+  set_time_limit(120s)
+  var plan = example.class()
+  for id in 1..=16 {
+    plan.save(Recipe.baguettes.tray(id, "Student {id}", clock.at(10, 15)))
+  }
+
+  plan.empty_ovens()
+  tab = open_with(plan)
+  tab.click("Place them for me")
+  expect tab.is_visible("Every tray has an oven, with 10 warnings to look at.")
+  expect tab.texts(css(".warnings h3")) == List.filled(10, Text("Dough left too long"))
+}
+
+test "the board has every tray, on its shelf and with its times" {
+  set_time_limit(120s)
+  plan = crowd()
+  tab = open_with(plan)
+  expect tab.texts(css(".bench .who small")).sorted()
+    == plan.bench.map(tray => tray.pastry).sorted()
+  for oven in plan.ovens {
+    var expected = List<Text>()
+    firings = timetable.firings(oven, plan.lesson.opens)
+    for firing in firings {
+      expected.append([span(firing.starts, firing.ends), "{firing.celsius}°"])
+      for shelf in 0..oven.model.shelves {
+        if firing.bakes.first_where(bake => bake.shelf == shelf) is some(bake) {
+          expected.append([
+            bake.tray.pastry,
+            "{clock.face(bake.goes_in)}–{clock.face(bake.comes_out)}",
+          ])
+        } else {
+          expected.push("Shelf {shelf + 1}")
+        }
+      }
+    }
+
+    column = ".oven[aria-label={oven.model.name}]"
+    expect tab.texts(css("{column} :is(.when, .readout, .who small, .times, .vacant)")) == expected
+    expect tab.texts(css("{column} .round:has(.steam) .when"))
+      == firings.filter(firing => firing.has_steam).map(firing => span(firing.starts, firing.ends))
+    expect tab.texts(css("{column} .changeover"))
+        .map(words => words.lower_ascii().contains("vents"))
+      == firings.map(firing => firing.changeover.vents)
+  }
+}
