@@ -149,3 +149,115 @@ test "the board has every tray, on its shelf and with its times" {
       == firings.map(firing => firing.changeover.vents)
   }
 }
+
+fn oven_lines(plan: Kitchen, tray: Tray) -> List<Text> {
+  for oven in plan.ovens {
+    for round, firing in timetable.firings(oven, plan.lesson.opens) {
+      bake = firing.bakes.first_where(it => it.tray == tray) else continue
+      place = "{oven.model.name}, round {round + 1}, shelf {bake.shelf + 1}"
+      steam = if firing.has_steam { " with steam" } else { "" }
+      return [
+        "{text(bake.goes_in)} In: {place} {firing.celsius}°C{steam}{door_note(bake)}",
+        "{text(bake.comes_out)} Out",
+      ]
+    }
+  }
+
+  ["No oven yet. Ask before you start."]
+}
+
+fn door_note(bake: Bake) -> Text {
+  if bake.tray.needs.closed_minutes == 0 {
+    ""
+  } else {
+    ", door shut until {text(shut_until(bake))}"
+  }
+}
+
+fn method(plan: Kitchen, tray: Tray) -> List<Text> {
+  var lines: List<Text> = [tray.pastry], time = start(tray)
+  for step in tray.steps {
+    lines.push("{text(time)} {step.name} {length(step.minutes)}")
+    time += step.minutes
+  }
+
+  lines + ["{text(time)} Ready can wait until {text(tray.ready.until)}"] + oven_lines(plan, tray)
+}
+
+test "each student's printed slip has all their trays, steps and warnings" {
+  set_time_limit(120s)
+  plan = crowd()
+  found = troubles(plan)
+  tab = open_with(plan)
+  tab.click("Slips")
+  tab.set_printing(true)
+
+  students = plan.trays().sorted_by(start).group_by(tray => tray.student.lower_ascii()).values()
+  expect tab.texts(css(".start strong")) == students.map(theirs => text(start(theirs[0])))
+  for theirs in students {
+    slip = ".slip[aria-label='{theirs[0].student}']"
+    expect tab.texts(css("{slip} :is(h2, .start strong)"))
+      == [theirs[0].student, text(start(theirs[0]))]
+    expect tab.texts(css("{slip} h3")) == theirs.map(tray => tray.pastry)
+    for i, tray in theirs {
+      lines = tab.texts(css("{slip} section:nth-of-type({i + 1}) :is(h3, li, .caution)"))
+      expected = method(plan, tray)
+      cautions = found.filter(trouble => trouble.ids.has(tray.id)).map(trouble => trouble.sentence)
+      expect lines[..expected.size] == expected
+      expect lines[expected.size..].sorted() == cautions.sorted()
+    }
+  }
+}
+
+fn too_soon(all: [Bake], time: Int) -> Text {
+  shut_in(all, time).map(bake => " Too soon for {title(bake.tray)}.").join("")
+}
+
+// One oven's jobs and their times. Within a minute, a round is loaded before any of it comes out.
+fn jobs(plan: Kitchen, oven: Oven) -> List<(Int, Text)> {
+  (firings, all) = (timetable.firings(oven, plan.lesson.opens), bakes(plan, oven))
+  var found = List<(Int, Text)>()
+  for round, firing in firings {
+    verb = if round == 0 {
+      "Switch on and set"
+    } else if firing.changeover.vents {
+      "Vent, and set"
+    } else {
+      "Set"
+    }
+
+    steam = if firing.has_steam { "with steam" } else { "no steam" }
+    found.push((firing.changeover.starts, "{verb} to {firing.celsius}°C, {steam}"))
+    for bake in firing.bakes {
+      overdue = bake.goes_in - bake.tray.ready.until
+      late = if overdue > 0 { " {length(overdue)} late." } else { "" }
+      found.push(
+        (
+          bake.goes_in,
+          "Put {title(bake.tray)} on shelf {bake.shelf + 1}{door_note(bake)}{too_soon(all, bake.goes_in)}{late}",
+        )
+      )
+    }
+
+    for bake in firing.bakes {
+      found.push((bake.comes_out, "Take out {title(bake.tray)}{too_soon(all, bake.comes_out)}"))
+    }
+  }
+
+  found + [(all.map(bake => bake.comes_out).max() else panic("an idle oven"), "Switch off")]
+}
+
+test "the printed run sheet has every job and every caution" {
+  set_time_limit(120s)
+  plan = crowd()
+  tab = open_with(plan)
+  tab.click("Run sheet")
+  tab.set_printing(true)
+  rows = plan.ovens.flat_map(
+    oven => jobs(plan, oven).map(((time, task)) => (time, oven.model.name, task))
+  )
+  expected = rows.sorted_by(row => row.0)
+  expect tab.texts(css("tbody td:nth-child(1)")) == expected.map(row => text(row.0))
+  expect tab.texts(css("tbody td:nth-child(2)")) == expected.map(row => row.1)
+  expect tab.texts(css("tbody td:nth-child(3)")) == expected.map(row => row.2)
+}
