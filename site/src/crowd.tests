@@ -1,6 +1,6 @@
 // Reads whole screens back for a class that's far larger and more troubled than the example. What
 // they should say is worked out here from the proved timetable, and not by the page's own lists.
-import test_tabs { css }
+import test_tabs { css, wait }
 import ./example
 import ./recipes { Recipe }
 import ./rules/clock { length, span, text }
@@ -260,4 +260,75 @@ test "the printed run sheet has every job and every caution" {
   expect tab.texts(css("tbody td:nth-child(1)")) == expected.map(row => text(row.0))
   expect tab.texts(css("tbody td:nth-child(2)")) == expected.map(row => row.1)
   expect tab.texts(css("tbody td:nth-child(3)")) == expected.map(row => row.2)
+}
+
+// On a screen, the table draws only the rows that are in view.
+test "the run sheet scrolls down to its last job" {
+  set_time_limit(120s)
+  plan = crowd()
+  tab = open_with(plan)
+  tab.click("Run sheet")
+  tab.scroll_by(css("html"), 0.0, 100000.0)
+  wait(2s)
+  last = plan.ovens.flat_map(oven => jobs(plan, oven)).sorted_by(job => job.0).last()
+    else panic("no jobs")
+  expect tab.texts(css("tbody td:not(:nth-child(2))")).last_items(2) == [text(last.0), last.1]
+}
+
+test "the printed run sheet for one oven has all of its jobs, and no other's" {
+  set_time_limit(120s)
+  plan = crowd()
+  tab = open_with(plan)
+  tab.click("Run sheet")
+  tab.click("Filter by Oven")
+  tab.click(css("label:has(input)", showing: "Rack"))
+  tab.set_printing(true)
+  expect tab.texts(css("tbody td:nth-child(3)"))
+    == jobs(plan, plan.ovens[1]).sorted_by(job => job.0).map(job => job.1)
+}
+
+test "the table's pages have every tray, with its start" {
+  set_time_limit(120s)
+  plan = crowd()
+  tab = open_with(plan)
+  tab.click("Trays")
+  cells = css("tbody td:is(:nth-child(2), :nth-child(7))")
+  first_page = tab.texts(cells)
+  tab.click("Next page")
+  expect (first_page + tab.texts(cells)).chunks(2).map(row => row.join(" ")).sorted()
+    == plan.trays().map(tray => "{tray.pastry} {text(start(tray))}").sorted()
+}
+
+test "the rehearsal charts every bake, late dough and door clash" {
+  set_time_limit(120s)
+  plan = crowd()
+  tab = open_with(plan)
+  tab.click("Rehearse")
+  for oven in plan.ovens {
+    (chart, all) = ("[aria-label='Timeline of {oven.model.name}']", bakes(plan, oven))
+    expect tab.texts(css("{chart} .name"))
+      == all.sorted_by(bake => bake.shelf).map(bake => bake.tray.student)
+    expect tab.count(css("{chart} .late"))
+      == all.count(bake => bake.goes_in > bake.tray.ready.until)
+    expect tab.count(css("{chart} .clash"))
+      == all.sum(bake => shut_in(all, bake.goes_in).size + shut_in(all, bake.comes_out).size)
+  }
+}
+
+test "the rehearsal's window shows each opening that's too soon, and every tray inside" {
+  set_time_limit(120s)
+  plan = crowd()
+  all = bakes(plan, plan.ovens[0])
+  tab = open_with(plan)
+  tab.click("Rehearse")
+  for time in all.flat_map(bake => [bake.goes_in, bake.comes_out]) {
+    tab.type("Time", "{time}")
+    expect tab.texts(css("[aria-label=Deck] .doing")) == match shut_in(all, time) {
+      [] => ["Door open"]
+      [first, ..] => ["Door open too soon for {title(first.tray)}"]
+    }
+
+    inside = all.filter(bake => bake.goes_in <= time <= bake.comes_out)
+    expect tab.count(css("[aria-label=Deck] .owner")) == Set.of(inside.map(bake => bake.shelf)).size
+  }
 }

@@ -45,4 +45,20 @@ test "a time on another day says which" {
   expect text(1440) == "00:00 the next day"
 }
 
+test "every minute from three days before to three days after reads as a clock would" {
+  days = [
+    ", 3 days before", ", 2 days before", " the day before", "", " the next day", ", 2 days later",
+    ", 3 days later",
+  ]
+  var time = -3 * 1440
+  for day in days {
+    for hour in 0..24 {
+      for minute in 0..60 {
+        expect text(time) == "{hour / 10}{hour % 10}:{minute / 10}{minute % 10}{day}"
+        time += 1
+      }
+    }
+  }
+}
+
 expect [0, 59, 60, 135].map(length) == ["0 min", "59 min", "1 h", "2 h 15 min"]
