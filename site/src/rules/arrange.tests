@@ -1,6 +1,6 @@
 import ../example
 import ./oven { Model }
-import ./samples { a_kitchen, a_tray, deck, ids_by_round }
+import ./samples { a_crowd, a_kitchen, a_tray, deck, ids_by_round, places }
 import ./tray { Steam }
 
 test "the whole example class is placed from nothing, with no warnings" {
@@ -44,4 +44,19 @@ test "every tray gets a place, and the placed ones keep theirs" (kinds: [(Few, S
   expect plan.bench.is_empty() and plan.trays().size == 7
   kept = ids_by_round(plan.ovens[0]).map(ids => ids.filter(id => id < 10))
   expect kept.filter(ids => not ids.is_empty()) == [[1, 2], [3]]
+}
+
+test "in any class, the placed trays keep their ovens, their shelves and their order" (seed: u32) {
+  var plan = a_crowd(seed, 8)
+  plan.send_to_bench(1)
+  before = places(plan)
+  place_waiting(edit plan)
+  after = places(plan)
+  expect plan.bench.is_empty()
+  for id, was in before {
+    expect (after[id].0, after[id].2) == (was.0, was.2)
+    for other, theirs in before {
+      if theirs.0 == was.0 { expect (after[other].1 < after[id].1) == (theirs.1 < was.1) }
+    }
+  }
 }

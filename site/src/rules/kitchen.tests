@@ -1,4 +1,5 @@
-import ./samples { a_kitchen, a_tray, deck, ids_by_round }
+import ./samples { a_crowd, a_kitchen, a_tray, deck, ids_by_round, places }
+import ./oven { ShelfCount }
 import ./tray { Steam }
 
 fn shelf(round: Size, number: Size) -> Spot {
@@ -71,4 +72,34 @@ test "whatever is done, each tray is in the plan exactly once" (changes: List<Ch
 
     expect kitchen.trays().map(tray => tray.id).sorted() == [0, 1, 2, 3]
   }
+}
+
+// A round of one tray is left out, since how it's loaded makes no difference.
+fn loadings(plan: Kitchen) -> List<Loading> {
+  plan.ovens.flat_map(
+    oven => oven.rounds.filter(round => round.load.size > 1).map(round => round.loading)
+  )
+}
+
+test "saving the trays and the ovens as they are moves nothing" (seed: u32) {
+  before = a_crowd(seed, 16)
+  var plan = copy before
+  for tray in before.trays() { expect plan.save(tray) is none }
+  for number, oven in before.ovens { plan.refit_oven(number, oven.model) }
+  expect places(plan) == places(before) and loadings(plan) == loadings(before)
+}
+
+test "a smaller oven benches just the trays that no longer fit" (
+  seed: u32,
+  shelves: ShelfCount,
+  has_steam: Bool,
+) {
+  var plan = a_crowd(seed, 30)
+  expected = plan.ovens[0].rounds.map(round => round.load.filter(shelved => {
+    shelved.shelf < shelves and (has_steam or shelved.tray.needs.steam != :needed)
+  }))
+
+  plan.refit_oven(0, Model { ..deck, shelves, has_steam })
+  expect plan.ovens[0].rounds.map(round => round.load)
+    == expected.filter(load => not load.is_empty())
 }

@@ -1,10 +1,16 @@
-import ./samples { a_kitchen, a_tray }
+import ./samples { a_crowd, a_kitchen, a_tray }
 
 fn small_plan() -> Kitchen {
   a_kitchen([[a_tray(1, steam: :needed), a_tray(2, coolest: 195)]], bench: [a_tray(3)])
 }
 
 expect read(json.encode(small_plan())) == small_plan()
+
+test "any class reads back as it was saved" (seed: u32, title: Text) {
+  var plan = a_crowd(seed, 20)
+  plan.lesson.title = title
+  expect read(json.encode(plan)) == plan
+}
 
 test "a plan that was edited to break a rule isn't read" {
   (sound, broken) = each(

@@ -1,4 +1,4 @@
-import ./samples { a_kitchen, a_tray }
+import ./samples { a_crowd, a_kitchen, a_tray }
 
 fn for_first_warning(plan: Kitchen) -> List<Remedy> {
   for_warning(plan, warnings.in_kitchen(plan)[0])
@@ -36,4 +36,47 @@ test "no later start is offered past midnight" {
   plan.remove_oven(1)
   late = warnings.in_kitchen(plan).first_where(it => it is :left_too_long(_)) else panic("not late")
   expect not for_warning(plan, late).any(remedy => remedy is :start_later(..))
+}
+
+// A warning without its times, and how many minutes it's out by.
+fn gist(warning: Warning, plan: Kitchen) -> (Text, Int) {
+  match warning {
+    :door(opener, opening, bake) =>
+      ("{opening.name} of {opener.tray.id} disturbs {bake.tray.id}", 0)
+    :left_too_long(bake) => ("{bake.tray.id} is late", bake.goes_in - bake.tray.ready.until)
+    :after_closing(bake) => ("{bake.tray.id} overruns", bake.comes_out - plan.lesson.closes)
+    :before_opening(tray) => ("{tray.id} is early", plan.lesson.opens - tray.starts_at())
+  }
+}
+
+test "a remedy clears its warning, harms nobody else, and changes at most a ready time" (
+  seed: u32,
+) {
+  plan = a_crowd(seed, 10)
+  before = warnings.in_kitchen(plan)
+  for warning in before.first_items(2) {
+    for remedy in for_warning(plan, warning) {
+      var mended = copy plan
+      remedy.apply(edit mended)
+      after = warnings.in_kitchen(mended).map(left => gist(left, mended))
+      expect after.size < before.size and after.all(left => left.0 != gist(warning, plan).0)
+      expect after.all(
+        left => before.any(was => gist(was, plan).0 == left.0 and gist(was, plan).1 >= left.1)
+      )
+      expect mended.bench.size == plan.bench.size and mended.trays().size == 10
+      for tray in plan.trays() {
+        kept = mended.find(tray.id) else panic("a tray is lost")
+        expect Tray { ..kept, ready: tray.ready } == tray
+        expect kept.ready.until - kept.ready.from == tray.ready.until - tray.ready.from
+      }
+    }
+  }
+}
+
+test "a loading that's too soon isn't offered just because that tray's removal already is" {
+  shut_in = a_tray(1, minutes: 30, closed: 30, keeps: 0)
+  var plan = a_kitchen([[shut_in, a_tray(2, minutes: 10, ready: 605, keeps: 0)]])
+  plan.remove_oven(1)
+  [:door(_, :removal, _), late] = warnings.in_kitchen(plan) else panic("other warnings")
+  expect for_warning(plan, late) is [:start_later(_, 605)]
 }

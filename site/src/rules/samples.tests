@@ -105,3 +105,15 @@ pub fn a_crowd(seed: Int, trays: Int) -> Kitchen {
 
   kitchen
 }
+
+// Each placed tray's oven, round and shelf, by its id.
+pub fn places(plan: Kitchen) -> Map<Int, (Int, Int, Int)> {
+  var found = Map<Int, (Int, Int, Int)>()
+  for number, oven in plan.ovens {
+    for round, contents in oven.rounds {
+      for shelved in contents.load { found[shelved.tray.id] = (number, round, shelved.shelf) }
+    }
+  }
+
+  found
+}
