@@ -2,6 +2,8 @@ import json
 import test_tabs { css, open_tab }
 import ./example
 import ./recipes { Recipe }
+import ./rules/samples { a_kitchen, a_tray }
+import ./steps { open_with }
 
 with test_tabs
 
@@ -64,6 +66,17 @@ test "a change can be undone and redone, by button or by key" {
   expect tab.count(css(".warnings li")) == 2 and tab.is_disabled("Undo")
   tab.press("ctrl+shift+z")
   expect tab.count(css(".warnings li")) == 3 and tab.is_disabled("Redo")
+}
+
+test "the last 200 changes can be undone" {
+  set_time_limit(120s)
+  tab = open_with(a_kitchen([[a_tray(1), a_tray(2)]]))
+  for change in 0..201 {
+    tab.type("Loading of Deck, round 1", ["Each when ready", "All in together"][change % 2])
+  }
+
+  for _ in 0..200 { tab.click("Undo") }
+  expect tab.is_disabled("Undo") and tab.value("Loading of Deck, round 1") == "as_ready"
 }
 
 test "two tabs build on each other's changes, and neither can undo the other's" {

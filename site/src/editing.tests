@@ -1,6 +1,7 @@
 // Adding, changing and deleting trays.
 import test_tabs { css, open_tab, role }
-import ./steps { in_round, on_bench, pick_up }
+import ./rules/tray { Needs, Step, Tray, Window }
+import ./steps { in_round, on_bench, pick_up, saved_plan }
 
 with test_tabs
 
@@ -23,6 +24,44 @@ test "a tray is added from a recipe, and its start time follows the steps" {
   expect on_bench(tab) == ["Oskar", "Quinn", "Noor", "Priya"]
   expect tab.texts(css(".bench li:nth-child(2) .wants span"))
     == ["Ready 10:45–11:05", "145–155° · dry · 16 min"]
+}
+
+test "each field of a tray that's typed from nothing is saved as that figure" {
+  set_time_limit(120s)
+  tab = open_tab("/")
+  tab.click("Add a tray")
+  for (field, typed) in [
+    ("Student", "Quinn"),
+    ("Pastry", "panettone"),
+    ("Lowest °C", "161"),
+    ("Highest °C", "173"),
+    ("Bakes for (min)", "55"),
+    ("Door shut for first (min)", "35"),
+    (role(:field, "Steam"), "Must stay dry"),
+    ("Dough is ready at", "11:07"),
+    ("Can then wait (min)", "13"),
+  ] {
+    tab.type(field, typed)
+  }
+
+  steps = List.filled_by(9, i => Step { name: "Fold {i + 1}", minutes: 10 + i })
+  for i, step in steps {
+    if i > 0 { tab.click("Add a step") }
+    tab.type("Step {i + 1}", step.name)
+    tab.type("Minutes for step {i + 1}", "{step.minutes}")
+  }
+
+  expect tab.is_visible("Start mixing at 09:01")
+  tab.click("Save")
+  expect saved_plan(tab).find(17) == Tray {
+    id: 17,
+    student: "Quinn",
+    pastry: "panettone",
+    picture: :loaf,
+    needs: Needs { coolest: 161, hottest: 173, steam: :dry, minutes: 55, closed_minutes: 35 },
+    ready: Window { from: 667, until: 680 },
+    steps,
+  }
 }
 
 test "a half-filled form says what's missing, and saves nothing" {

@@ -1,8 +1,9 @@
 // Picking trays up and putting them down.
 import test_tabs { css, open_tab }
 import ./rules/oven { Model }
-import ./rules/samples { a_kitchen, a_tray, deck }
-import ./steps { in_round, on_bench, open_with, pick_up, warning_texts }
+import ./rules/samples { a_crowd, a_kitchen, a_tray, deck, places }
+import ./rules/tray { Tray }
+import ./steps { in_round, on_bench, open_with, pick_up, saved_plan, warning_texts }
 
 with test_tabs
 
@@ -30,6 +31,25 @@ test "every shelf of the tallest oven takes a tray, and shows it there" {
   }
 
   expect in_round(tab, "Deck", 1).size == 8 and on_bench(tab).is_empty()
+}
+
+test "every oven offers every gap and free shelf, and takes a tray after its last round" {
+  set_time_limit(120s)
+  var plan = a_crowd(23, 20)
+  plan.save(Tray { ..a_tray(21), student: "Quinn" })
+  tab = open_with(plan)
+  pick_up(tab, "Quinn")
+  for oven in plan.ovens {
+    free = oven.rounds.sum(round => oven.model.shelves - round.load.size)
+    expect tab.count(css("[aria-label={oven.model.name}] .target")) == free + oven.rounds.size + 1
+  }
+
+  tab.press("escape")
+  for number, oven in plan.ovens {
+    pick_up(tab, "Quinn")
+    tab.click("{oven.model.name}, new round {oven.rounds.size + 1}")
+    expect places(saved_plan(tab)).get(21) == (number, oven.rounds.size, 0)
+  }
 }
 
 test "every free place says what would come of it" {

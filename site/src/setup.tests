@@ -1,5 +1,6 @@
 import test_tabs { BrowserTab, css, open_tab }
-import ./steps { in_round, on_bench, warning_texts }
+import ./example
+import ./steps { in_round, on_bench, saved_plan, warning_texts }
 
 with test_tabs
 
@@ -39,6 +40,19 @@ test "removing, shrinking and adding ovens at once changes the right ones" {
   expect tab.texts(css(".oven h2")) == ["Deck", "Convection", "Rack"]
   expect in_round(tab, "Convection", 1) == ["Jun"] and in_round(tab, "Rack", 1).is_empty()
   expect tab.is_visible("6 trays went back to the bench.") and on_bench(tab).size == 9
+}
+
+test "each field of an oven is saved as that figure, and the other ovens are left alone" {
+  tab = open_setup()
+  for (field, typed) in [("name", "Rack"), ("shelves", "8"), ("heats", "7"), ("cools", "5")] {
+    tab.type(css("#{field}-1"), typed)
+  }
+
+  tab.click(css("[aria-label='Oven 2'] [role=switch]"))
+  tab.click("Save")
+  (before, after) = (example.class().ovens, saved_plan(tab).ovens)
+  expect after[1].model == Model { name: "Rack", shelves: 8, has_steam: false, heats: 7, cools: 5 }
+  expect after[1].rounds == before[1].rounds and after[0] == before[0] and after[2] == before[2]
 }
 
 test "a mistake is explained, and nothing is saved" {

@@ -9,6 +9,10 @@ pub fn open_with(plan: Kitchen) -> BrowserTab {
   tab
 }
 
+pub fn saved_plan(tab: BrowserTab) -> Kitchen {
+  json.decode<Kitchen>(tab.stored(:local, "kitchen") else panic("nothing is saved"))
+}
+
 pub fn pick_up(tab: BrowserTab, student: Str) { tab.click(css(".tray strong", text: student)) }
 
 pub fn on_bench(tab: BrowserTab) -> List<Text> { tab.texts(css(".bench .who strong")) }
