@@ -121,7 +121,8 @@ pub fn jobs(plan: Kitchen) -> List<Job> {
   claim every i in 1..result.size { result[i - 1].time <= result[i].time }
 
   in_order = plan.ovens.flat_map(oven => jobs_at(oven, plan.lesson)).sorted_by(job => job.time)
-  sheet = List.filled_by(in_order.size, number => Job { ..in_order[number], number })
+
+  // Sorting loses no job, and numbering them changes nothing else.
   prove every oven in plan.ovens {
     has_jobs(
       in_order,
@@ -131,12 +132,5 @@ pub fn jobs(plan: Kitchen) -> List<Job> {
     )
   }
 
-  prove every i, job in in_order {
-    sheet[i].time == job.time
-      and sheet[i].oven == job.oven
-      and sheet[i].task == job.task
-      and sheet[i].caution == job.caution
-  }
-
-  sheet
+  List.filled_by(in_order.size, number => Job { ..in_order[number], number })
 }

@@ -134,8 +134,6 @@ pub fn Oven.free_slots(self) -> List<Slot> {
 
   var slots = List<Slot>()
   for number, round in @rounds {
-    invariant has_free_shelves(slots, @rounds[..number], @model.shelves)
-
     for shelf in 0..@model.shelves {
       invariant has_free_shelves(slots, @rounds[..number], @model.shelves)
       invariant every above in 0..shelf { has_if_free(slots, round, number, above) }
@@ -145,7 +143,6 @@ pub fn Oven.free_slots(self) -> List<Slot> {
   }
 
   for number in 0..@rounds.size + 1 {
-    invariant has_free_shelves(slots, @rounds, @model.shelves)
     invariant every gap in 0..number {
       slots.has(Slot { round: gap, shelf: 0, is_new_round: true })
     }
@@ -165,7 +162,6 @@ pub fn Oven.refit(edit self, model: Model) -> List<Tray> {
 
   var refitted = Oven(model), evicted = List<Tray>()
   for done, round in @rounds {
-    invariant refitted.model == model
     invariant every tray: Tray {
       refitted.copies(tray) + evicted.count(other => other == tray)
         == @rounds[..done].sum(it => it.copies(tray))
@@ -173,7 +169,6 @@ pub fn Oven.refit(edit self, model: Model) -> List<Tray> {
 
     number = refitted.rounds.size
     for position, shelved in round.load {
-      invariant refitted.model == model
       invariant every tray: Tray {
         refitted.copies(tray) + evicted.count(other => other == tray)
           == @rounds[..done].sum(it => it.copies(tray))

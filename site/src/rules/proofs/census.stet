@@ -51,15 +51,6 @@ proof fn counts_everywhere(ovens: [Oven], tray: Tray) {
       any shelved in round.load { shelved.tray == tray }
     }
   }
-
-  counts_in_ovens(ovens, tray)
-  prove every oven in ovens {
-    (oven.copies(tray) > 0) == any round in oven.rounds {
-      any shelved in round.load { shelved.tray == tray }
-    }
-  } by {
-    counts_in_oven(oven, tray)
-  }
 }
 
 proof fn once_in_ovens(ovens: [Oven], tray: Tray) {
@@ -70,13 +61,6 @@ proof fn once_in_ovens(ovens: [Oven], tray: Tray) {
   prove every oven in ovens { oven.copies(tray) <= 1 } by {
     counts_in_oven(oven, tray)
     prove every round in oven.rounds { round.copies(tray) <= 1 } by { counts_in_round(round, tray) }
-  }
-
-  prove every a, one in ovens {
-    every b, other in ovens { a == b or one.copies(tray) == 0 or other.copies(tray) == 0 }
-  } by {
-    counts_in_oven(one, tray)
-    counts_in_oven(other, tray)
   }
 }
 
@@ -89,16 +73,6 @@ proof fn places_to_counts(ovens: [Oven], bench: [Tray]) {
     prove every one: Tray { copies(ovens, bench, one) <= 1 } by {
       once_in_ovens(ovens, one)
       counts_on_bench(bench, one)
-      counts_everywhere(ovens, one)
-    }
-
-    prove every one: Tray, other: Tray {
-      if one.id == other.id and copies(ovens, bench, one) > 0 and copies(ovens, bench, other) > 0 {
-        one == other
-      }
-    } by {
-      counts_everywhere(ovens, one)
-      counts_everywhere(ovens, other)
     }
   }
 }
@@ -114,12 +88,9 @@ proof fn only_there(ovens: [Oven], bench: [Tray], a: Int, r: Int, p: Int) {
   claim is_only_at(ovens, tray.id, a, r, p)
   claim every other in bench { other.id != tray.id }
 
-  counts_everywhere(ovens, tray)
   counts_in_ovens(ovens, tray)
   counts_in_oven(ovens[a], tray)
   counts_in_round(ovens[a].rounds[r], tray)
-  prove copies(ovens, bench, tray) == 1
-  prove every other in bench { other.id != tray.id } by { counts_everywhere(ovens, other) }
   prove every b, oven in ovens {
     every s, round in oven.rounds {
       every q, shelved in round.load {
@@ -127,9 +98,7 @@ proof fn only_there(ovens: [Oven], bench: [Tray], a: Int, r: Int, p: Int) {
       }
     }
   } by {
-    counts_everywhere(ovens, shelved.tray)
     counts_in_oven(oven, tray)
-    counts_in_round(round, tray)
   }
 }
 
@@ -148,15 +117,6 @@ proof fn counts_to_places(ovens: [Oven], bench: [Tray]) {
       }
     } by {
       only_there(ovens, bench, a, r, p)
-    }
-
-    prove every i, one in bench {
-      every j, other in bench { i == j or one.id != other.id }
-    } by {
-      counts_everywhere(ovens, one)
-      counts_everywhere(ovens, other)
-      counts_on_bench(bench, one)
-      counts_on_bench(bench, other)
     }
   }
 }

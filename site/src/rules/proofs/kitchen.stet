@@ -7,18 +7,12 @@ proof fn passed_over(oven: Oven, id: Int) {
   }
 
   claim without_tray(oven.loads(), id) == oven.loads()
-
-  prove every load in oven.loads() { load.filter(shelved => shelved.tray.id != id) == load }
 }
 
 proof fn drops_one(load: [Shelved], id: Int, position: Int) {
   require 0 <= position < load.size
   require every p, shelved in load { (shelved.tray.id == id) == (p == position) }
   claim load.filter(shelved => shelved.tray.id != id) == load.without(position)
-
-  prove load == load[..position] + [load[position]] + load[position + 1..]
-  prove load[..position].filter(shelved => shelved.tray.id != id) == load[..position]
-  prove load[position + 1..].filter(shelved => shelved.tray.id != id) == load[position + 1..]
 }
 
 proof fn lifted_from(oven: Oven, id: Int, round: Int, position: Int) {
@@ -31,9 +25,6 @@ proof fn lifted_from(oven: Oven, id: Int, round: Int, position: Int) {
     == oven.loads().with_item_at(round, oven.rounds[round].load.without(position))
 
   drops_one(oven.rounds[round].load, id, position)
-  prove every r, load in oven.loads() {
-    r == round or load.filter(shelved => shelved.tray.id != id) == load
-  }
 }
 
 proof fn none_empty(loads: [[Shelved]]) {
@@ -45,11 +36,6 @@ proof fn one_empty(loads: [[Shelved]], round: Int) {
   require 0 <= round < loads.size
   require every r, load in loads { (load.size == 0) == (r == round) }
   claim in_use(loads) == loads.without(round)
-
-  prove loads == loads[..round] + [loads[round]] + loads[round + 1..]
-
-  none_empty(loads[..round])
-  none_empty(loads[round + 1..])
 }
 
 // Only the round that has the tray is changed by leaving it out, and only that one can be emptied.
@@ -67,7 +53,6 @@ proof fn leaves(kitchen: Kitchen, id: Int, number: Int) {
     others == oven.loads() and in_use(others) == others
   }
 
-  none_empty(oven.loads())
   if kitchen.address_of(id) is some((home, round, position)) and home == number {
     lifted_from(oven, id, round, position)
     if oven.rounds[round].load.size == 1 { one_empty(others, round) } else { none_empty(others) }
@@ -125,8 +110,5 @@ proof fn allowed_alike(kitchen: Kitchen, lifted: Oven, tray: Tray, spot: Spot, t
   if not target.slot.is_new_round and target.slot.round < lifted.rounds.size {
     prove lifted.rounds[target.slot.round].load == lifted.loads()[target.slot.round]
     prove lifted.loads()[target.slot.round] == others[spot.slot.round]
-    prove others[spot.slot.round] == kitchen.ovens[spot.oven].rounds[spot.slot.round].load.filter(
-      shelved => shelved.tray.id != tray.id
-    )
   }
 }
