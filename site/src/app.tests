@@ -96,6 +96,16 @@ test "a saved plan that can't be read is reported" {
   expect tab.has_text(css(".alert"), "couldn’t be read")
 }
 
+test "a saved plan is checked as an opened one is" {
+  (sound, broken) =
+    each((`"either"`, `"dry"`), (`"id":2`, `"id":1`), (`"id":2`, `"id":9223372036854775807`))
+  saved = json.encode(a_kitchen([[a_tray(1, steam: :needed), a_tray(2)]]))
+  tab = open_tab("/")
+  tab.store(:local, "kitchen", saved.replace(sound, broken))
+  tab.reload()
+  expect tab.has_text(css(".alert"), "couldn’t be read")
+}
+
 test "every screen fits a phone and a tablet" {
   set_time_limit(120s)
   tab = open_tab("/")

@@ -25,6 +25,13 @@ test "a tray is dragged to a shelf, which lights up under it" {
   expect tab.count(css(".target, .carried, .hand")) == 0
 }
 
+test "a tray is dragged to a new round in the last oven" {
+  tab = open_and_lift(oskar)
+  tab.point_at("Convection, new round 3", 40.0, 10.0)
+  tab.pointer_up()
+  expect in_round(tab, "Convection", 3) == ["Oskar"]
+}
+
 test "a tray is dragged back to the bench" {
   tab = open_and_lift(jun)
   tab.point_at(css("#bench"), 40.0, 20.0)

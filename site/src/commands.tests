@@ -1,7 +1,7 @@
 // Starting over, and keeping a class in a file.
 import test_tabs { BrowserTab, css, open_tab }
 import ./rules/samples { a_kitchen, a_tray }
-import ./steps { in_round, on_bench }
+import ./steps { in_round, on_bench, open_with, saved_plan }
 
 with test_tabs
 
@@ -28,6 +28,16 @@ test "a new class keeps the ovens, and asks first" {
   choose(tab, "Example class")
   tab.click("Start over")
   expect tab.count(css(".slip")) == 16
+}
+
+test "a new class keeps the hours and the ovens as they've been changed" {
+  before = a_kitchen([[a_tray(1)]])
+  tab = open_with(before)
+  choose(tab, "New class")
+  tab.click("Start over")
+  after = saved_plan(tab)
+  expect (after.lesson.opens, after.lesson.closes) == (480, 780)
+  expect after.ovens.map(oven => oven.model) == before.ovens.map(oven => oven.model)
 }
 
 test "a class that's downloaded opens in another browser" {

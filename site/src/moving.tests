@@ -64,6 +64,33 @@ test "every free place says what would come of it" {
   ]
 }
 
+test "a place that would bring even one warning never looks clear" {
+  shut_in = a_tray(1, steam: :dry, minutes: 30, closed: 25, keeps: 20)
+  tab = open_with(a_kitchen([[shut_in]], bench: [a_tray(2, minutes: 10, keeps: 20)]))
+  pick_up(tab, "Student 2")
+  expect tab.texts(css("[aria-label=Deck] .target[data-tone=clear]"))
+    == ["New round: In at 10:00, 190°"]
+  expect tab.texts(css("[aria-label=Deck] .target[data-tone=risky]"))
+    == ["Door opens on Student 1", "Door opens on Student 1", "New round: 10 min late"]
+}
+
+test "a tray that no oven can take is reported" {
+  var plan = a_kitchen([], bench: [a_tray(1, steam: :needed), a_tray(2)])
+  plan.remove_oven(1)
+  plan.refit_oven(0, Model { ..deck, has_steam: false })
+  tab = open_with(plan)
+  tab.click("Place them for me")
+  expect tab.is_visible("No oven can take 1 tray. Is there one with steam?")
+  expect on_bench(tab) == ["Student 1"]
+}
+
+test "the first four warnings offer a remedy" {
+  tab = open_with(a_kitchen([], bench: List.filled_by(5, i => a_tray(i + 1, ready: 539 - i))))
+  expect warning_texts(tab).size == 5
+  expect tab.texts(css(".warnings button"))
+    == List.filled_by(4, i => "Start Student {i + 1} {i + 1} min later")
+}
+
 test "a refused tray stays in the hand, and the reason is given" {
   (student, place, reason) = each(
     (

@@ -80,6 +80,14 @@ test "the chart draws each stretch of time where it belongs" {
   expect minutes_covered(tab, ".playhead") == (at(10, 41), at(10, 41))
 }
 
+test "a loading that's too soon is marked at its own minute" {
+  tab = open_tab("/")
+  tab.type("Loading of Convection, round 1", "Each when ready")
+  tab.click("Rehearse")
+  expect minutes_covered(tab, "[aria-label='Timeline of Convection'] .clash")
+    == (at(9, 25), at(9, 25))
+}
+
 test "the graph of an oven's temperature has a corner at each change" {
   tab = open_rehearsal()
   expect tab.attribute(css("[aria-label='Timeline of Deck'] polygon"), "points")
