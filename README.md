@@ -26,33 +26,57 @@ It opens on an example class of sixteen, with three trays to place and two mista
 
 ## The rules, and what's proved
 
-The rules are in site/src/rules/, which has no vars or views. These are proved for every plan:
+The rules are in site/src/rules/, with the forms' and the run sheet's beside it in draft.stet,
+setup.stet and run_sheet.stet. None of those has vars or views. These are proved for every plan:
 
 1. **Trays share an oven only when their ranges overlap and their steam needs agree.** No round can
-   hold two that don't, or two on one shelf, and an oven's rounds never overlap in time. An oven
-   takes every tray that the rules allow.
+   hold two that don't, or two on one shelf, and an oven's rounds never overlap in time. A move is
+   made whenever that allows it, if the oven has the shelf and any steam that the tray needs.
 2. **Every tray gets what it asked for:** a temperature in its range, steam or none as it needs,
    and its own baking time. It never goes in before its dough is ready, or before the oven has had
-   time to heat or cool at its stated rates.
-3. **No loading or removal opens the door in another tray's closed-door time without a warning,**
-   and every dough that goes in after its window has one too.
+   time to heat or cool at its stated rates. One that must stay dry never goes in within 5 minutes
+   of a steamed one coming out. With its rounds in their order and at their temperatures, an oven
+   keeps no tray waiting longer than all that needs, and than its round's way of loading does.
+3. **No loading or removal opens the door in another tray's closed-door time without a warning.**
+   There's one too for every dough that goes in after its window, every tray that comes out after
+   the lesson, and every start that's earlier that day than the lesson's. No warning is a false
+   alarm. The run sheet has every loading and removal in order of time, with a caution on just those
+   that open the door too soon or put dough in late.
 4. **Each student's start time includes every preparation step** of each of their trays, and is no
-   earlier than that needs. Every tray that's given to the slips is on one with its student's name.
-5. **Moving a tray never loses or doubles it,** and a move that's refused changes nothing.
+   earlier than that needs. A student has one slip, with each of their trays once and nobody else's.
+   The oven, temperature and times that are looked up for a tray are the timetable's. A tray from
+   the form has the figures that were typed, and its steps add up to all the minutes typed for them.
+5. **No tray is lost or doubled** by a move, by automatic placing, or by emptying, changing or
+   removing an oven. Editing a tray replaces that one alone, and a new tray's id is never in use. A
+   moved tray lands on the shelf and in the round that it was sent to, the others keep their shelves
+   and the order of their rounds, and a move that's refused changes nothing.
 
-The rest is only tested. That's everything the page draws, including that it shows those warnings
-and times, and gathering the trays and oven times that go on the slips. It's also that a moved tray
-lands where it was sent, that editing a tray or an oven loses none, that no tray waits longer than
-it has to, venting, the warnings about the lesson's hours, forecasts, remedies, the forms, saving
-and undo. A saved or opened plan is checked against rule 1 as it's read. Automatic placing can't
-break these rules, but it's a heuristic, and may leave warnings that a better plan would avoid.
+### Where the proofs stop
+
+They end at the lists and figures that the views are given, and say nothing of a call that panics.
+These are only tested:
+
+- **Everything the page draws or prints,** and that each control calls the right rule. That includes
+  handing all the trays to the slips, showing all the warnings, every sentence, and writing minutes
+  as a time of day. site/src/crowd.tests reads each screen back for a class of sixty trays.
+- The run sheet's lines for switching on, setting, venting and switching off, and the rehearsal.
+- Which spellings of a name are one student, and the names and the order of a form's steps.
+- That an edited tray, or one whose oven is changed, keeps its place if it still fits, and that a
+  round keeps its way of loading.
+- That an oven starts at 20°C, and that venting takes no more than 5 minutes.
+- Forecasts and remedies, on generated classes. So is automatic placing, which can't break the rules
+  above, but is a heuristic, and may leave warnings that a better plan would avoid.
+- That the forms accept all that's valid, the oven form's figures, saving, two tabs, and undo.
+
+**Checked at run time:** a saved or opened plan is refused as it's read if a round breaks rule 1, a
+tray doesn't fit its oven, a figure is out of range, or two trays have one id.
 
 ## Where the brief was silent
 
 - A ready window is a time of day and how long the dough can then wait. A student's start is counted
   back from the beginning of the window, so it doesn't move when a tray changes oven.
-- A tray needs steam, must stay dry, or doesn't mind. A dry round gets at least 5 minutes to vent
-  after one with steam.
+- A tray needs steam, must stay dry, or doesn't mind. A round with a dry tray waits until 5
+  minutes after the last one with steam, even if a very short round comes in between.
 - Closed-door time is the first minutes of a bake. Trays that go in in the same minute don't disturb
   each other, and the door may open in the minute that the time ends.
 - A round's trays go in together when the last is ready, unless it's set to *Each when ready*.
