@@ -199,3 +199,36 @@ test "a tray that another tab has deleted is added again, and the next one doesn
   slow.click("Save")
   expect on_bench(slow) == ["Oskar", "Noor", "Priya", "Quinn"]
 }
+
+test "a form that's left open doesn't erase a step that another tab has added" {
+  (slow, quick) = (open_tab("/"), open_tab("/"))
+  for tab in [slow, quick] {
+    pick_up(tab, "Priya")
+    tab.click("Edit")
+  }
+
+  slow.type("Bakes for (min)", "24")
+  quick.click("Add a step")
+  quick.type("Step 5", "Score")
+  quick.type("Minutes for step 5", "5")
+  quick.click("Save")
+  slow.click("Save")
+  theirs = saved_plan(slow).trays().filter(tray => tray.student == "Priya")
+  expect theirs.map(tray => (tray.steps.size, Int(tray.needs.minutes))) == [(5, 22), (4, 24)]
+}
+
+test "a form says so when another tab has renamed its tray, since saving would add a second" {
+  (slow, quick) = (open_tab("/"), open_tab("/"))
+  for tab in [slow, quick] {
+    pick_up(tab, "Priya")
+    tab.click("Edit")
+  }
+
+  expect slow.count(css(".editor .alert")) == 0
+  quick.type("Student", "Priya K")
+  quick.click("Save")
+  expect slow.texts(css(".editor .alert"))
+    == ["Another tab has changed or deleted this tray, so saving will add this one as a new tray."]
+  slow.click("Cancel")
+  expect on_bench(slow) == ["Oskar", "Noor", "Priya K"]
+}
