@@ -3,6 +3,8 @@ import time { TimeOfDay }
 import unicode
 import ./recipes { Recipe }
 import ./rules/clock { Time }
+import ./rules/kitchen { Kitchen }
+import ./rules/round { Refusal }
 import ./rules/tray { Celsius, Minutes, Needs, Picture, Steam, Step, Tray, Window }
 import ./rules/tray { max_celsius, max_minutes, min_celsius }
 
@@ -130,6 +132,34 @@ pub fn TrayDraft.tray(self, id: Int) -> Tray {
   needs = @needs()
   ready = @window()
   Tray { id, student, pastry, picture: @picture, needs, ready, steps: @checked_steps() }
+}
+
+// Another tab may delete the tray and give its id to someone else's. The form then adds a tray.
+pub fn edited_id(plan: Kitchen, shown: Tray?) -> Int? {
+  tray = try shown
+  if plan.find(tray.id)?.student == tray.student { tray.id } else { none }
+}
+
+// `shown` is the tray that the form was filled from, if there was one. Returns the tray as it's
+// saved, and the reason if it has lost its place.
+pub fn TrayDraft.save_to(self, edit plan: Kitchen, shown: Tray?) -> (Tray, Refusal?) {
+  claim if succeeds { plan.copies(result.0) == 1 } else { identical(plan, old plan) }
+
+  // The harm to rule out: a form erases or changes a tray that it never showed.
+  claim every tray: Tray {
+    if shown != tray and (old plan).copies(tray) > 0 { plan.copies(tray) == 1 }
+  }
+
+  // An edit takes the place of the tray that it was made to, and nothing else is added.
+  claim every tray: Tray {
+    if succeeds and tray != result.0 and plan.copies(tray) > 0 {
+      shown != tray and (old plan).copies(tray) > 0
+    }
+  }
+
+  tray = @tray(edited_id(plan, shown) else plan.unused_id())
+  refusal = plan.save(tray)
+  (tray, refusal)
 }
 
 // When the student would start, once enough has been filled in to tell.

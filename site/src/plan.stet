@@ -2,6 +2,7 @@
 // change goes through `change`, so every change can be undone.
 import storage
 import extra/undo
+import ./draft { TrayDraft }
 import ./example
 import ./rules/arrange
 import ./rules/bookings
@@ -57,8 +58,9 @@ pub fn place(id: Int, spot: Spot) { change(it => it.place(id, spot)) }
 
 pub fn send_to_bench(id: Int) { change(it => it.send_to_bench(id)) }
 
-// Returns the reason, if the tray has lost its place.
-pub fn save(tray: Tray) -> Refusal? { change(it => it.save(tray)) }
+pub fn save(form: TrayDraft, shown: Tray?) -> (Tray, Refusal?) {
+  change(it => form.save_to(edit it, shown))
+}
 
 pub fn remove(id: Int) { _ = change(it => it.lift(id)) }
 

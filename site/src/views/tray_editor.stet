@@ -19,13 +19,7 @@ var original: Tray? = none
 var form = TrayDraft {}
 var problem: Problem? = none
 
-// Another tab may delete the tray and give its id to someone else's. The form then adds a tray.
-live edited_id: Int? = if @original is some(tray)
-    and plan.kitchen.find(tray.id)?.student == tray.student {
-  tray.id
-} else {
-  none
-}
+live edited_id = draft.edited_id(plan.kitchen, @original)
 
 pub fn open_new() { open(none, TrayDraft {}) }
 
@@ -38,15 +32,15 @@ fn open(take tray: Tray?, fields: TrayDraft) {
 
 // Returns false if the form has a mistake.
 fn save() -> Bool {
-  tray = @form.tray(@edited_id else plan.kitchen.unused_id()) catch found {
+  is_new = @edited_id is none
+  (tray, lost_place) = plan.save(@form, @original) catch found {
     Window.focus(found.field)
     @problem = found
     return false
   }
 
   @problem = none
-  is_new = @edited_id is none
-  if plan.save(tray) is some(refusal) {
+  if lost_place is some(refusal) {
     toasts.show(
       "Moved to the bench. {wording.refusal(refusal, tray)}",
       kind: :warning,
