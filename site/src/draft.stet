@@ -134,10 +134,11 @@ pub fn TrayDraft.tray(self, id: Int) -> Tray {
   Tray { id, student, pastry, picture: @picture, needs, ready, steps: @checked_steps() }
 }
 
-// Another tab may delete the tray and give its id to someone else's. The form then adds a tray.
+// Another tab may change the tray, or delete it and use its id again. The form then adds a tray, so
+// that neither tab's work is lost.
 pub fn edited_id(plan: Kitchen, shown: Tray?) -> Int? {
   tray = try shown
-  if plan.find(tray.id)?.student == tray.student { tray.id } else { none }
+  if plan.find(tray.id) == tray { tray.id } else { none }
 }
 
 // `shown` is the tray that the form was filled from, if there was one. Returns the tray as it's

@@ -73,6 +73,11 @@ pub view TrayEditor() {
     <dialog.AlertDialog class="editor" aria-label={@title} on.close={@is_open = false}>
       <form on.submit={if save() { @is_open = false }} on.input={@problem = none}>
         <h2>{@title}</h2>
+        if @original is not none and @edited_id is none {
+          <p class="alert warning" role="alert">
+            "Another tab has changed or deleted this tray, so saving will add this one as a new tray."
+          </p>
+        }
         if @edited_id is none { <RecipeBook/> }
         <div class="halves">
           <div class="half"><Who/><InTheOven/></div>
