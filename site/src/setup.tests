@@ -1,6 +1,6 @@
 import test_tabs { BrowserTab, css, open_tab }
 import ./example
-import ./steps { in_round, on_bench, saved_plan, warning_texts }
+import ./steps { in_round, on_bench, pick_up, saved_plan, warning_texts }
 
 with test_tabs
 
@@ -76,4 +76,15 @@ test "a form that's open while another tab removes an oven doesn't refit the wro
   slow.click("Save")
   expect slow.texts(css(".oven h2")) == ["Combi", "Convection"]
   expect in_round(slow, "Combi", 1) == ["Farid", "Greta"]
+}
+
+test "a form that's left open doesn't take away a shelf that another tab has added and filled" {
+  (slow, quick) = (open_setup(), open_setup())
+  quick.type(css("#shelves-0"), "4")
+  quick.click("Save")
+  pick_up(quick, "Priya")
+  quick.click("Deck, round 1, shelf 4")
+  slow.type("Class", "Monday breads")
+  slow.click("Save")
+  expect in_round(quick, "Deck", 1) == ["Amara", "Bruno", "Chloé", "Priya"]
 }
