@@ -88,3 +88,52 @@ test "a form that's left open doesn't take away a shelf that another tab has add
   slow.click("Save")
   expect in_round(quick, "Deck", 1) == ["Amara", "Bruno", "Chloé", "Priya"]
 }
+
+type Edit = title | opens | closes | name | shelves | heats | cools | steam | add_oven | remove_oven
+
+fn make(tab: BrowserTab, change: Edit) {
+  match change {
+    :title => tab.type("Class", "Monday breads")
+    :opens => tab.type("Starts", "07:30")
+    :closes => tab.type("Ends", "13:00")
+    :name => tab.type(css("#name-1"), "Rack")
+    :shelves | :heats | :cools => tab.type(css("#{change.name}-1"), "1")
+    :steam => tab.click(css("[aria-label='Oven 2'] [role=switch]"))
+    :add_oven => {
+      tab.click("Add an oven")
+      tab.type(css("#name-3"), "Rack")
+    }
+    :remove_oven => tab.click("Remove oven 1")
+  }
+}
+
+test "whatever setting another tab changes, neither that nor what's typed here is lost" {
+  set_time_limit(120s)
+  (slow, quick) = (open_setup(), open_setup())
+  slow.type(css("#cools-2"), "9")
+  make(quick, each(Edit.all))
+  quick.click("Save")
+  theirs = saved_plan(quick)
+  expect theirs != example.class()
+
+  slow.click("Save")
+  expect saved_plan(slow) == theirs
+  expect slow.value(css("#cools-2")) == "9"
+  expect slow.has_text(css(".setup [role=alert]"), "Another tab has changed")
+
+  slow.click("Cancel")
+  slow.click("More")
+  slow.click("Lesson and ovens")
+  slow.click("Save")
+  expect saved_plan(slow) == theirs and slow.count(css(".setup")) == 0
+}
+
+test "the form is still saved if another tab has only moved a tray" {
+  (slow, quick) = (open_setup(), open_tab("/"))
+  slow.type(css("#cools-2"), "9")
+  pick_up(quick, "Oskar")
+  quick.click("Combi, round 2, shelf 3")
+  slow.click("Save")
+  expect saved_plan(slow).ovens[2].model.cools == 9
+  expect in_round(slow, "Combi", 2) == ["Hana", "Ivo", "Oskar"]
+}
