@@ -15,7 +15,16 @@ pub data OvenDraft {
   cools: Int? = 4,
 }
 
+// All that the form sets.
+pub data Settings { lesson: Lesson, models: List<Model> }
+
+fn Settings.of(plan: Kitchen) -> Settings {
+  Settings { lesson: plan.lesson, models: plan.ovens.map(oven => oven.model) }
+}
+
+// `shown` is what the form was filled from.
 pub data SetupDraft {
+  shown: Settings,
   title: Text,
   opens: TimeOfDay?,
   closes: TimeOfDay?,
@@ -30,7 +39,14 @@ pub fn SetupDraft.of(plan: Kitchen) -> SetupDraft {
   })
 
   (opens, closes) = (time_of_day(plan.lesson.opens), time_of_day(plan.lesson.closes))
-  SetupDraft { title: plan.lesson.title, opens, closes, ovens, next_id: plan.ovens.size }
+  SetupDraft {
+    shown: Settings.of(plan),
+    title: plan.lesson.title,
+    opens,
+    closes,
+    ovens,
+    next_id: plan.ovens.size,
+  }
 }
 
 pub fn SetupDraft.add_oven(edit self) -> Int {
@@ -69,6 +85,12 @@ fn OvenDraft.model(self, earlier: [OvenDraft]) -> Model {
 // bench.
 pub fn SetupDraft.applied_to(self, plan: Kitchen) -> Kitchen {
   claim if succeeds { result.has_same_trays_as(plan) }
+
+  // The form sets every field, and knows an oven by its number, so it only suits what it showed.
+  if Settings.of(plan) != @shown {
+    message = "Another tab has changed the lesson or the ovens. Cancel, and open this again."
+    fail Problem { field: "title", message }
+  }
 
   var changed = copy plan
   changed.lesson = @lesson()

@@ -14,11 +14,10 @@ pub fn open() {
   @is_open = true
 }
 
-// The form knows an oven by its number, so it starts over if another tab changes the ovens.
 pub view SetupDialog() {
   if @is_open {
     <dialog.AlertDialog class="setup" aria-label="Lesson and ovens" on.close={@is_open = false}>
-      <SetupForm key={plan.kitchen.ovens.map(oven => oven.model.name).join("\n")}/>
+      <SetupForm/>
     </dialog.AlertDialog>
   }
 }
