@@ -104,3 +104,23 @@ test "steps that are reordered get new times, from the same start" {
   expect tab.texts(css("[aria-label=Farid] li"))[..3]
     == ["08:50 Beat in the eggs 10 min", "09:00 Cook the panade 15 min", "09:15 Pipe 15 min"]
 }
+
+test "an overnight dough is flagged if its shaping falls before the lesson, and can start later" {
+  tab = open_tab("/")
+  pick_up(tab, "Oskar")
+  tab.click("Edit")
+  tab.type("Minutes for step 2", "720")
+  tab.type("Dough is ready at", "08:30")
+  tab.click("Save")
+  tab.click("Slips")
+  expect tab.texts(css("[aria-label=Oskar] .caution")) == [
+    "No oven yet. Ask before you start.",
+    "Oskar’s cinnamon swirls would need “Fill and roll” begun at 07:40, and the lesson starts at 08:00.",
+  ]
+
+  tab.click("Plan")
+  tab.click("Start Oskar 20 min later")
+  tab.click("Slips")
+  expect tab.texts(css("[aria-label=Oskar] li"))[2] == "08:00 Fill and roll 15 min"
+  expect tab.count(css("[aria-label=Oskar] .caution")) == 1
+}
