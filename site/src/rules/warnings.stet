@@ -2,7 +2,7 @@
 import ./kitchen { Kitchen, Lesson }
 import ./oven { Oven }
 import ./timetable { Bake, Firing }
-import ./tray { Tray }
+import ./tray { Step, Tray }
 
 pub type Opening = loading | removal
 
@@ -118,10 +118,16 @@ pub fn in_oven(oven: Oven, lesson: Lesson) -> List<Warning> {
 // A dough that's begun on an earlier day is taken to be meant, as for a night in the fridge.
 fn starts_too_early(tray: Tray, lesson: Lesson) -> Bool { 0 <= tray.starts_at() < lesson.opens }
 
-// The steps don't fit between the lesson's start and the dough's time, but do fit into that day.
-spec fn needs_longer(tray: Tray, lesson: Lesson) -> Bool {
-  minutes = tray.steps.sum(step => Int(step.minutes))
+// These steps don't fit between the lesson's start and the dough's time, but do fit into that day.
+spec fn overflow(steps: [Step], tray: Tray, lesson: Lesson) -> Bool {
+  minutes = steps.sum(step => Int(step.minutes))
   tray.ready.from - lesson.opens < minutes <= tray.ready.from
+}
+
+// That's so of all the tray's steps, or of those from any one of them on.
+spec fn needs_longer(tray: Tray, lesson: Lesson) -> Bool {
+  overflow(tray.steps, tray, lesson)
+    or any first in 0..tray.steps.size { overflow(tray.steps[first..], tray, lesson) }
 }
 
 pub fn in_kitchen(kitchen: Kitchen) -> List<Warning> {
