@@ -5,6 +5,7 @@ import ./rules/forecast { Forecast }
 import ./rules/kitchen { Kitchen, Lesson, Spot }
 import ./rules/remedies { Remedy }
 import ./rules/round { Refusal }
+import ./rules/slips
 import ./rules/timetable { Firing }
 import ./rules/tray { Needs, Tray }
 import ./rules/warnings { Warning, closed_until, opening_time }
@@ -64,8 +65,13 @@ pub fn warning(about: Warning, lesson: Lesson) -> Text {
         + "{clock.text(lesson.closes)}."
     }
     :before_opening(tray) => {
-      "{tray.title()} would have to be begun at {clock.text(tray.starts_at())}, and the lesson "
-        + "starts at {clock.text(lesson.opens)}."
+      needed = if slips.morning_step(tray) is some(timed) {
+        "need “{timed.step.name}” begun at {clock.text(timed.starts)}"
+      } else {
+        "have to be begun at {clock.text(tray.starts_at())}"
+      }
+
+      "{tray.title()} would {needed}, and the lesson starts at {clock.text(lesson.opens)}."
     }
   }
 }

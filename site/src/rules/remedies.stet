@@ -4,6 +4,7 @@ import ./clock { Time, minutes_a_day }
 import ./forecast
 import ./kitchen { Kitchen, Spot }
 import ./round { Loading }
+import ./slips
 import ./tray { Tray, Window }
 import ./warnings { Warning }
 
@@ -27,7 +28,8 @@ fn later_start(plan: Kitchen, warning: Warning) -> Remedy? {
   match warning {
     :left_too_long(bake) => :start_later(bake.tray, try Time.of(bake.goes_in))
     :before_opening(tray) => {
-      :start_later(tray, try Time.of(tray.ready.from + plan.lesson.opens - tray.starts_at()))
+      delay = plan.lesson.opens - slips.starts_on_the_day(tray)
+      :start_later(tray, try Time.of(tray.ready.from + delay))
     }
     :door(..) | :after_closing(_) => none
   }

@@ -28,6 +28,15 @@ pub fn timed_steps(tray: Tray) -> List<TimedStep> {
   timed
 }
 
+// For a dough that's begun on an earlier day, its first step on the day of the class.
+pub fn morning_step(tray: Tray) -> TimedStep? {
+  if tray.starts_at() >= 0 { return none }
+  timed_steps(tray).first_where(timed => timed.starts >= 0)
+}
+
+// When the student starts on the day of the class. It's negative if no step is begun that day.
+pub fn starts_on_the_day(tray: Tray) -> Int { morning_step(tray)?.starts else tray.starts_at() }
+
 // "Zoë" and " zoë" are one student.
 pub fn student_key(tray: Tray) -> Text { unicode.name_key(tray.student) }
 

@@ -1,6 +1,7 @@
 // What's allowed in a plan, but would spoil a bake or the lesson.
 import ./kitchen { Kitchen, Lesson }
 import ./oven { Oven }
+import ./slips
 import ./timetable { Bake, Firing }
 import ./tray { Step, Tray }
 
@@ -41,7 +42,7 @@ pub fn Warning.weight(self, lesson: Lesson) -> Int {
     :door(..) => 100
     :left_too_long(bake) => 100 + bake.goes_in - bake.tray.ready.until
     :after_closing(bake) => 50 + bake.comes_out - lesson.closes
-    :before_opening(tray) => 50 + lesson.opens - tray.starts_at()
+    :before_opening(tray) => 50 + lesson.opens - slips.starts_on_the_day(tray)
   }
 }
 
@@ -115,8 +116,12 @@ pub fn in_oven(oven: Oven, lesson: Lesson) -> List<Warning> {
   bakes.flat_map(bake => about(bake, bakes, lesson))
 }
 
-// A dough that's begun on an earlier day is taken to be meant, as for a night in the fridge.
-fn starts_too_early(tray: Tray, lesson: Lesson) -> Bool { 0 <= tray.starts_at() < lesson.opens }
+// A step that's begun on an earlier day is taken to be meant, as for a night in the fridge.
+fn starts_too_early(tray: Tray, lesson: Lesson) -> Bool {
+  claim result == needs_longer(tray, lesson)
+
+  0 <= slips.starts_on_the_day(tray) < lesson.opens
+}
 
 // These steps don't fit between the lesson's start and the dough's time, but do fit into that day.
 spec fn overflow(steps: [Step], tray: Tray, lesson: Lesson) -> Bool {

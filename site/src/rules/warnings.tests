@@ -37,6 +37,16 @@ test "the lesson's hours are kept at both ends" {
     == ["2 overruns", "1 starts early"]
 }
 
-test "a dough that's begun the day before isn't too early" {
-  expect summary(a_kitchen([], bench: [a_tray(1, ready: 59)])).is_empty()
+test "a dough that's begun the day before is too early only if a step that morning is" {
+  (ready, minutes, is_early) = each<(Int, List<Int>, Bool)>(
+    (540, [15, 720, 60], false),
+    (539, [15, 720, 60], true),
+    (540, [15, 541], false),
+    (540, [15, 540], true),
+    (59, [15, 45], true),
+    (44, [15, 45], false),
+  )
+  steps = minutes.map(length => Step { name: "Step", minutes: length })
+  kitchen = a_kitchen([], bench: [Tray { ..a_tray(1, ready: ready), steps }])
+  expect summary(kitchen) == if is_early { ["1 starts early"] } else { [] }
 }
