@@ -232,3 +232,17 @@ test "a form says so when another tab has renamed its tray, since saving would a
   slow.click("Cancel")
   expect on_bench(slow) == ["Oskar", "Noor", "Priya K"]
 }
+
+test "minutes that can't be read stop either button, even in a step that has no name yet" {
+  set_time_limit(120s)
+  tab = open_tab("/")
+  tab.click("Add a tray")
+  tab.click("brioche")
+  tab.type("Student", "Quinn")
+  tab.type("Dough is ready at", "12:00")
+  tab.click("Add a step")
+  tab.type("Minutes for step 5", "1h")
+  tab.click(each("Save", "Save and add another"))
+  expect on_bench(tab).size == 3
+  expect tab.is_focused("Minutes for step 5") and tab.value("Minutes for step 5") == "1h"
+}
