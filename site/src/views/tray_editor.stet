@@ -1,4 +1,5 @@
 // The dialog for adding a tray or changing one.
+import browser
 import icons { Icon }
 import widgets/dialog
 import widgets/toasts
@@ -18,6 +19,7 @@ var is_open = false
 var original: Tray? = none
 var form = TrayDraft {}
 var problem: Problem? = none
+var form_element: HTMLFormElement? = none
 
 live edited_id = draft.edited_id(plan.kitchen, @original)
 
@@ -55,7 +57,9 @@ fn save() -> Bool {
 
 // Several students often make the same thing, so all but the name is kept.
 fn save_and_go_on() {
-  if not save() { return }
+  // The draft can't tell "1h" from a blank, and the browser checks by itself only on a submit.
+  fields = @form_element else panic("the button is in the form")
+  if not fields.report_validity() or not save() { return }
   (@original, @form.student) = (none, "")
   Window.focus("student")
 }
@@ -71,7 +75,11 @@ pub view TrayEditor() {
 
   if @is_open {
     <dialog.AlertDialog class="editor" aria-label={@title} on.close={@is_open = false}>
-      <form on.submit={if save() { @is_open = false }} on.input={@problem = none}>
+      <form
+        on.mount={@form_element = element}
+        on.submit={if save() { @is_open = false }}
+        on.input={@problem = none}
+      >
         <h2>{@title}</h2>
         if @original is not none and @edited_id is none {
           <p class="alert warning" role="alert">
