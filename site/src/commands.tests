@@ -63,3 +63,15 @@ test "a file whose trays can't share their round is refused" {
   expect tab.has_text(css("dialog [role=alert]"), "That isn’t a class from this page")
   expect in_round(tab, "Deck", 1) == ["Amara", "Bruno", "Chloé"]
 }
+
+test "a file that gives two ovens one name is refused, and says why" {
+  sound = json.encode(a_kitchen([[a_tray(1)]]))
+  tab = open_tab("/")
+  tab.add_file("edited.json", "application/json", sound.replace("Spare", "Deck").bytes)
+  choose(tab, "Open a class")
+  tab.drop_files(css(".drop-zone"), ["edited.json"])
+  expect tab.texts(css("dialog [role=alert]")) == [
+    "That file has been changed in a way that the page doesn’t allow. Two ovens are called “Deck”.",
+  ]
+  expect in_round(tab, "Deck", 1) == ["Amara", "Bruno", "Chloé"]
+}
