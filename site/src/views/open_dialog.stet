@@ -2,9 +2,9 @@
 import uploads
 import widgets/dialog
 import widgets/toasts
+import ../class_file
 import ../hand
 import ../plan
-import ../rules/plan_file
 
 var is_open = false
 var problem: Text? = none
@@ -19,8 +19,8 @@ action load(files: List<File>) {
 
   text = await Files.read_text(files.first() else return)
   if not @is_open { return }
-  opened = plan_file.read(text else "") else {
-    @problem = "That isn’t a class from this page, or it has been changed to break the rules."
+  opened = class_file.open(text else "") catch refused {
+    @problem = refused.message
     return
   }
 
