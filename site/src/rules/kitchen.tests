@@ -103,3 +103,26 @@ test "a smaller oven benches just the trays that no longer fit" (
   expect plan.ovens[0].rounds.map(round => round.load)
     == expected.filter(load => not load.is_empty())
 }
+
+test "moving, editing, benching or deleting a tray alters nothing else" (seed: u32) {
+  before = a_crowd(seed, 16)
+  id = 1 + Int(seed) % 16
+  var plan = copy before
+  match each(0..4) {
+    0 => plan.place(id, gap(0))
+    1 => { plan.save(a_tray(id, coolest: 40, hottest: 40)) }
+    2 => plan.send_to_bench(id)
+    else => { plan.lift(id) }
+  }
+
+  expect plan.lesson == before.lesson
+  for number, oven in before.ovens {
+    expect plan.ovens[number].model == oven.model
+    expect rounds_without(plan.ovens[number], id) == rounds_without(oven, id)
+  }
+}
+
+fn rounds_without(oven: Oven, id: Int) -> List<(Loading, List<Shelved>)> {
+  rounds = oven.rounds.map(round => (round.loading, round.load.filter(it => it.tray.id != id)))
+  rounds.filter(round => not round.1.is_empty())
+}
