@@ -9,6 +9,20 @@ only in Chromium.
     stet prove
     stet release        # writes the site to site/dist
 
+## Open questions
+
+The brief doesn't settle these. Each says what the page does today, and then the alternative.
+
+- **Should a round's temperature bend to save a dough?** It's the middle of the shared range, so the
+  example's Dev is 2 minutes late at 195°, though 205° suits the round and would be on time. The
+  page could pick the nearer end of the range when the middle makes a tray late.
+- **Is a tray on the bench a warning?** Its slip says that it has no oven, but the warnings can be
+  all clear, and the printed run sheet doesn't mention it. Both could name such trays.
+- **Is a start on an earlier day always meant?** It gets no warning, so 600 typed for 60 can show
+  only as "the day before" in the form and on the slip. A tray could have an "overnight" switch.
+- **Can two students have one name, or one student two jobs at once?** One name gets one slip, and
+  steps that overlap get no warning. That would need a class list, and steps marked as hands-on.
+
 ## Using it
 
 It opens on an example class of sixteen, with three trays to place and two mistakes to mend.
@@ -23,6 +37,8 @@ It opens on an example class of sixteen, with three trays to place and two mista
   to do at the ovens. Both print.
 - The **⋯** menu has the lesson's hours and the ovens, a new class, and downloading or opening one.
   The last 200 changes can be undone, until the page is reloaded or another tab changes the plan.
+- If another tab changes what an open form shows, the form says so and doesn't overwrite it. A
+  tray's form then adds a new tray, and the ovens' form has to be opened again.
 
 ## The rules, and what's proved
 
@@ -39,17 +55,18 @@ setup.stet and run_sheet.stet. None of those has vars or views. These are proved
    keeps no tray waiting longer than all that needs, and than its round's way of loading does.
 3. **No loading or removal opens the door in another tray's closed-door time without a warning.**
    There's one too for every dough that goes in after its window, every tray that comes out after
-   the lesson, and every start that's earlier that day than the lesson's. No warning is a false
-   alarm. The run sheet has every loading and removal in order of time, with a caution on just those
-   that open the door too soon or put dough in late.
+   the lesson, and every tray with a step that's begun that day before the lesson. No warning is a
+   false alarm. The run sheet has every loading and removal in order of time, with a caution on just
+   those that open the door too soon or put dough in late.
 4. **Each student's start time includes every preparation step** of each of their trays, and is no
    earlier than that needs. A student has one slip, with each of their trays once and nobody else's.
    The oven, temperature and times that are looked up for a tray are the timetable's. A tray from
-   the form has the figures that were typed, and its steps add up to all the minutes typed for them.
+   the form has the numbers that were typed, and its steps add up to all the minutes typed for them.
 5. **No tray is lost or doubled** by a move, by automatic placing, or by emptying, changing or
-   removing an oven. Editing a tray replaces that one alone, and a new tray's id is never in use. A
-   moved tray lands on the shelf and in the round that it was sent to, the others keep their shelves
-   and the order of their rounds, and a move that's refused changes nothing.
+   removing an oven. A tray's form replaces the tray that it showed and no other, and not even that
+   one if it has changed since. A new tray's id is never in use. A moved tray lands on the shelf and
+   in the round that it was sent to, the others keep their shelves and the order of their rounds,
+   and a move that's refused changes nothing.
 
 ### Where the proofs stop
 
@@ -59,17 +76,22 @@ These are only tested:
 - **Everything the page draws or prints,** and that each control calls the right rule. That includes
   handing all the trays to the slips, showing all the warnings, every sentence, and writing minutes
   as a time of day. site/src/crowd.tests reads each screen back for a class of sixty trays.
-- The run sheet's lines for switching on, setting, venting and switching off, and the rehearsal.
+- The run sheet's lines for switching on, setting, venting and switching off, that it has no line
+  too many, and the rehearsal.
 - Which spellings of a name are one student, and the names and the order of a form's steps.
+- That text which isn't a number, such as "1h", stops a form. The browser does that check.
 - That an edited tray, or one whose oven is changed, keeps its place if it still fits, and that a
-  round keeps its way of loading.
+  round keeps its way of loading. That editing or benching a tray leaves the others in their places,
+  and that no change to the trays alters the lesson's hours or an oven's figures.
 - That an oven starts at 20°C, and that venting takes no more than 5 minutes.
 - Forecasts and remedies, on generated classes. So is automatic placing, which can't break the rules
   above, but is a heuristic, and may leave warnings that a better plan would avoid.
-- That the forms accept all that's valid, the oven form's figures, saving, two tabs, and undo.
+- That the forms accept all that's valid, that a checked tray is saved as it is, the oven form's
+  figures, saving, two tabs, and undo.
 
 **Checked at run time:** a saved or opened plan is refused as it's read if a round breaks rule 1, a
-tray doesn't fit its oven, a figure is out of range, or two trays have one id.
+tray doesn't fit its oven, a figure is out of range, or two trays have one id. A file is also
+refused if it has a blank name or two ovens of one name.
 
 ## Where the brief was silent
 
@@ -82,9 +104,9 @@ tray doesn't fit its oven, a figure is out of range, or two trays have one id.
 - A round's trays go in together when the last is ready, unless it's set to *Each when ready*.
 - A round's temperature is the middle of the shared range, moved to the nearest 5° if that suits.
 - Ovens are cold, at 20°C, when the lesson starts, and heat and cool at steady rates.
-- A start before the lesson gets a warning, unless it's on an earlier day, as for overnight dough.
+- A step that's begun before the lesson gets a warning, unless that step is on an earlier day, as
+  when dough is mixed the evening before.
 - Trays with one student's name, in any case, share a slip, so two students need different names.
-  Nothing checks that a student has a free hand for two trays at once.
 - Temperatures are Celsius, times are on a 24-hour clock, and the recipes' figures are only typical.
 
 ## Stet's parts
