@@ -1,14 +1,9 @@
 // Starting over, and keeping a class in a file.
-import test_tabs { BrowserTab, css, open_tab }
+import test_tabs { css, open_tab }
 import ./rules/samples { a_kitchen, a_tray }
-import ./steps { in_round, on_bench, open_with, saved_plan }
+import ./steps { choose, in_round, on_bench, open_with, saved_plan }
 
 with test_tabs
-
-fn choose(tab: BrowserTab, item: Str) {
-  tab.click("More")
-  tab.click(item)
-}
 
 test "a new class keeps the ovens, and asks first" {
   tab = open_tab("/")

@@ -1,7 +1,14 @@
 // Steps and questions that the page's tests share.
 import json
 import test_tabs { BrowserTab, css, open_tab }
+import ./example
 import ./rules/kitchen { Kitchen }
+
+// The example's lesson and one of its ovens, with no trays.
+pub fn class_with_only(oven: Str) -> Kitchen {
+  whole = example.class()
+  Kitchen(whole.lesson, whole.ovens.map(it => it.model).filter(model => model.name == oven))
+}
 
 pub fn open_with(plan: Kitchen) -> BrowserTab {
   tab = open_tab("/")
@@ -11,6 +18,11 @@ pub fn open_with(plan: Kitchen) -> BrowserTab {
 
 pub fn saved_plan(tab: BrowserTab) -> Kitchen {
   json.decode<Kitchen>(tab.stored(:local, "kitchen") else panic("nothing is saved"))
+}
+
+pub fn choose(tab: BrowserTab, item: Str) {
+  tab.click("More")
+  tab.click(item)
 }
 
 pub fn pick_up(tab: BrowserTab, student: Str) { tab.click(css(".tray strong", text: student)) }
