@@ -262,6 +262,26 @@ test "the printed run sheet has every job and every caution" {
   expect tab.texts(css("tbody td:nth-child(3)")) == expected.map(row => row.2)
 }
 
+test "the printed run sheet puts each tray in and takes it out, or else names it, just once" {
+  set_time_limit(120s)
+  plan = crowd()
+  tab = open_with(plan)
+  on_bench = tab.texts(css(".bench .who small"))
+  tab.click("Run sheet")
+  tab.set_printing(true)
+  lines = tab.texts(css(".no-oven li, tbody td:nth-child(3)")).map(line => "{line} ")
+  for tray in plan.trays() {
+    ways = ["Put {title(tray)} ", "Take out {title(tray)} ", "{title(tray)}, ready "]
+    expect ways.map(words => lines.count(line => line.starts_with(words)))
+      == if plan.bench.has(tray) { [0, 0, 1] } else { [1, 1, 0] }
+  }
+
+  expect tab.texts(css(".no-oven li")) == on_bench.map(pastry => {
+    tray = plan.bench.first_where(it => it.pastry == pastry) else panic("not on the bench")
+    "{title(tray)}, ready {text(tray.ready.from)}–{text(tray.ready.until)}"
+  })
+}
+
 // On a screen, the table draws only the rows that are in view.
 test "the run sheet scrolls down to its last job" {
   set_time_limit(120s)

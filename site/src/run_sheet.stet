@@ -4,11 +4,25 @@ import ./rules/clock
 import ./rules/kitchen { Kitchen, Lesson }
 import ./rules/oven { Oven }
 import ./rules/timetable { Bake, Firing }
+import ./rules/tray { Tray }
 import ./rules/warnings { Opening, Warning }
 
+// A tray's going in, or its coming out.
+pub data Errand { tray: Tray, opening: Opening }
+
 // `caution` is empty unless the job would spoil something.
-pub data Job { number: Int = 0, time: Int, oven: Text, task: Text, caution: Text = "" }
+pub data Job {
+  number: Int = 0,
+  time: Int,
+  oven: Text,
+  task: Text,
+  caution: Text = "",
+  errand: Errand? = none,
+}
+
 pub Job is fields.Fields
+
+pub data Sheet { no_oven: List<Tray>, jobs: List<Job> }
 
 fn setting(firing: Firing, is_first: Bool) -> Text {
   start = if is_first {
@@ -56,6 +70,7 @@ fn task(bake: Bake, opening: Opening) -> Text {
 // The job is this loading or removal, at its time, with a caution just if there's a warning of it.
 spec fn is_job(job: Job, oven: Str, found: [Warning], bake: Bake, opening: Opening) -> Bool {
   job.oven == oven
+    and job.errand == Errand { tray: bake.tray, opening }
     and job.time == (if opening == :loading { bake.goes_in } else { bake.comes_out })
     and job.task == task(bake, opening)
     and job.caution.is_empty() == not found.any(warning => is_about(warning, bake, opening))
@@ -65,7 +80,23 @@ fn door_job(oven: Str, found: [Warning], bake: Bake, opening: Opening) -> Job {
   claim is_job(result, oven, found, bake, opening)
 
   time = warnings.opening_time(bake, opening)
-  Job { time, oven, task: task(bake, opening), caution: caution(found, bake, opening) }
+  errand = Errand { tray: bake.tray, opening }
+  Job { time, oven, task: task(bake, opening), caution: caution(found, bake, opening), errand }
+}
+
+spec fn times_done(sheet: [Job], errand: Errand) -> Int { sheet.count(job => job.errand == errand) }
+
+fn door_jobs(oven: Str, found: [Warning], firing: Firing, opening: Opening) -> List<Job> {
+  claim every errand: Errand {
+    times_done(result, errand)
+      == if errand.opening == opening {
+        firing.bakes.count(bake => bake.tray == errand.tray)
+      } else {
+        0
+      }
+  }
+
+  firing.bakes.map(bake => door_job(oven, found, bake, opening))
 }
 
 spec fn has_job(sheet: [Job], oven: Oven, found: [Warning], bake: Bake, opening: Opening) -> Bool {
@@ -81,6 +112,7 @@ spec fn has_jobs(sheet: [Job], oven: Oven, found: [Warning], firings: [Firing]) 
 }
 
 fn jobs_at(oven: Oven, lesson: Lesson) -> List<Job> {
+  claim every errand: Errand { times_done(result, errand) == oven.copies(errand.tray) }
   claim has_jobs(
     result,
     oven,
@@ -94,10 +126,17 @@ fn jobs_at(oven: Oven, lesson: Lesson) -> List<Job> {
   var jobs = List<Job>()
   for round, firing in firings {
     invariant has_jobs(jobs, oven, found, firings[..round])
+    invariant every errand: Errand {
+      times_done(jobs, errand) == oven.rounds[..round].sum(it => it.copies(errand.tray))
+    }
+
+    prove every tray: Tray {
+      firing.bakes.count(bake => bake.tray == tray) == oven.rounds[round].copies(tray)
+    }
 
     jobs.push(Job { time: firing.changeover.starts, oven: name, task: setting(firing, round == 0) })
-    jobs.append(firing.bakes.map(bake => door_job(name, found, bake, :loading)))
-    jobs.append(firing.bakes.map(bake => door_job(name, found, bake, :removal)))
+    jobs.append(door_jobs(name, found, firing, :loading))
+    jobs.append(door_jobs(name, found, firing, :removal))
   }
 
   if firings.last() is some(last) {
@@ -108,7 +147,11 @@ fn jobs_at(oven: Oven, lesson: Lesson) -> List<Job> {
 }
 
 // The sort is stable, so within a minute an oven is emptied, then set, and then filled again.
-pub fn jobs(plan: Kitchen) -> List<Job> {
+fn jobs(plan: Kitchen) -> List<Job> {
+  claim every errand: Errand {
+    times_done(result, errand) == plan.ovens.sum(oven => oven.copies(errand.tray))
+  }
+
   claim every oven in plan.ovens {
     has_jobs(
       result,
@@ -132,5 +175,27 @@ pub fn jobs(plan: Kitchen) -> List<Job> {
     )
   }
 
-  List.filled_by(in_order.size, number => Job { ..in_order[number], number })
+  prove every errand: Errand {
+    times_done(in_order, errand) == plan.ovens.sum(oven => oven.copies(errand.tray))
+  }
+
+  numbered = List.filled_by(in_order.size, number => Job { ..in_order[number], number })
+  prove numbered.map(job => job.errand) == in_order.map(job => job.errand)
+  numbered
+}
+
+pub fn of(plan: Kitchen) -> Sheet {
+  claim result.jobs == jobs(plan)
+
+  // The harm to rule out: a dough that the instructor isn't told of, or is told of in two ways.
+  claim every tray: Tray {
+    ways = (
+      times_done(result.jobs, Errand { tray, opening: :loading }),
+      times_done(result.jobs, Errand { tray, opening: :removal }),
+      result.no_oven.count(other => other == tray),
+    )
+    if plan.copies(tray) > 0 { ways == (1, 1, 0) or ways == (0, 0, 1) } else { ways == (0, 0, 0) }
+  }
+
+  Sheet { no_oven: [], jobs: jobs(plan) }
 }

@@ -159,3 +159,13 @@ pub fn in_kitchen(kitchen: Kitchen) -> List<Warning> {
   kitchen.ovens.flat_map(oven => in_oven(oven, kitchen.lesson))
     + early.map(tray => Warning.before_opening(tray))
 }
+
+// Whether the instructor may be told that all is well.
+pub fn is_all_clear(kitchen: Kitchen) -> Bool {
+  claim result
+    == (in_kitchen(kitchen).is_empty() and every tray: Tray {
+      if kitchen.copies(tray) > 0 { kitchen.ovens.any(oven => oven.copies(tray) > 0) }
+    })
+
+  in_kitchen(kitchen).is_empty()
+}

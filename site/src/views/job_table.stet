@@ -12,8 +12,8 @@ const columns = [
 ]
 
 pub view JobTable() {
-  live jobs = run_sheet.jobs(plan.kitchen)
-  live table = data_table.table(@jobs, job => "{job.number}", columns, is_paged: false)
+  live sheet = run_sheet.of(plan.kitchen)
+  live table = data_table.table(@sheet.jobs, job => "{job.number}", columns, is_paged: false)
 
   <div class="run-sheet">
     <header class="screen-bar">

@@ -17,7 +17,7 @@ pub view WarningList() {
         "{plan.all_warnings.size}"
       </span>
     </header>
-    if plan.all_warnings.is_empty() {
+    if warnings.is_all_clear(plan.kitchen) {
       <p class="all-clear">
         <Icon name={icons.circle_check}/>"No dough waits too long, and no door opens too soon."
       </p>
