@@ -16,8 +16,6 @@ The brief doesn't settle these. Each says what the page does today, and then the
 - **Should a round's temperature bend to save a dough?** It's the middle of the shared range, so the
   example's Dev is 2 minutes late at 195°, though 205° suits the round and would be on time. The
   page could pick the nearer end of the range when the middle makes a tray late.
-- **Is a tray on the bench a warning?** Its slip says that it has no oven, but the warnings can be
-  all clear, and the printed run sheet doesn't mention it. Both could name such trays.
 - **Is a start on an earlier day always meant?** It gets no warning, so 600 typed for 60 can show
   only as "the day before" in the form and on the slip. A tray could have an "overnight" switch.
 - **Can two students have one name, or one student two jobs at once?** One name gets one slip, and
@@ -35,6 +33,9 @@ It opens on an example class of sixteen, with three trays to place and two mista
 - **Trays** lists all that you've entered, and **Rehearse** plays the lesson through on a timeline.
 - **Slips** tell each student when to start mixing, and the **Run sheet** tells the instructor what
   to do at the ovens. Both print.
+- While a tray is on the bench, there's no all-clear, and the warnings and Rehearse say how many
+  trays have no oven yet. That isn't a warning, and has no remedy. The run sheet names them above
+  its jobs, in the bench's order, whichever oven it's filtered to.
 - The **⋯** menu has the lesson's hours and the ovens, a new class, and downloading or opening one.
   The last 200 changes can be undone, until the page is reloaded or another tab changes the plan.
 - If another tab changes what an open form shows, the form says so and doesn't overwrite it. A
@@ -67,6 +68,9 @@ setup.stet and run_sheet.stet. None of those has vars or views. These are proved
    one if it has changed since. A new tray's id is never in use. A moved tray lands on the shelf and
    in the round that it was sent to, the others keep their shelves and the order of their rounds,
    and a move that's refused changes nothing.
+6. **Every tray is on the run sheet in just one way:** put in once and taken out once, or named once
+   as having no oven. The warnings panel gives its all-clear just when there are no warnings and
+   every tray has an oven.
 
 ### Where the proofs stop
 
@@ -76,8 +80,8 @@ These are only tested:
 - **Everything the page draws or prints,** and that each control calls the right rule. That includes
   handing all the trays to the slips, showing all the warnings, every sentence, and writing minutes
   as a time of day. site/src/crowd.tests reads each screen back for a class of sixty trays.
-- The run sheet's lines for switching on, setting, venting and switching off, that it has no line
-  too many, and the rehearsal.
+- The run sheet's lines for switching on, setting, venting and switching off, that it has no other
+  lines, and the rehearsal. So are the count and the order of the trays that have no oven.
 - Which spellings of a name are one student, and the names and the order of a form's steps.
 - That text which isn't a number, such as "1h", stops a form. The browser does that check.
 - That an edited tray, or one whose oven is changed, keeps its place if it still fits, and that a

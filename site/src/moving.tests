@@ -156,7 +156,8 @@ test "each remedy does what it says" {
   expect in_round(tab, "Deck", 1) == ["Farid"] and warning_texts(tab).size == 1
 
   tab.click("Start Dev 22 min later")
-  expect tab.is_visible("No dough waits too long, and no door opens too soon.")
+  expect warning_texts(tab).is_empty() and tab.is_visible("3 trays have no oven yet.")
+  expect not tab.is_visible("No dough waits too long, and no door opens too soon.")
   tab.click("Slips")
   expect tab.texts(css("[aria-label=Dev] .start strong")) == ["08:22"]
 }

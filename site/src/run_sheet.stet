@@ -1,4 +1,5 @@
-// The instructor's jobs at the ovens, in the order that they come.
+// The trays that have no oven yet, and the instructor's jobs at the ovens, in the order that they
+// come.
 import fields
 import ./rules/clock
 import ./rules/kitchen { Kitchen, Lesson }
@@ -197,5 +198,5 @@ pub fn of(plan: Kitchen) -> Sheet {
     if plan.copies(tray) > 0 { ways == (1, 1, 0) or ways == (0, 0, 1) } else { ways == (0, 0, 0) }
   }
 
-  Sheet { no_oven: [], jobs: jobs(plan) }
+  Sheet { no_oven: plan.waiting(), jobs: jobs(plan) }
 }

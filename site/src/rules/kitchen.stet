@@ -41,6 +41,9 @@ pub fn Kitchen.trays(self) -> List<Tray> {
   @ovens.flat_map(oven => oven.trays()) + @bench
 }
 
+// The bench in the order that it's shown, with the first dough to be ready first.
+pub fn Kitchen.waiting(self) -> List<Tray> { @bench.sorted_by(tray => (tray.ready.from, tray.id)) }
+
 pub fn Kitchen.find(self, id: Int) -> Tray? {
   claim every tray: Tray { (result == tray) == (tray.id == id and @copies(tray) > 0) }
 

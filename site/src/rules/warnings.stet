@@ -167,5 +167,5 @@ pub fn is_all_clear(kitchen: Kitchen) -> Bool {
       if kitchen.copies(tray) > 0 { kitchen.ovens.any(oven => oven.copies(tray) > 0) }
     })
 
-  in_kitchen(kitchen).is_empty()
+  kitchen.bench.is_empty() and in_kitchen(kitchen).is_empty()
 }

@@ -8,7 +8,7 @@ import ../wording
 import ./tray_card { TrayCard }
 
 pub view Bench() {
-  live waiting = plan.kitchen.bench.sorted_by(tray => (tray.ready.from, tray.id))
+  live waiting = plan.kitchen.waiting()
   live last_out = plan.firings.flatten().map(firing => firing.ends).max()
 
   <section

@@ -25,6 +25,16 @@ pub view JobTable() {
         </button>
       </div>
     </header>
+    if not @sheet.no_oven.is_empty() {
+      <section class="paper no-oven" aria-label="No oven yet">
+        <h2>"No oven yet"</h2>
+        <ul>
+          for tray in @sheet.no_oven {
+            <li>"{tray.title()}, ready {clock.span(tray.ready.from, tray.ready.until)}"</li>
+          }
+        </ul>
+      </section>
+    }
     <div class="paper">
       <data_table.Table table={@table} label="Run sheet" empty="No tray has an oven yet.">
         view cell(job, field) {

@@ -1,3 +1,5 @@
+.reminder > :global(*) { margin-bottom: .8rem }
+
 .windows {
   display: grid;
   grid-template-columns: repeat(auto-fit, minmax(min(15rem, 100%), 1fr));

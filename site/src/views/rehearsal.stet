@@ -6,11 +6,13 @@ import ../rules/moment { Axis }
 import ../rules/warnings
 import ./oven_window { OvenWindow }
 import ./timeline { Timeline }
+import ./warning_list { Unplaced }
 
 // The lesson runs at about six of its minutes a second.
 const pace = 160ms
 
 pub view Rehearsal() {
+  <div class="reminder"><Unplaced/></div>
   if Axis.around(plan.firings.flatten()) is some(axis) {
     <Player axis={axis}/>
   } else {

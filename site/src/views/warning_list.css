@@ -22,8 +22,10 @@ h3 {
 }
 
 p { margin: 0; font-size: .86rem; line-height: 1.4 }
-.all-clear { display: flex; gap: .5rem; color: var(--fine) }
-.all-clear :global(svg) { flex: none; margin-top: .15rem }
+.all-clear, .unplaced { display: flex; gap: .5rem }
+.all-clear { color: var(--fine) }
+.unplaced { color: var(--heat); font-weight: 600 }
+p :global(svg) { flex: none; margin-top: .15rem }
 
 button {
   justify-self: start;

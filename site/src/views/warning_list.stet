@@ -22,6 +22,7 @@ pub view WarningList() {
         <Icon name={icons.circle_check}/>"No dough waits too long, and no door opens too soon."
       </p>
     }
+    <Unplaced/>
     <ul tabindex="-1">
       for i, warning in plan.all_warnings key i {
         <li>
@@ -32,6 +33,17 @@ pub view WarningList() {
       }
     </ul>
   </section>
+}
+
+// This isn't a warning, so it isn't counted as one, and has no remedy.
+pub view Unplaced() {
+  live count = plan.kitchen.bench.size
+
+  if @count > 0 {
+    <p class="unplaced">
+      <Icon name={icons.circle_alert}/>"{@count.with_noun("tray has", "trays have")} no oven yet."
+    </p>
+  }
 }
 
 view Remedies(warning: Warning) {
