@@ -107,3 +107,12 @@ test "a tray that no oven can take holds back the all-clear until it's removed" 
   tab.click("Run sheet")
   expect listed(tab).is_empty() and tasks(tab).size == 4
 }
+
+test "a toast doesn't go on giving the all-clear after an undo" {
+  tab = open_tab("/")
+  choose(tab, "Plan every tray afresh")
+  expect tab.is_visible("Every tray has an oven, and there are no warnings.")
+  tab.click("Undo")
+  expect tab.is_visible("3 trays have no oven yet.")
+  expect not tab.is_visible("Every tray has an oven, and there are no warnings.")
+}
