@@ -1,8 +1,8 @@
 // What the instructor is told of the trays that are still on the bench.
-import test_tabs { BrowserTab, css, open_tab }
+import test_tabs { BrowserTab, css, open_tab, wait }
 import ./recipes { Recipe }
 import ./rules/clock { at }
-import ./steps { choose, class_with_only, open_with, pick_up }
+import ./steps { choose, class_with_only, on_bench, open_with, pick_up }
 
 with test_tabs
 
@@ -115,4 +115,45 @@ test "a toast doesn't go on giving the all-clear after an undo" {
   tab.click("Undo")
   expect tab.is_visible("3 trays have no oven yet.")
   expect not tab.is_visible("Every tray has an oven, and there are no warnings.")
+}
+
+type Benching = undo | by_hand | emptying | new_tray | another_tab
+
+test "however a tray comes to the bench, nothing on the page says that all have ovens" {
+  set_time_limit(120s)
+  tab = open_tab("/")
+  if each(true, false) {
+    choose(tab, "Plan every tray afresh")
+  } else {
+    tab.click("Place them for me")
+  }
+
+  expect tab.has_text(css(".toast"), "Every tray has an oven")
+  match each(Benching.all) {
+    :undo => tab.click("Undo")
+    :by_hand => {
+      pick_up(tab, "Amara")
+      tab.click("Back to the bench")
+    }
+    :emptying => choose(tab, "Empty the ovens")
+    :new_tray => {
+      tab.click("Add a tray")
+      tab.type("Student", "Quinn")
+      tab.click("lemon tart")
+      tab.click("Save")
+    }
+    :another_tab => choose(open_tab("/"), "Empty the ovens")
+  }
+
+  expect not on_bench(tab).is_empty()
+  expect not tab.screen().contains("Every tray has an oven") and not tab.is_visible(all_clear)
+}
+
+test "otherwise the toast stays for its five seconds" {
+  tab = open_tab("/")
+  choose(tab, "Plan every tray afresh")
+  wait(4s)
+  expect tab.count(css(".toast")) == 1
+  wait(2s)
+  expect tab.count(css(".toast")) == 0
 }
