@@ -35,7 +35,8 @@ It opens on an example class of sixteen, with three trays to place and two mista
   to do at the ovens. Both print.
 - While a tray is on the bench, there's no all-clear, and the warnings and Rehearse say how many
   trays have no oven yet. That isn't a warning, and has no remedy. The run sheet names them above
-  its jobs, in the bench's order, whichever oven it's filtered to.
+  its jobs, in the bench's order, whichever oven it's filtered to. A toast that says that every tray
+  has an oven goes as soon as one hasn't.
 - The **⋯** menu has the lesson's hours and the ovens, a new class, and downloading or opening one.
   The last 200 changes can be undone, until the page is reloaded or another tab changes the plan.
 - If another tab changes what an open form shows, the form says so and doesn't overwrite it. A
@@ -82,6 +83,7 @@ These are only tested:
   as a time of day. site/src/crowd.tests reads each screen back for a class of sixty trays.
 - The run sheet's lines for switching on, setting, venting and switching off, that it has no other
   lines, and the rehearsal. So are the count and the order of the trays that have no oven.
+- That the toast after automatic placing never says that every tray has an oven while one hasn't.
 - Which spellings of a name are one student, and the names and the order of a form's steps.
 - That text which isn't a number, such as "1h", stops a form. The browser does that check.
 - That an edited tray, or one whose oven is changed, keeps its place if it still fits, and that a

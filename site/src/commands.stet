@@ -29,12 +29,25 @@ fn report_placing() {
       kind: :warning,
     )
   } else if warnings > 0 {
-    toasts.show(
+    announce_all_placed(
       "Every tray has an oven, with {warnings.with_noun("warning", "warnings")} to look at."
     )
   } else {
-    toasts.show("Every tray has an oven, and there are no warnings.", kind: :success)
+    announce_all_placed("Every tray has an oven, and there are no warnings.", kind: :success)
   }
+}
+
+// Only a toast that has a button can be taken back, which stopping this action does.
+action announce_all_placed(text: Text, kind: toasts.Kind = :info) {
+  restart if running
+
+  _ = await toasts.show_with_button(text, "OK", kind: kind, duration: 5s)
+}
+
+task take_back_announcement {
+  run while not plan.kitchen.bench.is_empty()
+
+  announce_all_placed.stop()
 }
 
 pub fn empty_ovens() {

@@ -140,6 +140,7 @@ test "however a tray comes to the bench, nothing on the page says that all have 
       tab.click("Add a tray")
       tab.type("Student", "Quinn")
       tab.click("lemon tart")
+      tab.type("Dough is ready at", "10:00")
       tab.click("Save")
     }
     :another_tab => choose(open_tab("/"), "Empty the ovens")
