@@ -1,0 +1,73 @@
+// When the slips and the run sheet say that the door may open.
+import test_tabs { BrowserTab, css, open_tab }
+import ./recipes { Recipe }
+import ./rules/clock { Time, at }
+import ./rules/kitchen { Spot }
+import ./rules/oven { Slot }
+import ./steps { class_with_only, open_with, warning_texts }
+
+with test_tabs
+
+// A round in the Deck whose trays go in each when it's ready.
+fn open_round(trays: [(Text, Recipe, Time)]) -> BrowserTab {
+  var plan = class_with_only("Deck")
+  for shelf, (student, recipe, ready_at) in trays {
+    plan.save(recipe.tray(shelf, student, ready_at))
+    plan.place(shelf, Spot { oven: 0, slot: Slot { round: 0, shelf, is_new_round: shelf == 0 } })
+  }
+
+  plan.set_loading(0, 0, :as_ready)
+  open_with(plan)
+}
+
+fn time_in(line: Str) -> Text {
+  if not line.contains("door") { return "nothing" }
+  line.cut_text(", door shut until ").1?.first_bytes(5) else panic("other words of the door")
+}
+
+// The time on each student's slip, which the run sheet has to give too.
+fn shut_until(tab: BrowserTab, students: [Str]) -> List<Text> {
+  tab.click("Slips")
+  on_slips = students.flat_map(student => tab.texts(css("[aria-label={student}] .setting")))
+  tab.click("Run sheet")
+  tab.set_printing(true)
+  tasks = tab.texts(css("tbody td:nth-child(3)"))
+  tab.set_printing(false)
+  loadings = students.flat_map(student => tasks.filter(task => task.starts_with("Put {student}’s")))
+  expect loadings.map(line => time_in(line)) == on_slips.map(line => time_in(line))
+  on_slips.map(line => time_in(line))
+}
+
+test "in the example, those who go in together are given one time" {
+  set_time_limit(120s)
+  tab = open_tab("/")
+  expect shut_until(tab, ["Amara", "Bruno", "Chloé"]) == ["10:55", "10:55", "10:55"]
+  expect shut_until(tab, ["Hana", "Ivo", "Léa", "Mateo"]) == ["10:50", "10:50", "10:25", "10:25"]
+  expect shut_until(tab, ["Farid", "Greta", "Jun", "Kofi"]) == ["09:55", "09:55", "09:33", "09:33"]
+}
+
+test "a tray that went in earlier counts" {
+  set_time_limit(120s)
+  tab = open_round([("Chloé", :loaf, at(10, 40)), ("Amara", :baguettes, at(10, 45))])
+  expect warning_texts(tab) == [
+    "The door opens at 10:45 to put in Amara’s baguettes, but has to stay shut until 11:00 for Chloé’s country loaf.",
+  ]
+  expect shut_until(tab, ["Chloé", "Amara"]) == ["11:00", "11:00"]
+}
+
+test "a tray that goes in later doesn't count" {
+  set_time_limit(120s)
+  tab = open_round([("Amara", :baguettes, at(10, 30)), ("Chloé", :loaf, at(10, 40))])
+  warning = "The door opens at 10:52 to take out Amara’s baguettes, but has to stay shut until 11:00 for Chloé’s country loaf."
+  expect warning_texts(tab) == [warning]
+  expect shut_until(tab, ["Amara", "Chloé"]) == ["10:40", "11:00"]
+  tab.click("Slips")
+  expect tab.texts(css(".slip .caution")) == [warning, warning]
+}
+
+test "nothing is said of the door once the time has run out" {
+  set_time_limit(120s)
+  (minute, ivos) = each((50, "nothing"), (49, "10:50"))
+  tab = open_round([("Hana", :brioche, at(10, 40)), ("Ivo", :swirls, at(10, minute))])
+  expect shut_until(tab, ["Hana", "Ivo"]) == ["10:50", ivos]
+}
