@@ -157,7 +157,7 @@ fn oven_lines(plan: Kitchen, tray: Tray) -> List<Text> {
       place = "{oven.model.name}, round {round + 1}, shelf {bake.shelf + 1}"
       steam = if firing.has_steam { " with steam" } else { "" }
       return [
-        "{text(bake.goes_in)} In: {place} {firing.celsius}°C{steam}{door_note(bake)}",
+        "{text(bake.goes_in)} In: {place} {firing.celsius}°C{steam}{door_note(bake, bakes(plan, oven))}",
         "{text(bake.comes_out)} Out",
       ]
     }
@@ -166,12 +166,13 @@ fn oven_lines(plan: Kitchen, tray: Tray) -> List<Text> {
   ["No oven yet. Ask before you start."]
 }
 
-fn door_note(bake: Bake) -> Text {
-  if bake.tray.needs.closed_minutes == 0 {
-    ""
-  } else {
-    ", door shut until {text(shut_until(bake))}"
-  }
+// Waits a minute at a time, until nothing that's in the oven after this loading needs the door
+// shut.
+fn door_note(bake: Bake, all: [Bake]) -> Text {
+  inside = all.filter(other => other.goes_in <= bake.goes_in < other.comes_out)
+  var time = bake.goes_in
+  while inside.any(other => time < shut_until(other)) { time += 1 }
+  if time == bake.goes_in { "" } else { ", door shut until {text(time)}" }
 }
 
 fn method(plan: Kitchen, tray: Tray) -> List<Text> {
@@ -234,7 +235,7 @@ fn jobs(plan: Kitchen, oven: Oven) -> List<(Int, Text)> {
       found.push(
         (
           bake.goes_in,
-          "Put {title(bake.tray)} on shelf {bake.shelf + 1}{door_note(bake)}{too_soon(all, bake.goes_in)}{late}",
+          "Put {title(bake.tray)} on shelf {bake.shelf + 1}{door_note(bake, all)}{too_soon(all, bake.goes_in)}{late}",
         )
       )
     }

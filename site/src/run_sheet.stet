@@ -61,28 +61,41 @@ fn caution(found: [Warning], bake: Bake, opening: Opening) -> Text {
   notes.join(" ")
 }
 
-fn task(bake: Bake, opening: Opening) -> Text {
+fn task(firing: Firing, bake: Bake, opening: Opening) -> Text {
   if opening == :removal { return "Take out {bake.tray.title()}" }
   loading = "Put {bake.tray.title()} on shelf {bake.shelf + 1}"
-  if bake.tray.needs.closed_minutes == 0 { return loading }
-  "{loading}, door shut until {clock.text(warnings.closed_until(bake))}"
+  until = warnings.shut_until(firing, bake) else return loading
+  "{loading}, door shut until {clock.text(until)}"
 }
 
 // The job is this loading or removal, at its time, with a caution just if there's a warning of it.
-spec fn is_job(job: Job, oven: Str, found: [Warning], bake: Bake, opening: Opening) -> Bool {
+spec fn is_job(
+  job: Job,
+  oven: Str,
+  found: [Warning],
+  firing: Firing,
+  bake: Bake,
+  opening: Opening,
+) -> Bool {
   job.oven == oven
     and job.errand == Errand { tray: bake.tray, opening }
     and job.time == (if opening == :loading { bake.goes_in } else { bake.comes_out })
-    and job.task == task(bake, opening)
+    and job.task == task(firing, bake, opening)
     and job.caution.is_empty() == not found.any(warning => is_about(warning, bake, opening))
 }
 
-fn door_job(oven: Str, found: [Warning], bake: Bake, opening: Opening) -> Job {
-  claim is_job(result, oven, found, bake, opening)
+fn door_job(oven: Str, found: [Warning], firing: Firing, bake: Bake, opening: Opening) -> Job {
+  claim is_job(result, oven, found, firing, bake, opening)
 
   time = warnings.opening_time(bake, opening)
   errand = Errand { tray: bake.tray, opening }
-  Job { time, oven, task: task(bake, opening), caution: caution(found, bake, opening), errand }
+  Job {
+    time,
+    oven,
+    task: task(firing, bake, opening),
+    caution: caution(found, bake, opening),
+    errand,
+  }
 }
 
 spec fn times_done(sheet: [Job], errand: Errand) -> Int { sheet.count(job => job.errand == errand) }
@@ -97,17 +110,25 @@ fn door_jobs(oven: Str, found: [Warning], firing: Firing, opening: Opening) -> L
       }
   }
 
-  firing.bakes.map(bake => door_job(oven, found, bake, opening))
+  firing.bakes.map(bake => door_job(oven, found, firing, bake, opening))
 }
 
-spec fn has_job(sheet: [Job], oven: Oven, found: [Warning], bake: Bake, opening: Opening) -> Bool {
-  sheet.any(job => is_job(job, oven.model.name, found, bake, opening))
+spec fn has_job(
+  sheet: [Job],
+  oven: Oven,
+  found: [Warning],
+  firing: Firing,
+  bake: Bake,
+  opening: Opening,
+) -> Bool {
+  sheet.any(job => is_job(job, oven.model.name, found, firing, bake, opening))
 }
 
 spec fn has_jobs(sheet: [Job], oven: Oven, found: [Warning], firings: [Firing]) -> Bool {
   every firing in firings {
     every bake in firing.bakes {
-      has_job(sheet, oven, found, bake, :loading) and has_job(sheet, oven, found, bake, :removal)
+      has_job(sheet, oven, found, firing, bake, :loading)
+        and has_job(sheet, oven, found, firing, bake, :removal)
     }
   }
 }

@@ -2,8 +2,16 @@
 import ./kitchen { Kitchen }
 import ./oven { Oven }
 import ./timetable { Bake, Firing }
+import ./warnings
 
-pub data Booking { oven: Text, round: Size, celsius: Int, has_steam: Bool, bake: Bake }
+pub data Booking {
+  oven: Text,
+  round: Size,
+  celsius: Int,
+  has_steam: Bool,
+  bake: Bake,
+  shut_until: Int?,
+}
 
 spec fn has_bake(
   all: Map<Int, Booking>,
@@ -18,6 +26,7 @@ spec fn has_bake(
     and booking.celsius == firing.celsius
     and booking.has_steam == firing.has_steam
     and booking.bake == bake
+    and booking.shut_until == warnings.shut_until(firing, bake)
 }
 
 spec fn has_oven(all: Map<Int, Booking>, oven: Oven, firings: [Firing]) -> Bool {
@@ -56,7 +65,15 @@ pub fn by_tray(kitchen: Kitchen) -> Map<Int, Booking> {
         }
 
         prove bake.tray == kitchen.ovens[number].rounds[round].load[position].tray
-        all[bake.tray.id] = Booking { oven: oven.model.name, round, celsius, has_steam, bake }
+        shut_until = warnings.shut_until(firing, bake)
+        all[bake.tray.id] = Booking {
+          oven: oven.model.name,
+          round,
+          celsius,
+          has_steam,
+          bake,
+          shut_until,
+        }
       }
     }
   }

@@ -25,6 +25,49 @@ pub fn closed_until(bake: Bake) -> Int { bake.goes_in + bake.tray.needs.closed_m
 // The door is open anyway in the minute that a tray goes in, so that minute doesn't count.
 pub fn is_disturbed_at(bake: Bake, time: Int) -> Bool { bake.goes_in < time < closed_until(bake) }
 
+// When the door may open again, once this one of the round's trays has gone in. It's none if the
+// door needn't stay shut at all.
+pub fn shut_until(firing: Firing, bake: Bake) -> Int? {
+  // Any minute from the loading on is free just if it's no earlier than the result.
+  claim every time: Int {
+    if firing.bakes.has(bake) and time >= bake.goes_in {
+      (time >= (result else bake.goes_in)) == are_done_by(firing.bakes, bake.goes_in, time)
+    }
+  }
+
+  claim if result is some(until) { until > bake.goes_in }
+
+  if bake.tray.needs.closed_minutes > 0 { closed_until(bake) } else { none }
+}
+
+// No tray that was in by `loaded_at` needs the door shut after `time`.
+spec fn are_done_by(bakes: [Bake], loaded_at: Int, time: Int) -> Bool {
+  bakes.all(
+    bake => bake.goes_in > loaded_at or bake.goes_in + bake.tray.needs.closed_minutes <= time
+  )
+}
+
+// The harm to rule out: a student opens the door when their slip allows, and spoils a tray of any
+// round that went in before theirs or with it.
+pub proof fn opening_when_told_spoils_nothing(
+  oven: Oven,
+  opens_at: Int,
+  round: Size,
+  bake: Bake,
+  time: Int,
+) {
+  all = timetable.firings(oven, opens_at)
+
+  require round < all.size and all[round].bakes.has(bake)
+  require time >= (shut_until(all[round], bake) else bake.goes_in)
+
+  claim every firing in all {
+    every other in firing.bakes {
+      if other.goes_in <= bake.goes_in { time - other.goes_in >= other.tray.needs.closed_minutes }
+    }
+  }
+}
+
 // The trays that a warning is about. The one that would suffer comes first.
 pub fn Warning.trays(self) -> List<Tray> {
   match self {

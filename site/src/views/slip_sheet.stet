@@ -5,7 +5,6 @@ import ../rules/bookings { Booking }
 import ../rules/clock
 import ../rules/slips { Slip }
 import ../rules/tray { Tray }
-import ../rules/warnings
 import ../wording
 import ./pastry { Pastry }
 import ./warning_list { WarningIcon }
@@ -75,9 +74,7 @@ view OvenLines(booking: Booking) {
     <small class="setting">
       "{booking.celsius}°C"
       if booking.has_steam { " with steam" }
-      if @bake.tray.needs.closed_minutes > 0 {
-        ", door shut until {clock.text(warnings.closed_until(@bake))}"
-      }
+      if booking.shut_until is some(time) { ", door shut until {clock.text(time)}" }
     </small>
   </Line>
   <Line time={@bake.comes_out}><b>"Out"</b></Line>
