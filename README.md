@@ -37,6 +37,9 @@ It opens on an example class of sixteen, with three trays to place and two mista
   trays have no oven yet. That isn't a warning, and has no remedy. The run sheet names them above
   its jobs, in the bench's order, whichever oven it's filtered to. A toast that says that every tray
   has an oven goes as soon as one hasn't.
+- "Door shut until", on a slip and on a loading's line, is the latest end of a closed-door time among
+  the trays that are in the oven once that one has gone in. It's left out if it's no later than the
+  loading. A tray that goes in later isn't counted, so it may need the door shut for longer.
 - The **⋯** menu has the lesson's hours and the ovens, a new class, and downloading or opening one.
   The last 200 changes can be undone, until the page is reloaded or another tab changes the plan.
 - If another tab changes what an open form shows, the form says so and doesn't overwrite it. A
@@ -72,6 +75,9 @@ setup.stet and run_sheet.stet. None of those has vars or views. These are proved
 6. **Every tray is on the run sheet in just one way:** put in once and taken out once, or named once
    as having no oven. The warnings panel gives its all-clear just when there are no warnings and
    every tray has an oven.
+7. **Opening the door at the time that a slip gives disturbs no tray that went in before that one,
+   or with it.** The time is no later than that needs, and there's none just when the door is free
+   from the loading on. A removal that's planned before that time still gets rule 3's warning.
 
 ### Where the proofs stop
 

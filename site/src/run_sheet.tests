@@ -11,12 +11,12 @@ test "an oven's jobs have its settings, and a warning on the one that opens the 
   expect lines(example.class(), "Combi") == [
     "09:15 Switch on and set to 195°C, no steam.",
     "09:30 Put Farid’s éclairs on shelf 1, door shut until 09:55.",
-    "09:30 Put Greta’s madeleines on shelf 2, door shut until 09:36.",
+    "09:30 Put Greta’s madeleines on shelf 2, door shut until 09:55.",
     "09:41 Take out Greta’s madeleines. Too soon for Farid’s éclairs.",
     "10:02 Take out Farid’s éclairs.",
     "10:02 Set to 185°C, no steam.",
     "10:40 Put Hana’s brioche on shelf 1, door shut until 10:50.",
-    "10:40 Put Ivo’s cinnamon swirls on shelf 2.",
+    "10:40 Put Ivo’s cinnamon swirls on shelf 2, door shut until 10:50.",
     "11:00 Take out Ivo’s cinnamon swirls.",
     "11:08 Take out Hana’s brioche.",
     "11:08 Switch off.",
@@ -46,7 +46,7 @@ test "a loading is cautioned for each tray that it disturbs, or for being late" 
   expect lines(plan, "Deck")[1..4] == [
     "10:02 Put Student 1’s buns on shelf 1, door shut until 10:17.",
     "10:02 Put Student 2’s buns on shelf 2, door shut until 10:17. 2 min late.",
-    "10:05 Put Student 3’s buns on shelf 3. Too soon for Student 1’s buns. Too soon for Student 2’s buns.",
+    "10:05 Put Student 3’s buns on shelf 3, door shut until 10:17. Too soon for Student 1’s buns. Too soon for Student 2’s buns.",
   ]
 }
 

@@ -22,7 +22,7 @@ test "a slip lists every step, and then the oven" {
     "09:30 Shape 15 min",
     "09:45 Final proof 40 min",
     "10:25 Ready can wait until 10:45",
-    "10:35 In: Deck, round 1, shelf 2 235°C with steam, door shut until 10:45",
+    "10:35 In: Deck, round 1, shelf 2 235°C with steam, door shut until 10:55",
     "10:57 Out",
   ]
   expect tab.count(css("[aria-label=Bruno] .caution")) == 0

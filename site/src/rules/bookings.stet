@@ -41,6 +41,24 @@ spec fn has_ovens(all: Map<Int, Booking>, kitchen: Kitchen, count: Size) -> Bool
   }
 }
 
+// No other bake has this one's id, so its booking replaces none.
+proof fn has_own_id(kitchen: Kitchen, at_oven: Size, at_round: Size, at: Size) {
+  require at_oven < kitchen.ovens.size
+
+  rounds = kitchen.ovens[at_oven].rounds
+
+  require at_round < rounds.size and at < rounds[at_round].load.size
+
+  claim every number, oven in kitchen.ovens {
+    every round, firing in timetable.firings(oven, kitchen.lesson.opens) {
+      every position, bake in firing.bakes {
+        (bake.tray.id == rounds[at_round].load[at].tray.id)
+          == (number == at_oven and round == at_round and position == at)
+      }
+    }
+  }
+}
+
 // The booking of each tray that's in an oven, by the tray's id.
 pub fn by_tray(kitchen: Kitchen) -> Map<Int, Booking> {
   claim every oven in kitchen.ovens {
@@ -64,7 +82,7 @@ pub fn by_tray(kitchen: Kitchen) -> Map<Int, Booking> {
           has_bake(all, oven, round, firing, earlier)
         }
 
-        prove bake.tray == kitchen.ovens[number].rounds[round].load[position].tray
+        proof has_own_id(kitchen, number, round, position)
         shut_until = warnings.shut_until(firing, bake)
         all[bake.tray.id] = Booking {
           oven: oven.model.name,

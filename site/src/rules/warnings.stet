@@ -37,7 +37,8 @@ pub fn shut_until(firing: Firing, bake: Bake) -> Int? {
 
   claim if result is some(until) { until > bake.goes_in }
 
-  if bake.tray.needs.closed_minutes > 0 { closed_until(bake) } else { none }
+  loaded = firing.bakes.filter(other => other.goes_in <= bake.goes_in)
+  loaded.map(closed_until).filter(until => until > bake.goes_in).max()
 }
 
 // No tray that was in by `loaded_at` needs the door shut after `time`.
