@@ -1,25 +1,12 @@
 # Oven Slots
 
 A planner for a pastry class that shares a few ovens. It's a web page with no server, and it keeps
-the plan in your browser. It's written in Stet, whose pages are experimental, and it has been tried
-only in Chromium.
+the plan in your browser. It's written in Stet, whose pages are experimental.
 
     stet run --watch    # serves it at http://127.0.0.1:8080 (needs Node 22.15 or later)
     stet test           # many of the page's tests need Chromium
     stet prove
     stet release        # writes the site to site/dist
-
-## Open questions
-
-The brief doesn't settle these. Each says what the page does today, and then the alternative.
-
-- **Should a round's temperature bend to save a dough?** It's the middle of the shared range, so the
-  example's Dev is 2 minutes late at 195°, though 205° suits the round and would be on time. The
-  page could pick the nearer end of the range when the middle makes a tray late.
-- **Is a start on an earlier day always meant?** It gets no warning, so 600 typed for 60 can show
-  only as "the day before" in the form and on the slip. A tray could have an "overnight" switch.
-- **Can two students have one name, or one student two jobs at once?** One name gets one slip, and
-  steps that overlap get no warning. That would need a class list, and steps marked as hands-on.
 
 ## Using it
 
@@ -97,7 +84,7 @@ These are only tested:
   and that no change to the trays alters the lesson's hours or an oven's figures.
 - That an oven starts at 20°C, and that venting takes no more than 5 minutes.
 - Forecasts and remedies, on generated classes. So is automatic placing, which can't break the rules
-  above, but is a heuristic, and may leave warnings that a better plan would avoid.
+  above, but is a heuristic.
 - That the forms accept all that's valid, that a checked tray is saved as it is, the oven form's
   figures, saving, two tabs, and undo.
 
@@ -114,12 +101,23 @@ refused if it has a blank name or two ovens of one name.
 - Closed-door time is the first minutes of a bake. Trays that go in in the same minute don't disturb
   each other, and the door may open in the minute that the time ends.
 - A round's trays go in together when the last is ready, unless it's set to *Each when ready*.
-- A round's temperature is the middle of the shared range, moved to the nearest 5° if that suits.
+- A round's temperature is the middle of the shared range, moved to the nearest 5° if that suits,
+  even when that makes dough late. The middle leaves room for an oven that runs hot or cold.
 - Ovens are cold, at 20°C, when the lesson starts, and heat and cool at steady rates.
-- A step that's begun before the lesson gets a warning, unless that step is on an earlier day, as
-  when dough is mixed the evening before.
-- Trays with one student's name, in any case, share a slip, so two students need different names.
+- A step that's begun before the lesson gets a warning. One that's begun on an earlier day is taken
+  to be meant, as when dough is mixed the evening before, and gets none.
+- One name, in any case, is one student with one slip, so two students need different names. One
+  student's overlapping steps aren't flagged.
+- A file with a blank name or two ovens of one name is refused, but a plan that's already saved in
+  the browser is still read.
 - Temperatures are Celsius, times are on a 24-hour clock, and the recipes' figures are only typical.
+
+## Limits
+
+- Escape or a reload discards a half-filled form.
+- A saved plan that can't be read isn't offered back, so download a class that's worth keeping.
+- Automatic placing may miss a clean plan.
+- The page is tried only in Chromium.
 
 ## Stet's parts
 
@@ -128,5 +126,7 @@ extra/data_table, extra/undo and extra/sortable. It leaves these:
 
 - extra/sortable's *board*, since shelves are fixed places that may stay empty or refuse a tray, and
   not a list to reorder. The ovens use its `dragging` helper, and the steps use its list.
+- extra/data_table for the run sheet's "No oven yet", which is a list of sentences that the table's
+  filter mustn't touch.
 - widgets/range_slider, since a recipe gives exact temperatures, which are quicker to type.
 - widgets/combobox, since most students have one tray, so there's seldom a name to suggest.
