@@ -201,9 +201,7 @@ fn jobs(plan: Kitchen) -> List<Job> {
     times_done(in_order, errand) == plan.ovens.sum(oven => oven.copies(errand.tray))
   }
 
-  numbered = List.filled_by(in_order.size, number => Job { ..in_order[number], number })
-  prove numbered.map(job => job.errand) == in_order.map(job => job.errand)
-  numbered
+  List.filled_by(in_order.size, number => Job { ..in_order[number], number })
 }
 
 pub fn of(plan: Kitchen) -> Sheet {

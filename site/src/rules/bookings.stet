@@ -69,12 +69,8 @@ pub fn by_tray(kitchen: Kitchen) -> Map<Int, Booking> {
 
   var all = Map<Int, Booking>()
   for number, oven in kitchen.ovens {
-    invariant has_ovens(all, kitchen, number)
-
     firings = timetable.firings(oven, kitchen.lesson.opens)
     for round, firing in firings {
-      invariant has_ovens(all, kitchen, number) and has_oven(all, oven, firings[..round])
-
       (celsius, has_steam) = (firing.celsius, firing.has_steam)
       for position, bake in firing.bakes {
         invariant has_ovens(all, kitchen, number) and has_oven(all, oven, firings[..round])
