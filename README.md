@@ -64,7 +64,8 @@ setup.stet and run_sheet.stet. None of those has vars or views. These are proved
    every tray has an oven.
 7. **Opening the door at the time that a slip gives disturbs no tray that went in before that one,
    or with it.** The time is no later than that needs, and there's none just when the door is free
-   from the loading on. A removal that's planned before that time still gets rule 3's warning.
+   from the loading on. The tray's own removal may be planned before that time, and then has rule
+   3's warning.
 
 ### Where the proofs stop
 
@@ -75,7 +76,8 @@ These are only tested:
   handing all the trays to the slips, showing all the warnings, every sentence, and writing minutes
   as a time of day. site/src/crowd.tests reads each screen back for a class of sixty trays.
 - The run sheet's lines for switching on, setting, venting and switching off, that it has no other
-  lines, and the rehearsal. So are the count and the order of the trays that have no oven.
+  lines, that a loading's line gives the slip's "door shut until", and the rehearsal.
+- The count and the order of the trays that have no oven.
 - That the toast after automatic placing never says that every tray has an oven while one hasn't.
 - Which spellings of a name are one student, and the names and the order of a form's steps.
 - That text which isn't a number, such as "1h", stops a form. The browser does that check.
