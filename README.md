@@ -32,6 +32,35 @@ It opens on an example class of sixteen, with three trays to place and two mista
 - If another tab changes what an open form shows, the form says so and doesn't overwrite it. A
   tray's form then adds a new tray, and the ovens' form has to be opened again.
 
+## Free and fixed times
+
+- A tray whose "Dough is ready at" is typed is *fixed*. One that's left blank is *free*: its form
+  opens blank, and Trays marks it "chosen by the page".
+- A new free tray starts with the lesson. An edited one keeps its start, or takes the lesson's if
+  that's later. A blank is refused if the steps and the baking together are longer than the lesson,
+  or if the dough wouldn't then be ready by 23:59.
+- *Place them for me* and *Plan every tray afresh* choose the start of each free tray that they
+  place. They aim for no warnings, and then for free trays coming out early, by the sum of their
+  times. One Undo takes it all back.
+- A chosen start is never before the lesson, and the window keeps its length and ends by 23:59. If
+  no start allows that, or no oven can take the tray, it keeps its time. Within those bounds, the
+  dough is ready in the minute that it goes in, unless its waiting avoids a warning.
+- Moving a tray by hand, or changing the ovens or the hours, changes no ready time. A remedy may
+  delay either kind of tray, and leaves its kind alone.
+
+## One pair of hands
+
+- A step is hands-on, as a new one is, or waiting, which a slip marks "hands free".
+- Each pair of one student's trays whose hands-on steps overlap gets one warning, "Two things at
+  once", on the bench and on an earlier day too. It gives the first such minute, and names the
+  earlier-added tray first. A step may begin in the minute that another ends, one of 0 minutes
+  overlaps nothing, and loading and removal don't count. A shelf's forecast leaves it out.
+- Its remedy delays the tray that starts later, or on a tie the later-added, by the fewest minutes
+  that clear the pair. No remedy may cause this warning, or worsen it by adding to the minutes that
+  a pair overlaps.
+- A class from before these settings opens with every time fixed. Its steps are waiting if they're
+  named exactly First rise, Final proof, Proof, Chill, Cool or Let skins form, as in the recipes.
+
 ## The rules, and what's proved
 
 The rules are in site/src/rules/, with the forms' and the run sheet's beside it in draft.stet,
@@ -108,8 +137,7 @@ refused if it has a blank name or two ovens of one name.
 - Ovens are cold, at 20°C, when the lesson starts, and heat and cool at steady rates.
 - A step that's begun before the lesson gets a warning. One that's begun on an earlier day is taken
   to be meant, as when dough is mixed the evening before, and gets none.
-- One name, in any case, is one student with one slip, so two students need different names. One
-  student's overlapping steps aren't flagged.
+- One name, in any case, is one student with one slip, so two students need different names.
 - A file with a blank name or two ovens of one name is refused, but a plan that's already saved in
   the browser is still read.
 - Temperatures are Celsius, times are on a 24-hour clock, and the recipes' figures are only typical.
