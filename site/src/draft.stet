@@ -5,11 +5,11 @@ import ./recipes { Recipe }
 import ./rules/clock { Time }
 import ./rules/kitchen { Kitchen }
 import ./rules/round { Refusal }
-import ./rules/tray { Celsius, Minutes, Needs, Picture, Steam, Step, Tray, Window }
+import ./rules/tray { Celsius, Minutes, Needs, Picture, Steam, Step, StepKind, Tray, Window }
 import ./rules/tray { max_celsius, max_minutes, min_celsius }
 
 // The id keeps a row's fields with it when the steps are reordered.
-pub data StepDraft { key id: Int, name: Text, minutes: Int? }
+pub data StepDraft { key id: Int, name: Text, minutes: Int?, kind: StepKind = :hands_on }
 
 pub data TrayDraft {
   student: Text = "",
@@ -47,7 +47,8 @@ pub fn TrayDraft.of(saved: Tray) -> TrayDraft {
     ready_at: time_of_day(saved.ready.from),
     keeps: saved.ready.until - saved.ready.from,
     steps: List.filled_by(saved.steps.size, id => {
-      StepDraft { id, name: saved.steps[id].name, minutes: saved.steps[id].minutes }
+      step = saved.steps[id]
+      StepDraft { id, name: step.name, minutes: step.minutes, kind: step.kind }
     }),
   }
 }
@@ -103,7 +104,7 @@ fn TrayDraft.checked_steps(self) -> List<Step> {
     name = filled(step.name, "step-{step.id}", "Give each step a name.")
     minutes =
       within(step.minutes, 0, max_minutes, "step-minutes-{step.id}", "The time for “{name}”")
-    Step { name, minutes }
+    Step { name, minutes, kind: step.kind }
   })
 }
 

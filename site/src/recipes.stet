@@ -32,7 +32,7 @@ table method(recipe: Recipe) -> List<(Text, Int)> {
 }
 
 pub fn Recipe.steps(self) -> List<Step> {
-  method(self).map(((name, minutes)) => Step { name, minutes })
+  method(self).map(((name, minutes)) => Step.named(name, minutes))
 }
 
 pub fn Recipe.tray(self, id: Int, student: Str, ready_at: Time) -> Tray {

@@ -18,9 +18,9 @@ test "a slip lists every step, and then the oven" {
   tab.click("Slips")
   expect tab.texts(css("[aria-label=Bruno] li")) == [
     "08:10 Mix and knead 20 min",
-    "08:30 First rise 1 h",
+    "08:30 First rise 1 h, hands free",
     "09:30 Shape 15 min",
-    "09:45 Final proof 40 min",
+    "09:45 Final proof 40 min, hands free",
     "10:25 Ready can wait until 10:45",
     "10:35 In: Deck, round 1, shelf 2 235°C with steam, door shut until 10:55",
     "10:57 Out",
@@ -42,7 +42,7 @@ test "a student's second bake is printed on the same slip, under the earlier sta
   expect tab.texts(css("[aria-label=farid] :is(h3, li, .caution)")) == [
     "lemon tart",
     "08:30 Mix the pastry 15 min",
-    "08:45 Chill 45 min",
+    "08:45 Chill 45 min, hands free",
     "09:30 Line the tin 15 min",
     "09:45 Cook the curd 15 min",
     "10:00 Ready can wait until 11:00",

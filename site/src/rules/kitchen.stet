@@ -22,7 +22,7 @@ pub type Kitchen {
   // allow(slow-guard): a class has a few dozen trays, and its warnings already compare every two.
   claim census.has_distinct_ids(@ovens, @bench)
 
-pub Kitchen is Json
+pub Kitchen is Json { is_saved = true }
 
 pub fn Kitchen.new(take lesson: Lesson, models: [Model]) -> Kitchen {
   Kitchen { lesson, ovens: models.map(model => Oven(model)), bench: [] }

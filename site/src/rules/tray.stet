@@ -1,4 +1,5 @@
 // One student's bake: what it needs from an oven, and how it's prepared.
+import json { Json }
 import ./clock { Time, minutes_a_day }
 
 pub const min_celsius = 40
@@ -30,7 +31,29 @@ pub table Picture | label: Str {
   madeleine       | "Madeleine"
 }
 
-pub data Step { name: Text, minutes: Minutes }
+// A waiting step leaves the student's hands free for another tray.
+pub table StepKind | label: Str {
+  hands_on | "Hands-on"
+  waiting | "Waiting"
+}
+
+pub data Step { name: Text, minutes: Minutes, kind: StepKind = :hands_on }
+
+pub Step is Json {
+  version = 2
+  fn upgrade(take old: StepV1) -> Step { Step.named(old.name, old.minutes) }
+}
+
+// A step as it was saved before steps had kinds.
+data StepV1 { name: Text, minutes: Minutes }
+
+pub StepV1 is Json
+
+// A step of a recipe or of an older class, whose name says which kind it is.
+pub fn Step.named(name: Str, minutes: Minutes) -> Step {
+  waits = name is "First rise" | "Final proof" | "Proof" | "Chill" | "Cool" | "Let skins form"
+  Step { name, minutes, kind: if waits { :waiting } else { :hands_on } }
+}
 
 // What a bake needs from an oven. The door has to stay shut for its first `closed_minutes`.
 pub data Needs {

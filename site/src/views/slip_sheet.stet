@@ -45,7 +45,11 @@ view Method(tray: Tray) {
     <ol>
       for i, timed in slips.timed_steps(tray) key i {
         <Line time={timed.starts}>
-          "{timed.step.name} " <small>{clock.length(timed.step.minutes)}</small>
+          "{timed.step.name} "
+          <small>
+            {clock.length(timed.step.minutes)}
+            if timed.step.kind == :waiting { ", hands free" }
+          </small>
         </Line>
       }
       <Line time={tray.ready.from}>

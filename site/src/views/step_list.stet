@@ -2,6 +2,7 @@
 import icons { Icon }
 import extra/sortable { Sortable }
 import ../draft { TrayDraft }
+import ../rules/tray { StepKind }
 
 pub view StepList(edit form: TrayDraft) {
   fn add() {
@@ -35,6 +36,9 @@ pub view StepList(edit form: TrayDraft) {
               value={edit @form.steps[i].minutes}
             />
             <small>"min"</small>
+            <select aria-label="Kind of step {i + 1}" value={edit @form.steps[i].kind}>
+              for kind in StepKind.all { <option value={kind.name}>{kind.label}</option> }
+            </select>
             <button
               type="button"
               class="ghost icon small"
