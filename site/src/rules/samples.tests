@@ -73,7 +73,11 @@ fn a_random_tray(id: Int, students: Int, edit rng: random.Rng) -> Tray {
     ready: 540 + id * 5 + rng.below(20),
     keeps: rng.below(60),
   )
-  steps = List.filled_by(rng.below(10), i => Step { name: "Step {i + 1}", minutes: rng.below(60) })
+  steps = List.filled_by(rng.below(10), i => {
+    length = rng.below(60)
+    Step { name: "Step {i + 1}", minutes: length, kind: if length % 3 == 1 { :waiting } else { :hands_on } }
+  })
+
   student = "{["Student", "student"][rng.below(2)]} {rng.below(students)}"
   Tray { ..tray, student, pastry: "bake {id}", steps }
 }
@@ -112,6 +116,31 @@ pub fn places(plan: Kitchen) -> Map<Int, (Int, Int, Int)> {
   for number, oven in plan.ovens {
     for round, contents in oven.rounds {
       for shelved in contents.load { found[shelved.tray.id] = (number, round, shelved.shelf) }
+    }
+  }
+
+  found
+}
+
+// The hands-on step that's under way in this minute.
+fn step_in_hand(tray: Tray, minute: Int) -> Size? {
+  var ends = Int(tray.ready.from)
+  for i in reverse 0..tray.steps.size {
+    step = tray.steps[i]
+    if step.kind == :hands_on and ends - step.minutes <= minute < ends { return i }
+    ends -= step.minutes
+  }
+
+  none
+}
+
+// A slow model: each minute in which one student has a step of both trays in hand, and those steps.
+pub fn double_minutes(one: Tray, other: Tray) -> List<(Int, Size, Size)> {
+  var found = List<(Int, Size, Size)>()
+  if one.student.lower_ascii() != other.student.lower_ascii() { return found }
+  for minute in one.starts_at()..one.ready.from {
+    if (step_in_hand(one, minute), step_in_hand(other, minute)) is (some(i), some(j)) {
+      found.push((minute, i, j))
     }
   }
 
