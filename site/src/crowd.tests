@@ -6,7 +6,7 @@ import ./recipes { Recipe }
 import ./rules/clock { length, span, text }
 import ./rules/kitchen { Kitchen }
 import ./rules/oven { Oven }
-import ./rules/samples { a_crowd }
+import ./rules/samples { a_crowd, double_minutes }
 import ./rules/timetable { Bake }
 import ./rules/tray { Tray }
 import ./steps { open_with, warning_texts }
@@ -62,6 +62,14 @@ fn troubles_of(bake: Bake, all: [Bake], closes: Int) -> List<Trouble> {
   found
 }
 
+fn clash_of(one: Tray, other: Tray) -> Trouble? {
+  if one.id >= other.id { return none }
+  (time, i, j) = try double_minutes(one, other).first()
+  sentence = "At {text(time)} {one.student} would be doing both “{one.steps[i].name}” for "
+    + "{one.pastry} and “{other.steps[j].name}” for {other.pastry}."
+  Trouble { sentence, ids: [one.id, other.id] }
+}
+
 fn troubles(plan: Kitchen) -> List<Trouble> {
   (opens, closes) = (plan.lesson.opens, plan.lesson.closes)
   in_ovens = plan.ovens.flat_map(oven => {
@@ -69,7 +77,9 @@ fn troubles(plan: Kitchen) -> List<Trouble> {
     all.flat_map(bake => troubles_of(bake, all, closes))
   })
 
-  in_ovens + plan.trays().filter(tray => 0 <= start(tray) < opens).map(tray => Trouble {
+  trays = plan.trays()
+  clashes = trays.flat_map(one => trays.filter_map(other => clash_of(one, other)))
+  in_ovens + clashes + trays.filter(tray => 0 <= start(tray) < opens).map(tray => Trouble {
     sentence: "{title(tray)} would have to be begun at {text(start(tray))}, and the lesson starts at {text(opens)}.",
     ids: [tray.id],
   })
@@ -77,7 +87,9 @@ fn troubles(plan: Kitchen) -> List<Trouble> {
 
 test "the crowd has what the example lacks" {
   plan = crowd()
-  for kind in ["to put in", "to take out", "window ends", "lesson ends", "lesson starts"] {
+  for kind in [
+    "to put in", "to take out", "window ends", "lesson ends", "lesson starts", "doing both",
+  ] {
     expect troubles(plan).count(trouble => trouble.sentence.contains(kind)) > 5
   }
 
@@ -178,7 +190,8 @@ fn door_note(bake: Bake, all: [Bake]) -> Text {
 fn method(plan: Kitchen, tray: Tray) -> List<Text> {
   var lines: List<Text> = [tray.pastry], time = start(tray)
   for step in tray.steps {
-    lines.push("{text(time)} {step.name} {length(step.minutes)}")
+    mark = if step.kind == :waiting { ", hands free" } else { "" }
+    lines.push("{text(time)} {step.name} {length(step.minutes)}{mark}")
     time += step.minutes
   }
 

@@ -4,6 +4,12 @@ import test_tabs { BrowserTab, css, open_tab }
 import ./example
 import ./rules/kitchen { Kitchen }
 
+// The example's lesson and ovens, with no trays.
+pub fn empty_class() -> Kitchen {
+  whole = example.class()
+  Kitchen(whole.lesson, whole.ovens.map(it => it.model))
+}
+
 // The example's lesson and one of its ovens, with no trays.
 pub fn class_with_only(oven: Str) -> Kitchen {
   whole = example.class()

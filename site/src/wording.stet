@@ -46,6 +46,7 @@ pub table heading(about: Warning) -> Str {
   :left_too_long(_)  => "Dough left too long"
   :after_closing(_)  => "Runs past the lesson"
   :before_opening(_) => "Starts before the lesson"
+  :two_at_once(_)    => "Two things at once"
 }
 
 pub fn warning(about: Warning, lesson: Lesson) -> Text {
@@ -72,6 +73,12 @@ pub fn warning(about: Warning, lesson: Lesson) -> Text {
       }
 
       "{tray.title()} would {needed}, and the lesson starts at {clock.text(lesson.opens)}."
+    }
+    :two_at_once(clash) => {
+      (one, other) = (clash.one, clash.other)
+      "At {clock.text(clash.at)} {one.student} would be doing both "
+        + "“{one.steps[clash.one_step].name}” for {one.pastry} and "
+        + "“{other.steps[clash.other_step].name}” for {other.pastry}."
     }
   }
 }
@@ -123,7 +130,7 @@ fn trouble(about: Warning, held: Tray) -> Text {
       late = clock.length(bake.goes_in - bake.tray.ready.until)
       if bake.tray.id == held.id { "{late} late" } else { "{bake.tray.student} {late} late" }
     }
-    :after_closing(_) | :before_opening(_) => heading(about)
+    :after_closing(_) | :before_opening(_) | :two_at_once(_) => heading(about)
   }
 }
 

@@ -16,7 +16,8 @@ pub fn are_alike(one: Warning, other: Warning) -> Bool {
     (:door(..), :door(..))
         | (:left_too_long(_), :left_too_long(_))
         | (:after_closing(_), :after_closing(_))
-        | (:before_opening(_), :before_opening(_)) => {
+        | (:before_opening(_), :before_opening(_))
+        | (:two_at_once(_), :two_at_once(_)) => {
       one.trays().map(tray => tray.id) == other.trays().map(tray => tray.id)
     }
     else => false
@@ -33,13 +34,9 @@ pub fn of_move(plan: Kitchen, id: Int, spot: Spot) -> Forecast {
   var after = copy plan
   after.place(id, spot) catch refusal { return :refused(refusal) }
 
-  before = warnings.in_kitchen(plan)
-
-  // No choice of oven changes when a student has to start.
-  in_ovens = warnings.in_kitchen(after).filter(warning => warning is not :before_opening(_))
-  troubles = in_ovens.filter(
-    warning => warning.involves(id) or is_new_or_worse(warning, before, plan.lesson)
-  )
+  before = warnings.in_ovens(plan)
+  troubles = warnings.in_ovens(after)
+    .filter(warning => warning.involves(id) or is_new_or_worse(warning, before, plan.lesson))
   booking = bookings.by_tray(after).get(id) else panic("the tray was just placed")
   :allowed(booking, troubles)
 }

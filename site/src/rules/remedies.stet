@@ -31,7 +31,7 @@ fn later_start(plan: Kitchen, warning: Warning) -> Remedy? {
       delay = plan.lesson.opens - slips.starts_on_the_day(tray)
       :start_later(tray, try Time.of(tray.ready.from + delay))
     }
-    :door(..) | :after_closing(_) => none
+    :door(..) | :after_closing(_) | :two_at_once(_) => none
   }
 }
 

@@ -1,4 +1,4 @@
-import ./samples { a_crowd, a_kitchen, a_tray }
+import ./samples { a_crowd, a_kitchen, a_tray, double_minutes }
 
 fn for_first_warning(plan: Kitchen) -> List<Remedy> {
   for_warning(plan, warnings.in_kitchen(plan)[0])
@@ -46,6 +46,8 @@ fn gist(warning: Warning, plan: Kitchen) -> (Text, Int) {
     :left_too_long(bake) => ("{bake.tray.id} is late", bake.goes_in - bake.tray.ready.until)
     :after_closing(bake) => ("{bake.tray.id} overruns", bake.comes_out - plan.lesson.closes)
     :before_opening(tray) => ("{tray.id} is early", plan.lesson.opens - tray.starts_at())
+    :two_at_once(clash) =>
+      ("{clash.one.id} clashes with {clash.other.id}", double_minutes(clash.one, clash.other).size)
   }
 }
 

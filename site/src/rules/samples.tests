@@ -75,7 +75,11 @@ fn a_random_tray(id: Int, students: Int, edit rng: random.Rng) -> Tray {
   )
   steps = List.filled_by(rng.below(10), i => {
     length = rng.below(60)
-    Step { name: "Step {i + 1}", minutes: length, kind: if length % 3 == 1 { :waiting } else { :hands_on } }
+    Step {
+      name: "Step {i + 1}",
+      minutes: length,
+      kind: if length % 3 == 1 { :waiting } else { :hands_on },
+    }
   })
 
   student = "{["Student", "student"][rng.below(2)]} {rng.below(students)}"

@@ -33,8 +33,8 @@ pub table Picture | label: Str {
 
 // A waiting step leaves the student's hands free for another tray.
 pub table StepKind | label: Str {
-  hands_on | "Hands-on"
-  waiting | "Waiting"
+  hands_on         | "Hands-on"
+  waiting          | "Waiting"
 }
 
 pub data Step { name: Text, minutes: Minutes, kind: StepKind = :hands_on }

@@ -1,4 +1,5 @@
 // What's allowed in a plan, but would spoil a bake or the lesson.
+import ./hands { Clash }
 import ./kitchen { Kitchen, Lesson }
 import ./oven { Oven }
 import ./slips
@@ -12,6 +13,7 @@ pub type Warning =
   | left_too_long(Bake)
   | after_closing(Bake)
   | before_opening(Tray)
+  | two_at_once(Clash)
 
 pub fn opening_time(bake: Bake, opening: Opening) -> Int {
   match opening {
@@ -75,10 +77,16 @@ pub fn Warning.trays(self) -> List<Tray> {
     :door(opener, _, disturbed) => [disturbed.tray, opener.tray]
     :left_too_long(bake) | :after_closing(bake) => [bake.tray]
     :before_opening(tray) => [tray]
+    :two_at_once(clash) => [clash.one, clash.other]
   }
 }
 
 pub fn Warning.involves(self, id: Int) -> Bool { @trays().any(tray => tray.id == id) }
+
+// This weighs the most, since it leaves a student with a slip that can't be followed at all.
+pub fn weight_of_overlap(minutes: Int) -> Int {
+  if minutes > 0 { 500 + minutes } else { 0 }
+}
 
 // How bad it is, for comparing plans. Having a warning at all counts for more than its minutes do.
 pub fn Warning.weight(self, lesson: Lesson) -> Int {
@@ -87,6 +95,7 @@ pub fn Warning.weight(self, lesson: Lesson) -> Int {
     :left_too_long(bake) => 100 + bake.goes_in - bake.tray.ready.until
     :after_closing(bake) => 50 + bake.comes_out - lesson.closes
     :before_opening(tray) => 50 + lesson.opens - slips.starts_on_the_day(tray)
+    :two_at_once(clash) => weight_of_overlap(clash.minutes)
   }
 }
 
@@ -107,7 +116,7 @@ spec fn is_real(warning: Warning, bakes: [Bake], lesson: Lesson) -> Bool {
     }
     :left_too_long(bake) => bakes.has(bake) and bake.goes_in > bake.tray.ready.until
     :after_closing(bake) => bakes.has(bake) and bake.comes_out > lesson.closes
-    :before_opening(_) => false
+    :before_opening(_) | :two_at_once(_) => false
   }
 }
 
@@ -179,6 +188,11 @@ spec fn needs_longer(tray: Tray, lesson: Lesson) -> Bool {
     or any first in 0..tray.steps.size { overflow(tray.steps[first..], tray, lesson) }
 }
 
+// The warnings that a move can change. No choice of oven changes when a student does a step.
+pub fn in_ovens(kitchen: Kitchen) -> List<Warning> {
+  kitchen.ovens.flat_map(oven => in_oven(oven, kitchen.lesson))
+}
+
 pub fn in_kitchen(kitchen: Kitchen) -> List<Warning> {
   claim every oven in kitchen.ovens {
     every warning in in_oven(oven, kitchen.lesson) { result.has(warning) }
@@ -194,14 +208,18 @@ pub fn in_kitchen(kitchen: Kitchen) -> List<Warning> {
   claim every warning in result {
     if warning is :before_opening(tray) {
       kitchen.copies(tray) > 0 and needs_longer(tray, kitchen.lesson)
+    } else if warning is :two_at_once(clash) {
+      hands.clashes(kitchen.trays()).has(clash)
     } else {
       any oven in kitchen.ovens { in_oven(oven, kitchen.lesson).has(warning) }
     }
   }
 
-  early = kitchen.trays().filter(tray => starts_too_early(tray, kitchen.lesson))
-  kitchen.ovens.flat_map(oven => in_oven(oven, kitchen.lesson))
+  trays = kitchen.trays()
+  early = trays.filter(tray => starts_too_early(tray, kitchen.lesson))
+  in_ovens(kitchen)
     + early.map(tray => Warning.before_opening(tray))
+    + hands.clashes(trays).map(clash => Warning.two_at_once(clash))
 }
 
 // Whether the instructor may be told that all is well.

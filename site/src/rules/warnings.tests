@@ -6,6 +6,7 @@ fn summary(kitchen: Kitchen) -> List<Text> {
     :left_too_long(bake) => "{bake.tray.id} is late"
     :after_closing(bake) => "{bake.tray.id} overruns"
     :before_opening(tray) => "{tray.id} starts early"
+    :two_at_once(clash) => "{clash.one.id} clashes with {clash.other.id}"
   })
 }
 

@@ -70,6 +70,7 @@ pub view WarningIcon(warning: Warning) {
       :door(..) => icons.door_open
       :left_too_long(_) => icons.hourglass
       :after_closing(_) | :before_opening(_) => icons.clock
+      :two_at_once(_) => icons.hand
     }}
   />
 }

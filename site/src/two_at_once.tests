@@ -1,0 +1,57 @@
+// What the page says when a student would have to do two things at once.
+import test_tabs { BrowserTab, css, role }
+import ./recipes { Recipe }
+import ./rules/clock { Time, at }
+import ./steps { empty_class, open_with, warning_texts }
+
+with test_tabs
+
+const both_at_eight = "At 08:00 Amara would be doing both “Mix and knead” for baguettes and “Cook the panade” for éclairs."
+
+fn open_amaras(eclairs_at: Time) -> BrowserTab {
+  var plan = empty_class()
+  plan.save(Recipe.baguettes.tray(1, "Amara", at(10, 15)))
+  plan.save(Recipe.eclairs.tray(2, "Amara", eclairs_at))
+  open_with(plan)
+}
+
+test "two trays that are begun together get one warning, on the bench and in the ovens" {
+  tab = open_amaras(at(8, 40))
+  if each(false, true) { tab.click("Place them for me") }
+  expect warning_texts(tab) == [both_at_eight]
+  expect tab.texts(css(".warnings :is(.badge, h3, .all-clear)")) == ["1", "Two things at once"]
+
+  tab.click("Slips")
+  for section in 1..=2 {
+    expect tab.texts(css(".slip section:nth-of-type({section}) .caution")).has(both_at_eight)
+  }
+}
+
+test "éclairs that are piped just as the shaping begins get no warning" {
+  expect warning_texts(open_amaras(at(9, 20))).is_empty()
+}
+
+test "a minute later they do, unless the step is waiting or the student is another" {
+  set_time_limit(120s)
+  tab = open_amaras(at(9, 21))
+  sentence = "At 09:20 Amara would be doing both “Shape” for baguettes and “Pipe” for éclairs."
+  expect warning_texts(tab) == [sentence]
+
+  (pastry, field, typed, is_cleared) = each(
+    ("baguettes", "Kind of step 3", "Waiting", true),
+    ("éclairs", "Student", "Bruno", true),
+    ("éclairs", "Student", "AMARA", false),
+  )
+  tab.click("Trays")
+  tab.click("Edit Amara’s {pastry}")
+  tab.type(role(:field, field), typed)
+  tab.click("Save")
+  tab.click("Plan")
+  expect warning_texts(tab) == if is_cleared { [] } else { [sentence] }
+}
+
+test "a shelf's forecast leaves the warning out" {
+  tab = open_amaras(at(8, 40))
+  tab.click(css("#tray-1"))
+  expect tab.texts("Deck, new round 1") == ["New round: In at 10:15, 240°"]
+}
