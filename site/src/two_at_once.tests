@@ -27,6 +27,13 @@ test "two trays that are begun together get one warning, on the bench and in the
   }
 }
 
+test "its remedy starts the later tray as soon as her hands are free" {
+  tab = open_amaras(at(8, 40))
+  tab.click("Start Amara’s éclairs 20 min later")
+  expect tab.texts(css("#tray-2 .wants span"))[0] == "Ready 09:00–09:30"
+  expect warning_texts(tab).is_empty()
+}
+
 test "éclairs that are piped just as the shaping begins get no warning" {
   expect warning_texts(open_amaras(at(9, 20))).is_empty()
 }
@@ -36,6 +43,7 @@ test "a minute later they do, unless the step is waiting or the student is anoth
   tab = open_amaras(at(9, 21))
   sentence = "At 09:20 Amara would be doing both “Shape” for baguettes and “Pipe” for éclairs."
   expect warning_texts(tab) == [sentence]
+  expect tab.texts(css(".warnings button")) == ["Start Amara’s éclairs 54 min later"]
 
   (pastry, field, typed, is_cleared) = each(
     ("baguettes", "Kind of step 3", "Waiting", true),

@@ -142,6 +142,8 @@ pub fn remedy(offer: Remedy, kitchen: Kitchen) -> Text {
     }
     :start_later(tray, ready_at) =>
       "Start {tray.student} {clock.length(ready_at - tray.ready.from)} later"
+    :free_hands(tray, ready_at) =>
+      "Start {tray.title()} {clock.length(ready_at - tray.ready.from)} later"
     :change_loading(_, _, :together) => "Load the round all together"
     :change_loading(_, _, :as_ready) => "Load each tray when it’s ready"
   }

@@ -40,6 +40,13 @@ fn first_meeting(ones: [Stint], others: [Stint], delay: Int) -> (Stint, Stint)? 
   none
 }
 
+// The fewest minutes that `ones` have to be put off by, so as to overlap none of the others.
+pub fn delay_to_clear(ones: [Stint], others: [Stint]) -> Int {
+  var delay = 0
+  while first_meeting(ones, others, delay) is some((one, other)) { delay = other.ends - one.starts }
+  delay
+}
+
 fn clash(one: Tray, other: Tray) -> Clash? {
   (ones, others) = (stints(one), stints(other))
   (first, second) = try first_meeting(ones, others, 0)

@@ -2,6 +2,7 @@
 import ./arrange
 import ./clock { Time, minutes_a_day }
 import ./forecast
+import ./hands
 import ./kitchen { Kitchen, Spot }
 import ./round { Loading }
 import ./slips
@@ -11,12 +12,13 @@ import ./warnings { Warning }
 pub type Remedy =
   | move(tray: Tray, spot: Spot)
   | start_later(tray: Tray, ready_at: Time)
+  | free_hands(tray: Tray, ready_at: Time)
   | change_loading(oven: Size, round: Size, loading: Loading)
 
 pub fn Remedy.apply(self, edit plan: Kitchen) {
   match self {
     :move(tray, spot) => plan.place(tray.id, spot)
-    :start_later(tray, ready_at) => {
+    :start_later(tray, ready_at) | :free_hands(tray, ready_at) => {
       until = min(ready_at + tray.ready.until - tray.ready.from, minutes_a_day - 1)
       plan.save(Tray { ..tray, ready: Window { from: ready_at, until } })
     }
@@ -31,12 +33,20 @@ fn later_start(plan: Kitchen, warning: Warning) -> Remedy? {
       delay = plan.lesson.opens - slips.starts_on_the_day(tray)
       :start_later(tray, try Time.of(tray.ready.from + delay))
     }
-    :door(..) | :after_closing(_) | :two_at_once(_) => none
+    :two_at_once(clash) => {
+      is_in_order = clash.one.starts_at() <= clash.other.starts_at()
+      first = if is_in_order { clash.one } else { clash.other }
+      later = if is_in_order { clash.other } else { clash.one }
+      delay = hands.delay_to_clear(hands.stints(later), hands.stints(first))
+      :free_hands(later, try Time.of(later.ready.from + delay))
+    }
+    :door(..) | :after_closing(_) => none
   }
 }
 
 // Every move of one of the warning's trays, and each way to load their round.
 fn rearrangements(plan: Kitchen, warning: Warning) -> List<Remedy> {
+  if warning is :before_opening(_) | :two_at_once(_) { return [] }
   trays = warning.trays()
   home = plan.spot_of(trays[0].id) else return []
   var found = Loading.all.map(loading => Remedy.change_loading(home.oven, home.slot.round, loading))
@@ -53,7 +63,9 @@ fn rearrangements(plan: Kitchen, warning: Warning) -> List<Remedy> {
 fn cost_if_cured(plan: Kitchen, before: [Warning], warning: Warning, remedy: Remedy) -> Int? {
   var after = copy plan
   remedy.apply(edit after) catch _ { return none }
-  for left in warnings.in_kitchen(after) {
+  is_delay = remedy is :start_later(..) | :free_hands(..)
+  remaining = if is_delay { warnings.in_kitchen(after) } else { warnings.in_ovens(after) }
+  for left in remaining {
     if forecast.are_alike(left, warning) or forecast.is_new_or_worse(left, before, plan.lesson) {
       return none
     }

@@ -1,3 +1,4 @@
+import ../recipes { Recipe }
 import ./samples { a_crowd, a_kitchen, a_tray, double_minutes }
 
 fn for_first_warning(plan: Kitchen) -> List<Remedy> {
@@ -56,7 +57,7 @@ test "a remedy clears its warning, harms nobody else, and changes at most a read
 ) {
   plan = a_crowd(seed, 10)
   before = warnings.in_kitchen(plan)
-  for warning in before.first_items(2) {
+  for warning in before.first_items(2) + before.last_items(2) {
     for remedy in for_warning(plan, warning) {
       var mended = copy plan
       remedy.apply(edit mended)
@@ -81,4 +82,48 @@ test "a loading that's too soon isn't offered just because that tray's removal a
   plan.remove_oven(1)
   [:door(_, :removal, _), late] = warnings.in_kitchen(plan) else panic("other warnings")
   expect for_warning(plan, late) is [:start_later(_, 605)]
+}
+
+// Each of these keeps Ada busy for the hour before it's ready.
+fn adas(id: Int, ready: Int, keeps: Int = 0) -> Tray {
+  Tray { ..a_tray(id, ready: ready, keeps: keeps), student: "Ada" }
+}
+
+test "two things at once delay the tray that starts later, or on a tie the later-added" {
+  (first, second, id, ready_at) = each((600, 610, 2, 660), (610, 600, 1, 660), (600, 600, 2, 660))
+  plan = a_kitchen([], bench: [adas(2, second), adas(1, first)])
+  expect for_first_warning(plan) == [:free_hands(plan.find(id) else panic("lost"), ready_at)]
+}
+
+type Few = Int where 0 <= it <= 90
+
+test "the delay is the fewest minutes that clear the pair" (one: Recipe, other: Recipe, gap: Few) {
+  first = one.tray(1, "Ada", 720)
+  ready_at = first.starts_at() + gap - other.tray(2, "Ada", 0).starts_at()
+  later = other.tray(2, "Ada", ready_at)
+  var cleared = ready_at
+  while not double_minutes(first, other.tray(2, "Ada", cleared)).is_empty() { cleared += 1 }
+
+  plan = a_kitchen([], bench: [first, later])
+  expect warnings.in_kitchen(plan).flat_map(warning => for_warning(plan, warning))
+    == if cleared == ready_at { [] } else { [:free_hands(later, cleared)] }
+}
+
+test "no later start is offered that would give a student two things at once" {
+  plan = each(
+    a_kitchen([[a_tray(1)], [adas(2, 600)]], bench: [adas(3, 660)]),
+    a_kitchen([], bench: [adas(1, 530), adas(2, 590)]),
+    a_kitchen([], bench: [adas(1, 600), adas(2, 610), adas(3, 670)]),
+  )
+  expect warnings.in_kitchen(plan).size == 1
+  expect for_first_warning(plan).all(remedy => remedy is :move(..))
+}
+
+test "hands aren't freed by making dough late, by a longer overlap elsewhere, or past midnight" {
+  plan = each(
+    a_kitchen([[adas(2, 610), a_tray(3)]], bench: [adas(1, 600)]),
+    a_kitchen([], bench: [adas(1, 600), adas(2, 610), adas(3, 665)]),
+    a_kitchen([], bench: [adas(1, 1380), adas(2, 1380)]),
+  )
+  expect warnings.in_kitchen(plan)[0] is :two_at_once(_) and for_first_warning(plan).is_empty()
 }
