@@ -2,6 +2,7 @@
 import ./draft { TrayDraft }
 import ./rules/kitchen { Kitchen }
 import ./rules/plan_file
+import ./rules/tray { Tray }
 import ./setup { SetupDraft }
 
 // Why a file wasn't opened.
@@ -25,5 +26,10 @@ pub fn open(text: Str) -> Kitchen {
 
 fn check_forms(plan: Kitchen) {
   _ = SetupDraft.of(plan).applied_to(plan)
-  for tray in plan.trays() { _ = TrayDraft.of(tray).tray(tray.id) }
+
+  // Each is checked as if its time were typed, since the lesson may have been shortened after a
+  // blank was accepted.
+  for tray in plan.trays() {
+    _ = TrayDraft.of(Tray { ..tray, is_free: false }).tray(tray.id, plan.lesson)
+  }
 }

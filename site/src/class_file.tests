@@ -39,3 +39,9 @@ test "any class that's downloaded opens as it was" (seed: u32) {
   plan = a_crowd(seed, 20)
   expect open(json.encode(plan)) == plan
 }
+
+test "a free tray still opens once the lesson has become too short for it" {
+  var plan = a_kitchen([], bench: [Tray { ..a_tray(1), is_free: true }])
+  plan.lesson.closes = 490
+  expect open(json.encode(plan)) == plan
+}

@@ -3,7 +3,7 @@ import time { TimeOfDay }
 import unicode
 import ./recipes { Recipe }
 import ./rules/clock { Time }
-import ./rules/kitchen { Kitchen }
+import ./rules/kitchen { Kitchen, Lesson }
 import ./rules/round { Refusal }
 import ./rules/tray { Celsius, Minutes, Needs, Picture, Steam, Step, StepKind, Tray, Window }
 import ./rules/tray { max_celsius, max_minutes, min_celsius }
@@ -44,7 +44,7 @@ pub fn TrayDraft.of(saved: Tray) -> TrayDraft {
     steam: saved.needs.steam,
     minutes: saved.needs.minutes,
     closed_minutes: saved.needs.closed_minutes,
-    ready_at: time_of_day(saved.ready.from),
+    ready_at: if saved.is_free { none } else { time_of_day(saved.ready.from) },
     keeps: saved.ready.until - saved.ready.from,
     steps: List.filled_by(saved.steps.size, id => {
       step = saved.steps[id]
@@ -83,9 +83,19 @@ fn TrayDraft.needs(self) -> Needs {
   Needs { coolest, hottest, steam: @steam, minutes, closed_minutes }
 }
 
-fn TrayDraft.window(self) -> Window {
-  ready_at = @ready_at else fail Problem { field: "ready", message: "Say when the dough is ready." }
-  from = minutes_of(ready_at)
+// A blank is worked out from the steps. They begin with the lesson, or at `kept_start` if that's
+// later, which is the start of the tray that's being edited.
+fn TrayDraft.ready_from(self, lesson: Lesson, kept_start: Int?) -> Time {
+  if @ready_at is some(entered) { return minutes_of(entered) }
+
+  preparing = @checked_steps().sum(step => Int(step.minutes))
+  fits = preparing + @needs().minutes <= lesson.closes - lesson.opens
+  starts = max(kept_start else lesson.opens, lesson.opens)
+  if fits and Time.of(starts + preparing) is some(from) { return from }
+  fail Problem { field: "ready", message: "Say when the dough is ready." }
+}
+
+fn TrayDraft.window(self, from: Time) -> Window {
   keeps = within(@keeps, 0, clock.minutes_a_day - 1 - from, "keeps", "The time that it can wait")
   Window { from, until: from + keeps }
 }
@@ -108,8 +118,9 @@ fn TrayDraft.checked_steps(self) -> List<Step> {
   })
 }
 
-// Fails with the first problem, in the order of the form's fields.
-pub fn TrayDraft.tray(self, id: Int) -> Tray {
+// Fails with the first problem, in the order of the form's fields. A blank time needs the steps
+// first.
+pub fn TrayDraft.tray(self, id: Int, lesson: Lesson, kept_start: Int? = none) -> Tray {
   // Every minute that's typed for a step counts toward the start, and the figures are as typed.
   claim if succeeds {
     result.steps.sum(step => Int(step.minutes)) == @typed_minutes()
@@ -124,15 +135,24 @@ pub fn TrayDraft.tray(self, id: Int) -> Tray {
       and @minutes == Int(needs.minutes)
       and @closed_minutes == Int(needs.closed_minutes)
       and @keeps == ready.until - ready.from
-      and @ready_at is some(entered)
-      and ready.from == entered.hour * 60 + entered.minute
+      and result.is_free == (@ready_at is none)
+  }
+
+  claim if succeeds and @ready_at is some(entered) {
+    result.ready.from == entered.hour * 60 + entered.minute
+  }
+
+  claim if succeeds and @ready_at is none {
+    result.ready.from - @typed_minutes() == max(kept_start else lesson.opens, lesson.opens)
+      and @typed_minutes() + result.needs.minutes <= lesson.closes - lesson.opens
   }
 
   student = filled(@student, "student", "Say whose tray this is.")
   pastry = filled(@pastry, "pastry", "Say what’s on the tray.")
   needs = @needs()
-  ready = @window()
-  Tray { id, student, pastry, picture: @picture, needs, ready, steps: @checked_steps() }
+  ready = @window(@ready_from(lesson, kept_start))
+  is_free = @ready_at is none
+  Tray { id, student, pastry, picture: @picture, needs, ready, steps: @checked_steps(), is_free }
 }
 
 // Another tab may change the tray, or delete it and use its id again. The form then adds a tray, so
@@ -140,6 +160,10 @@ pub fn TrayDraft.tray(self, id: Int) -> Tray {
 pub fn edited_id(plan: Kitchen, shown: Tray?) -> Int? {
   tray = try shown
   if plan.find(tray.id) == tray { tray.id } else { none }
+}
+
+pub fn edited_start(plan: Kitchen, shown: Tray?) -> Int? {
+  if edited_id(plan, shown) is none { none } else { shown?.starts_at() }
 }
 
 // `shown` is the tray that the form was filled from, if there was one. Returns the tray as it's
@@ -159,17 +183,23 @@ pub fn TrayDraft.save_to(self, edit plan: Kitchen, shown: Tray?) -> (Tray, Refus
     }
   }
 
-  tray = @tray(edited_id(plan, shown) else plan.unused_id())
+  id = edited_id(plan, shown) else plan.unused_id()
+  tray = @tray(id, plan.lesson, kept_start: edited_start(plan, shown))
   refusal = plan.save(tray)
   (tray, refusal)
 }
 
 // When the student would start, once enough has been filled in to tell.
-pub fn TrayDraft.starts_at(self) -> Int? {
+pub fn TrayDraft.starts_at(self, lesson: Lesson, kept_start: Int? = none) -> Int? {
   claim if result is some(starts) {
-    @ready_at is some(entered) and starts + @typed_minutes() == entered.hour * 60 + entered.minute
+    if @ready_at is some(entered) {
+      starts + @typed_minutes() == entered.hour * 60 + entered.minute
+    } else {
+      starts == max(kept_start else lesson.opens, lesson.opens)
+    }
   }
 
   steps = @checked_steps() catch _ { return none }
-  minutes_of(try @ready_at) - steps.sum(step => Int(step.minutes))
+  from = @ready_from(lesson, kept_start) catch _ { return none }
+  from - steps.sum(step => Int(step.minutes))
 }

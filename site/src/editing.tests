@@ -69,6 +69,7 @@ test "a half-filled form says what's missing, and saves nothing" {
   tab.click("Add a tray")
   tab.click("brioche")
   tab.type("Student", "Quinn")
+  tab.type("Minutes for step 2", "720")
   tab.click("Save")
   expect tab.texts(css(".outcome")) == ["Say when the dough is ready."]
   expect tab.is_focused("Dough is ready at")

@@ -75,6 +75,8 @@ pub data Tray {
   needs: Needs,
   ready: Window,
   steps: List<Step>,
+  // The page chooses when a free tray is ready. Any other is fixed, at a time that was typed.
+  is_free: Bool = false,
 }
 
 pub fn Needs.suits(self, celsius: Int) -> Bool { @coolest <= celsius <= @hottest }

@@ -22,6 +22,7 @@ var problem: Problem? = none
 var form_element: HTMLFormElement? = none
 
 live edited_id = draft.edited_id(plan.kitchen, @original)
+live edited_start = draft.edited_start(plan.kitchen, @original)
 
 pub fn open_new() { open(none, TrayDraft {}) }
 
@@ -156,10 +157,13 @@ view InTheOven() {
 view Readiness() {
   <fieldset>
     <legend>"Ready window"</legend>
-    <label>"Dough is ready at" <input id="ready" type="time" value={edit @form.ready_at}/></label>
+    <label>"Dough is ready at" <input id="ready" type="time" aria-describedby="ready-hint" value={edit @form.ready_at}/></label>
     <label>
       "Can then wait (min)" <input id="keeps" inputmode="numeric" value={edit @form.keeps}/>
     </label>
+    <small id="ready-hint" class="whole muted">
+      "Leave the time blank, and the page chooses it when it places the tray."
+    </small>
   </fieldset>
 }
 
@@ -167,7 +171,7 @@ view Footer() {
   <footer>
     if @problem is some(found) {
       <p class="outcome danger" role="alert">{found.message}</p>
-    } else if @form.starts_at() is some(time) {
+    } else if @form.starts_at(plan.kitchen.lesson, kept_start: @edited_start) is some(time) {
       <p class="outcome"><Icon name={icons.alarm_clock}/>"Start mixing at {clock.text(time)}"</p>
     }
     if @edited_id is some(id) {

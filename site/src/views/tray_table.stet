@@ -23,6 +23,7 @@ pub data Row {
   starts: Int,
   ready_from: Int,
   ready_until: Int,
+  is_free: Bool,
   place: Text,
 }
 
@@ -55,6 +56,7 @@ fn row_for(tray: Tray) -> Row {
     starts: tray.starts_at(),
     ready_from: tray.ready.from,
     ready_until: tray.ready.until,
+    is_free: tray.is_free,
     place: plan.booked.get(tray.id)?.place() else "On the bench",
   }
 }
@@ -93,7 +95,10 @@ pub view TrayTable() {
             {clock.length(row.closed_minutes)}
           }
           "starts" => "{clock.text(row.starts)}"
-          "ready_from" => "{clock.span(row.ready_from, row.ready_until)}"
+          "ready_from" => {
+            "{clock.span(row.ready_from, row.ready_until)}"
+            if row.is_free { " " <small class="chosen muted">"chosen by the page"</small> }
+          }
           "actions" => <EditButton id={row.id}/>
           else => "{@table.cell_text(row, field)}"
         }
