@@ -148,7 +148,11 @@ pub fn bakes_in(firings: [Firing]) -> List<Bake> {
   firings.flat_map(firing => firing.bakes)
 }
 
-// Every bake in the oven is compared with every other, so this doesn't rest on rounds being apart.
+// Every bake in an oven is compared with every other, so this doesn't rest on rounds being apart.
+pub fn among(bakes: [Bake], lesson: Lesson) -> List<Warning> {
+  bakes.flat_map(bake => about(bake, bakes, lesson))
+}
+
 pub fn in_oven(oven: Oven, lesson: Lesson) -> List<Warning> {
   spec all = bakes_in(timetable.firings(oven, lesson.opens))
   claim every bake in all {
@@ -165,8 +169,7 @@ pub fn in_oven(oven: Oven, lesson: Lesson) -> List<Warning> {
 
   claim result.all(warning => is_real(warning, all, lesson))
 
-  bakes = bakes_in(timetable.firings(oven, lesson.opens))
-  bakes.flat_map(bake => about(bake, bakes, lesson))
+  among(bakes_in(timetable.firings(oven, lesson.opens)), lesson)
 }
 
 // A step that's begun on an earlier day is taken to be meant, as for a night in the fridge.
