@@ -1,7 +1,9 @@
 import ../example
+import ../recipes { Recipe }
+import ./bookings
 import ./oven { Model }
 import ./samples { a_crowd, a_kitchen, a_tray, deck, ids_by_round, places }
-import ./tray { Steam }
+import ./tray { Steam, Window }
 
 test "the whole example class is placed from nothing, with no warnings" {
   var plan = example.class()
@@ -59,4 +61,64 @@ test "in any class, the placed trays keep their ovens, their shelves and their o
       if theirs.0 == was.0 { expect (after[other].1 < after[id].1) == (theirs.1 < was.1) }
     }
   }
+}
+
+fn ready_at(tray: Tray, from: Int) -> Tray {
+  Tray { ..tray, ready: Window { from, until: from + tray.ready.until - tray.ready.from } }
+}
+
+// Recipes on the bench, three in four of them free, with one, two or all of the example's ovens.
+fn a_mixed_class(seed: Int, trays: Int, students: Int) -> Kitchen {
+  var rng = random.new(seed)
+  whole = example.class()
+  var plan = Kitchen(whole.lesson, whole.ovens[rng.below(3)..].map(oven => oven.model))
+  for id in 1..=trays {
+    recipe = Recipe.all[rng.below(Recipe.all.size)]
+    tray = recipe.tray(id, "Student {rng.below(students)}", 600 + rng.below(100))
+    plan.save(Tray { ..tray, is_free: rng.below(4) > 0 })
+  }
+
+  plan
+}
+
+// The ticket's rules for a chosen start, without the search's helpers.
+fn expect_well_placed(before: Kitchen) {
+  var plan = copy before
+  place_waiting(edit plan)
+  booked = bookings.by_tray(plan)
+  var prompt = List<Tray>()
+  for was in before.trays() {
+    tray = plan.find(was.id) else panic("a tray is lost")
+    latest = 1439 - (was.ready.until - was.ready.from)
+    has_room = latest - (was.ready.from - was.starts_at()) >= plan.lesson.opens
+    if was.is_free and before.bench.has(was) and has_room and booked.get(was.id) is some(booking) {
+      expect tray == ready_at(was, tray.ready.from) and tray.starts_at() >= plan.lesson.opens
+      due = min(booking.bake.goes_in, latest)
+      if tray.ready.from != due { prompt.push(ready_at(tray, due)) }
+    } else {
+      expect tray == was
+    }
+  }
+
+  // Doing without any one wait, or without all of a student's, would bring a warning.
+  for trays in prompt.group_by(tray => tray.id).values()
+      + prompt.group_by(tray => tray.student).values() {
+    var hurried = copy plan
+    for tray in trays { hurried.save(tray) }
+    expect warnings.in_kitchen(hurried).size > warnings.in_kitchen(plan).size
+  }
+}
+
+test "only the free trays that are placed get new times, and none waits for nothing" (seed: u32) {
+  set_time_limit(120s)
+  var plan = a_mixed_class(seed, 5, 2)
+  if seed % 3 == 0 {
+    plan.lesson = Lesson { title: "Late", opens: 1270, closes: 1439 }
+  }
+
+  if seed % 2 == 0 {
+    plan.place(1, Spot { oven: 0, slot: plan.ovens[0].free_slots()[0] }) catch :oven_has_no_steam {}
+  }
+
+  expect_well_placed(plan)
 }
