@@ -55,7 +55,8 @@ pub fn Diary.retime(self, edit bakes: List<Bake>) -> Retiming {
     siblings = @siblings.get(id) else continue
     if @stints.has(id) and bake.tray.ready.from == bake.goes_in { continue }
 
-    others: List<List<Stint>> = siblings.map(other => moved.get(other) else @stints.get(other) else [])
+    others: List<List<Stint>> =
+      siblings.map(other => moved.get(other) else @stints.get(other) else [])
     tray = starts.ready_for(bake.tray, bake.goes_in, others.flatten(), @lesson)
     if @stints.has(id) and tray.ready == bake.tray.ready { continue }
 

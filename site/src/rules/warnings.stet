@@ -150,6 +150,10 @@ pub fn bakes_in(firings: [Firing]) -> List<Bake> {
 
 // Every bake in an oven is compared with every other, so this doesn't rest on rounds being apart.
 pub fn among(bakes: [Bake], lesson: Lesson) -> List<Warning> {
+  claim every bake in bakes {
+    every warning in about(bake, bakes, lesson) { result.has(warning) }
+  }
+
   bakes.flat_map(bake => about(bake, bakes, lesson))
 }
 
@@ -207,12 +211,27 @@ pub fn in_kitchen(kitchen: Kitchen) -> List<Warning> {
     }
   }
 
+  // The harm to rule out: a student is given two hands-on steps at once, and nobody is told.
+  claim every one: Tray, other: Tray {
+    if kitchen.copies(one) > 0
+        and kitchen.copies(other) > 0
+        and hands.are_a_pair(one, other)
+        and hands.are_ever_both_in_hand(one, other) {
+      result.any(
+        warning => warning is :two_at_once(clash) and clash.one == one and clash.other == other
+      )
+    }
+  }
+
   // There are no false alarms.
   claim every warning in result {
     if warning is :before_opening(tray) {
       kitchen.copies(tray) > 0 and needs_longer(tray, kitchen.lesson)
     } else if warning is :two_at_once(clash) {
-      hands.clashes(kitchen.trays()).has(clash)
+      kitchen.copies(clash.one) > 0
+        and kitchen.copies(clash.other) > 0
+        and hands.are_a_pair(clash.one, clash.other)
+        and hands.is_real(clash)
     } else {
       any oven in kitchen.ovens { in_oven(oven, kitchen.lesson).has(warning) }
     }
@@ -220,9 +239,11 @@ pub fn in_kitchen(kitchen: Kitchen) -> List<Warning> {
 
   trays = kitchen.trays()
   early = trays.filter(tray => starts_too_early(tray, kitchen.lesson))
+  clashes = hands.clashes(trays)
+  prove every clash in clashes { kitchen.copies(clash.one) > 0 and kitchen.copies(clash.other) > 0 }
   in_ovens(kitchen)
     + early.map(tray => Warning.before_opening(tray))
-    + hands.clashes(trays).map(clash => Warning.two_at_once(clash))
+    + clashes.map(clash => Warning.two_at_once(clash))
 }
 
 // Whether the instructor may be told that all is well.

@@ -157,7 +157,10 @@ view InTheOven() {
 view Readiness() {
   <fieldset>
     <legend>"Ready window"</legend>
-    <label>"Dough is ready at" <input id="ready" type="time" aria-describedby="ready-hint" value={edit @form.ready_at}/></label>
+    <label>
+      "Dough is ready at"
+      <input id="ready" type="time" aria-describedby="ready-hint" value={edit @form.ready_at}/>
+    </label>
     <label>
       "Can then wait (min)" <input id="keeps" inputmode="numeric" value={edit @form.keeps}/>
     </label>
