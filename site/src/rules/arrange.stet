@@ -39,6 +39,11 @@ fn has_oven_for(plan: Kitchen, tray: Tray) -> Bool {
 }
 
 fn Search.of(plan: Kitchen) -> Search {
+  claim result.lesson == plan.lesson
+  claim every tray: Tray {
+    if plan.copies(tray) > 0 and result.free_ids.has(tray.id) { plan.bench.has(tray) }
+  }
+
   has_free = plan.trays().any(tray => tray.is_free)
   free =
     plan.bench.filter(tray => starts.can_choose(tray, plan.lesson) and has_oven_for(plan, tray))
@@ -115,10 +120,32 @@ fn Search.best_choice(self, plan: Kitchen, tray: Tray) -> Choice? {
   choices.min_by(choice => choice.0)?.1
 }
 
+spec fn Search.may_turn(self, was: Tray, tray: Tray) -> Bool {
+  tray == was or (@free_ids.has(was.id) and starts.is_chosen_for(tray, was, @lesson))
+}
+
+// No tray has been lost or added, and each is as it was, or has had its start chosen.
+spec fn Search.only_retimes(self, before: Kitchen, after: Kitchen) -> Bool {
+  (every was: Tray {
+    if before.copies(was) > 0 {
+      any tray: Tray { after.copies(tray) > 0 and @may_turn(was, tray) }
+    }
+  })
+    and every tray: Tray {
+      if after.copies(tray) > 0 {
+        any was: Tray { before.copies(was) > 0 and @may_turn(was, tray) }
+      }
+    }
+}
+
 // Whatever the search proposes, only the trays that it may choose for are changed, and only in the
 // way that it may.
 fn Search.set_times(self, edit plan: Kitchen, times: Map<Int, Time>) {
+  claim @only_retimes(old plan, plan)
+
   for id in @free_ids {
+    invariant @only_retimes(old plan, plan)
+
     wanted = times.get(id) else continue
     tray = plan.find(id) else panic("no tray is lost")
     plan.save(starts.ready_near(tray, wanted, @lesson))
@@ -126,7 +153,11 @@ fn Search.set_times(self, edit plan: Kitchen, times: Map<Int, Time>) {
 }
 
 fn Search.place_each(self, edit plan: Kitchen, trays: [Tray]) {
+  claim @only_retimes(old plan, plan)
+
   for tray in trays {
+    invariant @only_retimes(old plan, plan)
+
     choice = @best_choice(plan, tray) else continue
     plan.place(tray.id, choice.spot) catch _ { panic("the spot was just tried") }
     @set_times(edit plan, choice.times)
@@ -138,7 +169,11 @@ fn Search.place_each(self, edit plan: Kitchen, trays: [Tray]) {
 // A dough may be waiting on account of another that has since moved. This comes to an end, since a
 // dough that doesn't wait is left alone, and any other change clears an overlap or shortens a wait.
 fn Search.end_needless_waits(self, edit plan: Kitchen) {
+  claim @only_retimes(old plan, plan)
+
   while not @free_ids.is_empty() {
+    invariant @only_retimes(old plan, plan)
+
     var bakes = plan.ovens.flat_map(oven => @bakes(oven))
     times = Diary.of(plan, @free_ids).retime(edit bakes).times
     if times.is_empty() { return }
@@ -149,6 +184,8 @@ fn Search.end_needless_waits(self, edit plan: Kitchen) {
 // Trays that are ready at about the same time compete for ovens, so those are placed again
 // together.
 fn Search.reshuffled(self, plan: Kitchen, ids: [Int], edit rng: random.Rng) -> Kitchen {
+  claim @only_retimes(plan, result)
+
   trays =
     plan.trays().filter(tray => ids.has(tray.id)).sorted_by(tray => (tray.ready.until, tray.id))
   first = rng.below(trays.size)
@@ -170,6 +207,29 @@ fn Search.turn(self, tray: Tray) -> (Bool, Int, Int) {
 // Trays that already have an oven keep their shelves, their order and their ready times, though
 // they may go in later.
 pub fn place_waiting(edit plan: Kitchen) {
+  // The harm to rule out: a time that was typed is changed, or that of a tray which had an oven.
+  claim every was: Tray {
+    if (old plan).copies(was) > 0 and not (was.is_free and (old plan).bench.has(was)) {
+      plan.copies(was) == 1
+    }
+  }
+
+  // No tray is lost or added, and any that's changed has only had its start chosen.
+  claim every was: Tray {
+    if (old plan).copies(was) > 0 {
+      any tray: Tray {
+        plan.copies(tray) == 1
+          and (tray == was or starts.is_chosen_for(tray, was, (old plan).lesson))
+      }
+    }
+  }
+
+  claim every tray: Tray {
+    if plan.copies(tray) > 0 {
+      any was: Tray { (old plan).copies(was) > 0 and was.id == tray.id }
+    }
+  }
+
   search = Search.of(plan)
   waiting = plan.bench.sorted_by(tray => search.turn(tray))
   if waiting.is_empty() { return }
@@ -179,8 +239,13 @@ pub fn place_waiting(edit plan: Kitchen) {
   var rng = random.new(1)
   ids = waiting.map(tray => tray.id)
   for _ in 0..min(max_tries, effort / plan.trays().size.pow(2)) {
+    invariant search.only_retimes(old plan, plan)
+
     if search.free_ids.is_empty() and warnings.in_ovens(plan).is_empty() { break }
     trial = search.reshuffled(plan, ids, edit rng)
     if search.cost(trial) <= search.cost(plan) { plan = trial }
   }
+
+  prove search.only_retimes(old plan, plan)
+  prove every tray: Tray { plan.copies(tray) <= 1 }
 }

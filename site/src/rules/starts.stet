@@ -13,12 +13,31 @@ fn earliest_ready(tray: Tray, lesson: Lesson) -> Int {
 fn latest_ready(tray: Tray) -> Int { minutes_a_day - 1 - keeps(tray) }
 
 pub fn can_choose(tray: Tray, lesson: Lesson) -> Bool {
+  claim result
+    == (tray.is_free
+      and lesson.opens
+          + tray.steps.sum(step => Int(step.minutes))
+          + tray.ready.until
+          - tray.ready.from
+        <= 23 * 60 + 59)
+
   tray.is_free and earliest_ready(tray, lesson) <= latest_ready(tray)
+}
+
+// All that the page may do to a tray: slide a free one's window to where every step fits between
+// the lesson's start and the dough's time.
+pub spec fn is_chosen_for(tray: Tray, was: Tray, lesson: Lesson) -> Bool {
+  was.is_free
+    and tray == Tray { ..was, ready: tray.ready }
+    and tray.ready.until - tray.ready.from == was.ready.until - was.ready.from
+    and lesson.opens + was.steps.sum(step => Int(step.minutes)) <= tray.ready.from
 }
 
 // The tray, ready as near to `wanted` as it can be if it starts in the lesson and its window ends
 // that day. One whose start can't be chosen keeps its time.
 pub fn ready_near(tray: Tray, wanted: Int, lesson: Lesson) -> Tray {
+  claim if can_choose(tray, lesson) { is_chosen_for(result, tray, lesson) } else { result == tray }
+
   if not can_choose(tray, lesson) { return tray }
   from = wanted.clamp(earliest_ready(tray, lesson), latest_ready(tray))
   Tray { ..tray, ready: Window { from, until: from + keeps(tray) } }

@@ -240,7 +240,10 @@ pub fn in_kitchen(kitchen: Kitchen) -> List<Warning> {
   trays = kitchen.trays()
   early = trays.filter(tray => starts_too_early(tray, kitchen.lesson))
   clashes = hands.clashes(trays)
-  prove every clash in clashes { kitchen.copies(clash.one) > 0 and kitchen.copies(clash.other) > 0 }
+  prove every clash in clashes {
+    kitchen.copies(clash.one) > 0 and kitchen.copies(clash.other) > 0
+  }
+
   in_ovens(kitchen)
     + early.map(tray => Warning.before_opening(tray))
     + clashes.map(clash => Warning.two_at_once(clash))
