@@ -172,8 +172,6 @@ fn Search.end_needless_waits(self, edit plan: Kitchen) {
   claim @only_retimes(old plan, plan)
 
   while not @free_ids.is_empty() {
-    invariant @only_retimes(old plan, plan)
-
     var bakes = plan.ovens.flat_map(oven => @bakes(oven))
     times = Diary.of(plan, @free_ids).retime(edit bakes).times
     if times.is_empty() { return }

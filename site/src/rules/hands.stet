@@ -118,6 +118,8 @@ pub spec fn is_real(it: Clash) -> Bool {
 }
 
 pub spec fn are_ever_both_in_hand(one: Tray, other: Tray) -> Bool {
+  opaque
+
   any i: Int, j: Int, minute: Int { is_in_hand(one, i, minute) and is_in_hand(other, j, minute) }
 }
 

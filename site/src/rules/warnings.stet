@@ -151,7 +151,7 @@ pub fn bakes_in(firings: [Firing]) -> List<Bake> {
 // Every bake in an oven is compared with every other, so this doesn't rest on rounds being apart.
 pub fn among(bakes: [Bake], lesson: Lesson) -> List<Warning> {
   claim every bake in bakes {
-    every warning in about(bake, bakes, lesson) { result.has(warning) }
+    every opener in bakes { warns_of_door(result, opener, bake) }
   }
 
   bakes.flat_map(bake => about(bake, bakes, lesson))
