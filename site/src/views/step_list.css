@@ -22,8 +22,8 @@ fieldset :global(li) { padding: 0; border: 0; background: none; box-shadow: none
 input { width: 100%; min-width: 0 }
 small { color: var(--muted-foreground) }
 
-/* A phone has no room for a step's name beside the rest. */
-@media (max-width: 52rem) {
+/* A narrow form has no room for a step's name beside the rest. */
+@media (max-width: 58rem) {
   .step { grid-template-columns: 3.5rem auto minmax(0, 1fr) auto; margin-bottom: .5rem }
   .step > :first-child { grid-column: 1 / -1 }
 }

@@ -1,4 +1,4 @@
-.editor { width: 54rem; max-width: calc(100vw - 1rem); padding-bottom: 0 }
+.editor { width: 60rem; max-width: calc(100vw - 1rem); padding-bottom: 0 }
 form { display: grid; grid-template-columns: minmax(0, 1fr); gap: 1rem; max-width: none }
 h2 { margin: 0; font-size: 1.5rem }
 
