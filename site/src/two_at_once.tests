@@ -29,9 +29,11 @@ test "two trays that are begun together get one warning, on the bench and in the
 
 test "its remedy starts the later tray as soon as her hands are free" {
   tab = open_amaras(at(8, 40))
+  if each(false, true) { tab.click("Place them for me") }
   tab.click("Start Amara’s éclairs 20 min later")
-  expect tab.texts(css("#tray-2 .wants span"))[0] == "Ready 09:00–09:30"
   expect warning_texts(tab).is_empty()
+  tab.click("Trays")
+  expect tab.texts(css("tbody td:nth-child(8)")).sorted() == ["09:00–09:30", "10:15–10:35"]
 }
 
 test "éclairs that are piped just as the shaping begins get no warning" {

@@ -3,7 +3,7 @@ import ../recipes { Recipe }
 import ./bookings
 import ./oven { Model }
 import ./samples { a_crowd, a_kitchen, a_tray, deck, ids_by_round, places }
-import ./tray { Steam, Window }
+import ./tray { Steam, Step, Window }
 
 test "the whole example class is placed from nothing, with no warnings" {
   var plan = example.class()
@@ -120,5 +120,50 @@ test "only the free trays that are placed get new times, and none waits for noth
     plan.place(1, Spot { oven: 0, slot: plan.ovens[0].free_slots()[0] }) catch :oven_has_no_steam {}
   }
 
+  expect_well_placed(plan)
+}
+
+test "so it is in a class that's been planned carelessly, with steps of any length" (seed: u32) {
+  set_time_limit(120s)
+  var plan = a_crowd(seed, 8)
+  for tray in plan.trays() { plan.save(Tray { ..tray, is_free: tray.id != 3 }) }
+  for id in 1..=4 { plan.send_to_bench(id) }
+  expect_well_placed(plan)
+}
+
+fn free_for_ada(id: Int, recipe: Recipe) -> Tray {
+  Tray { ..recipe.tray(id, "Ada", 0), is_free: true }
+}
+
+test "dough waits for the oven if its student will be busy by then" {
+  // The oven is taken until 10:00, and Ada's hands from 09:50 until the lesson's end.
+  long_job = Tray {
+    ..a_tray(2, steam: :needed, ready: 780),
+    student: "Ada",
+    steps: [Step { name: "Stir", minutes: 190 }],
+  }
+
+  var plan = a_kitchen([[a_tray(1, minutes: 60, ready: 540, keeps: 0)]], bench: [
+    long_job,
+    free_for_ada(3, :eclairs),
+  ])
+  plan.remove_oven(1)
+  plan.refit_oven(0, Model { ..deck, shelves: 1, has_steam: false })
+  place_waiting(edit plan)
+  bake = bookings.by_tray(plan)[3].bake
+  expect bake.tray.ready.from == 590 and bake.goes_in == 600
+  expect warnings.in_kitchen(plan).is_empty()
+}
+
+test "two trays whose steps dovetail don't both wait, when a third holds them up" {
+  set_time_limit(120s)
+  bench = [
+    free_for_ada(1, each(Recipe.tart, :croissants, :baguettes)),
+    free_for_ada(2, :souffles),
+    Tray { ..free_for_ada(3, each(Recipe.all)), student: "Bo" },
+  ]
+  var plan = a_kitchen([], bench: bench)
+  plan.remove_oven(1)
+  plan.refit_oven(0, Model { ..deck, shelves: 1 })
   expect_well_placed(plan)
 }
