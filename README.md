@@ -44,7 +44,8 @@ It opens on an example class of sixteen, with three trays to place and two mista
   times. One Undo takes it all back.
 - A chosen start is never before the lesson, and the window keeps its length and ends by 23:59. If
   no start allows that, or no oven can take the tray, it keeps its time. Within those bounds, the
-  dough is ready in the minute that it goes in, unless its waiting avoids a warning.
+  dough is ready in the minute that it goes in, unless its waiting avoids a warning: that is,
+  unless being ready just then would give its student two things at once.
 - Moving a tray by hand, or changing the ovens or the hours, changes no ready time. A remedy may
   delay either kind of tray, and leaves its kind alone.
 
@@ -83,6 +84,8 @@ setup.stet and run_sheet.stet. None of those has vars or views. These are proved
    earlier than that needs. A student has one slip, with each of their trays once and nobody else's.
    The oven, temperature and times that are looked up for a tray are the timetable's. A tray from
    the form has the numbers that were typed, and its steps add up to all the minutes typed for them.
+   It's free just if its time was blank, and is then saved with a start no earlier than the
+   lesson's.
 5. **No tray is lost or doubled** by a move, by automatic placing, or by emptying, changing or
    removing an oven. A tray's form replaces the tray that it showed and no other, and not even that
    one if it has changed since. A new tray's id is never in use. A moved tray lands on the shelf and
@@ -95,6 +98,12 @@ setup.stet and run_sheet.stet. None of those has vars or views. These are proved
    or with it.** The time is no later than that needs, and there's none just when the door is free
    from the loading on. The tray's own removal may be planned before that time, and then has rule
    3's warning.
+8. **Automatic placing changes nothing about a tray but the window of a free one from the bench.**
+   So a typed time stays, as do every tray's steps, baking needs and how long it can wait. A window
+   that it moves leaves time for every step after the lesson's start, and ends by 23:59.
+9. **No student has hands-on steps of two trays at once without a warning,** wherever the trays are.
+   Each such warning is about one student's trays, and gives their first overlapping minute and the
+   two steps that are under way in it.
 
 ### Where the proofs stop
 
@@ -115,7 +124,11 @@ These are only tested:
   and that no change to the trays alters the lesson's hours or an oven's figures.
 - That an oven starts at 20°C, and that venting takes no more than 5 minutes.
 - Forecasts and remedies, on generated classes. So is automatic placing, which can't break the rules
-  above, but is a heuristic.
+  above, but is a heuristic. That includes that it does choose a start for each free tray that it
+  can, and that no dough it times waits for nothing.
+- That a pair of trays gets no more than one "Two things at once", and that an edited free tray
+  keeps its own start.
+- Reading older classes, and each step's kind in the recipes and the form.
 - That the forms accept all that's valid, that a checked tray is saved as it is, the oven form's
   figures, saving, two tabs, and undo.
 
@@ -146,7 +159,9 @@ refused if it has a blank name or two ovens of one name.
 
 - Escape or a reload discards a half-filled form.
 - A saved plan that can't be read isn't offered back, so download a class that's worth keeping.
-- Automatic placing may miss a clean plan.
+- Automatic placing may miss a clean plan. If it finds none, it would much rather run past the lesson
+  than give a student two things at once.
+- A class that's saved or downloaded now can't be opened by a copy of the page from before free times.
 - The page is tried only in Chromium.
 
 ## Stet's parts
