@@ -154,6 +154,11 @@ pub fn among(bakes: [Bake], lesson: Lesson) -> List<Warning> {
     every opener in bakes { warns_of_door(result, opener, bake) }
   }
 
+  claim every bake in bakes {
+    (bake.goes_in <= bake.tray.ready.until or result.has(:left_too_long(bake)))
+      and (bake.comes_out <= lesson.closes or result.has(:after_closing(bake)))
+  }
+
   bakes.flat_map(bake => about(bake, bakes, lesson))
 }
 
