@@ -15,8 +15,9 @@ It opens on an example class of sixteen, with three trays to place and two mista
 - **Add a tray** for each bake, from a recipe or from nothing: its temperature range, time, steam,
   closed-door time, ready window and preparation steps.
 - **Plan.** Click or drag a tray, and every free place says what would come of putting it there. Or
-  press *Place them for me*. The page picks each round's temperature, adds heating and cooling
-  time, and lists warnings. The first four offer a remedy, if a single change would do.
+  press *Place them for me*, above the bench's cards. The page picks each round's temperature, adds
+  heating and cooling time, and lists warnings. The first four offer a remedy, if a single change
+  would do.
 - **Trays** lists all that you've entered, and **Rehearse** plays the lesson through on a timeline.
 - **Slips** tell each student when to start mixing, and the **Run sheet** tells the instructor what
   to do at the ovens. Both print.
@@ -61,6 +62,23 @@ It opens on an example class of sixteen, with three trays to place and two mista
   a pair overlaps.
 - A class from before these settings opens with every time fixed. Its steps are waiting if they're
   named exactly First rise, Final proof, Proof, Chill, Cool or Let skins form, as in the recipes.
+
+## Turning a tray
+
+- "Turn halfway" starts unticked in a new tray's form, in the example and in older classes. Choosing
+  a recipe leaves it alone, and *Save and add another* keeps it.
+- A ticked tray is turned once half its baking time has passed, rounded down to the minute. A bake
+  of 1 minute has no turn, and nor has a tray on the bench. A turn takes no time, and no student's
+  hands.
+- The turn is on the slip, between In and Out, and on the run sheet. Within a minute, a round's turns
+  come after its loadings and before its removals, lowest shelf number first.
+- **A turn opens the door,** as a loading or a removal does. So one that falls in a tray's
+  closed-door time gets the warning "Door opened too soon" and a caution on the run sheet, and
+  forecasts, remedies and automatic placing count it. The turn isn't moved or dropped.
+- That goes for the turned tray's own closed-door time too, as with the recipes' country loaf,
+  éclairs, soufflés and madeleines. No move mends that, so it has no remedy: untick the tray, or
+  shorten its closed-door time.
+- Rehearse marks a turn that's too soon on its timeline, and otherwise doesn't draw turns.
 
 ## The rules, and what's proved
 
