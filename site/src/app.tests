@@ -3,7 +3,7 @@ import test_tabs { css, open_tab }
 import ./example
 import ./recipes { Recipe }
 import ./rules/samples { a_kitchen, a_tray }
-import ./steps { open_with }
+import ./steps { empty_class, open_with }
 
 with test_tabs
 
@@ -36,6 +36,17 @@ test "the bench lists the first dough to be ready first" {
   expect tab.texts(css(".bench .who strong")) == ["Oskar", "Noor", "Priya"]
   expect tab.texts(css(".bench li:first-child .wants span"))
     == ["Ready 10:35–11:00", "180–195° · 20 min"]
+}
+
+test "with 32 trays on the bench, the button that places them is in sight, above their cards" {
+  set_time_limit(120s)
+  var class = empty_class()
+  for id in 1..=32 { class.save(Recipe.baguettes.tray(id, "Student {id}", 615)) }
+  tab = open_with(class)
+  tab.resize(1280, 800)
+  button = tab.bounding_box("Place them for me")
+  expect 0.0 <= button.y and button.y + button.height <= 800.0
+  expect button.y + button.height <= tab.bounding_box(css(".bench li:first-child")).y
 }
 
 test "each warning is spelled out, and its trays are flagged" {

@@ -30,6 +30,11 @@ pub view Bench() {
         "Click or drag a tray to see where it fits."
       }
     </p>
+    if not @waiting.is_empty() {
+      <button class="primary" on.click={commands.place_waiting()}>
+        <Icon name={icons.wand_sparkles}/>"Place them for me"
+      </button>
+    }
     <ul>
       for tray in @waiting {
         <li>
@@ -42,10 +47,5 @@ pub view Bench() {
         </li>
       }
     </ul>
-    if not @waiting.is_empty() {
-      <button class="primary" on.click={commands.place_waiting()}>
-        <Icon name={icons.wand_sparkles}/>"Place them for me"
-      </button>
-    }
   </section>
 }
