@@ -20,6 +20,7 @@ pub data TrayDraft {
   steam: Steam = :either,
   minutes: Int? = none,
   closed_minutes: Int? = 0,
+  turn_halfway: Bool = false,
   ready_at: TimeOfDay? = none,
   keeps: Int? = none,
   steps: List<StepDraft> = [StepDraft { id: 0, name: "Mix", minutes: none }],
@@ -44,6 +45,7 @@ pub fn TrayDraft.of(saved: Tray) -> TrayDraft {
     steam: saved.needs.steam,
     minutes: saved.needs.minutes,
     closed_minutes: saved.needs.closed_minutes,
+    turn_halfway: saved.turn_halfway,
     ready_at: if saved.is_free { none } else { time_of_day(saved.ready.from) },
     keeps: saved.ready.until - saved.ready.from,
     steps: List.filled_by(saved.steps.size, id => {
@@ -53,9 +55,14 @@ pub fn TrayDraft.of(saved: Tray) -> TrayDraft {
   }
 }
 
-// Fills in all that a recipe knows, which leaves whose tray it is and when it's ready.
+// Fills in all that a recipe knows, which leaves whose tray it is, when it's ready and whether it's
+// turned.
 pub fn TrayDraft.follow(edit self, recipe: Recipe) {
-  self = TrayDraft { ..TrayDraft.of(recipe.tray(0, @student, 0)), ready_at: @ready_at }
+  self = TrayDraft {
+    ..TrayDraft.of(recipe.tray(0, @student, 0)),
+    ready_at: @ready_at,
+    turn_halfway: @turn_halfway,
+  }
 }
 
 pub fn TrayDraft.add_step(edit self) -> Int {
@@ -134,6 +141,7 @@ pub fn TrayDraft.tray(self, id: Int, lesson: Lesson, kept_start: Int? = none) ->
       and @steam == needs.steam
       and @minutes == Int(needs.minutes)
       and @closed_minutes == Int(needs.closed_minutes)
+      and @turn_halfway == result.turn_halfway
       and @keeps == ready.until - ready.from
       and result.is_free == (@ready_at is none)
   }
@@ -152,7 +160,17 @@ pub fn TrayDraft.tray(self, id: Int, lesson: Lesson, kept_start: Int? = none) ->
   needs = @needs()
   ready = @window(@ready_from(lesson, kept_start))
   is_free = @ready_at is none
-  Tray { id, student, pastry, picture: @picture, needs, ready, steps: @checked_steps(), is_free }
+  Tray {
+    id,
+    student,
+    pastry,
+    picture: @picture,
+    needs,
+    ready,
+    steps: @checked_steps(),
+    is_free,
+    turn_halfway: @turn_halfway,
+  }
 }
 
 // Another tab may change the tray, or delete it and use its id again. The form then adds a tray, so

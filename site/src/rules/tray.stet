@@ -77,6 +77,7 @@ pub data Tray {
   steps: List<Step>,
   // The page chooses when a free tray is ready. Any other is fixed, at a time that was typed.
   is_free: Bool = false,
+  turn_halfway: Bool = false,
 }
 
 pub fn Needs.suits(self, celsius: Int) -> Bool { @coolest <= celsius <= @hottest }

@@ -47,7 +47,7 @@ fieldset {
 }
 
 label { margin: 0 }
-input, select { width: 100%; min-width: 0 }
+input:not([type=checkbox]), select { width: 100%; min-width: 0 }
 .whole { grid-column: 1 / -1 }
 
 /* The buttons and any mistake stay in sight while a long form scrolls. */

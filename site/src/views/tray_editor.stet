@@ -151,6 +151,9 @@ view InTheOven() {
         for steam in Steam.all { <option value={steam.name}>{steam.label}</option> }
       </select>
     </label>
+    <label class="whole">
+      <input type="checkbox" checked={edit @form.turn_halfway}/>"Turn halfway"
+    </label>
   </fieldset>
 }
 
