@@ -63,3 +63,21 @@ test "the example has nothing ticked, nor has one that was saved or downloaded b
   expect saved_plan(tab) == example.class()
   expect not example.class().trays().any(tray => tray.turn_halfway)
 }
+
+test "a turn that opens the door too soon is warned of, until the tray is unticked" {
+  set_time_limit(120s)
+  tab = open_tab("/")
+  before = warning_texts(tab)
+  pick_up(tab, "Amara")
+  tab.click("Edit")
+  tab.click("Turn halfway")
+  tab.click("Save")
+  warning = "The door opens at 10:46 to turn Amara’s baguettes, but has to stay shut until 10:55 for Chloé’s country loaf."
+  expect warning_texts(tab) == [warning] + before
+
+  pick_up(tab, "Amara")
+  tab.click("Edit")
+  tab.click("Turn halfway")
+  tab.click("Save")
+  expect warning_texts(tab) == before
+}

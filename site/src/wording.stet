@@ -52,7 +52,12 @@ pub table heading(about: Warning) -> Str {
 pub fn warning(about: Warning, lesson: Lesson) -> Text {
   match about {
     :door(opener, opening, bake) => {
-      errand = if opening == :loading { "put in" } else { "take out" }
+      errand = match opening {
+        :loading => "put in"
+        :turn => "turn"
+        :removal => "take out"
+      }
+
       "The door opens at {clock.text(opening_time(opener, opening))} to {errand} {opener.tray.title()}, "
         + "but has to stay shut until {clock.text(closed_until(bake))} for {bake.tray.title()}."
     }

@@ -26,6 +26,13 @@ test "a short bake isn't put in with one whose door it would open" {
   expect plan.ovens.map(ids_by_round) == [[[1]], [[2]]]
 }
 
+test "nor is one whose turn would" {
+  turned = a_tray(2, minutes: 30, turn_halfway: true)
+  var plan = a_kitchen([[a_tray(1, minutes: 30, closed: 25)]], bench: [turned])
+  place_waiting(edit plan)
+  expect plan.ovens.map(ids_by_round) == [[[1]], [[2]]]
+}
+
 type Few = Int where 0 <= it <= 4
 
 test "every tray gets a place, and the placed ones keep theirs" (kinds: [(Few, Steam, Few); 4]) {

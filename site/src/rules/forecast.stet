@@ -8,8 +8,8 @@ import ./warnings { Warning }
 // bring on or make worse.
 pub type Forecast = refused(Refusal) | allowed(booking: Booking, troubles: List<Warning>)
 
-// Whether two warnings are about the same thing, though their times may differ. A tray's loading
-// and its removal each open the door, so a warning of one doesn't stand for the other.
+// Whether two warnings are about the same thing, though their times may differ. A tray's loading,
+// its turn and its removal each open the door, so a warning of one doesn't stand for another.
 pub fn are_alike(one: Warning, other: Warning) -> Bool {
   match (one, other) {
     (:door(_, opening, _), :door(_, other_opening, _)) if opening != other_opening => false

@@ -19,6 +19,12 @@ test "a warning that's there already counts only if the move makes it worse" {
   expect troubled_ids(plan, 3, first_in_deck) == [2]
 }
 
+test "a forecast has a turn that would open the door too soon" {
+  plan = a_kitchen([[a_tray(1, closed: 15)]], bench: [a_tray(2, turn_halfway: true)])
+  expect troubled_ids(plan, 2, Spot { oven: 0, slot: Slot { round: 0, shelf: 1 } }) == [1]
+  expect troubled_ids(plan, 2, Spot { ..first_in_deck, oven: 1 }).is_empty()
+}
+
 test "a forecast gives the reason for a refusal" {
   plan = a_kitchen([[a_tray(1)]], bench: [a_tray(2, coolest: 240, hottest: 250)])
   beside = Spot { oven: 0, slot: Slot { round: 0, shelf: 1 } }

@@ -13,6 +13,7 @@ pub fn a_tray(
   closed: Int = 0,
   ready: Int = 600,
   keeps: Int = 30,
+  turn_halfway: Bool = false,
 ) -> Tray {
   Tray {
     id,
@@ -22,6 +23,7 @@ pub fn a_tray(
     needs: Needs { coolest, hottest, steam, minutes, closed_minutes: closed },
     ready: Window { from: ready, until: ready + keeps },
     steps: [Step { name: "Mix", minutes: 15 }, Step { name: "Prove", minutes: 45 }],
+    turn_halfway,
   }
 }
 

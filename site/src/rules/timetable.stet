@@ -11,6 +11,11 @@ pub const vent_minutes = 5
 // A tray's stay in the oven.
 pub data Bake { tray: Tray, shelf: Size, goes_in: Int, comes_out: Int }
 
+pub fn Bake.halfway(self) -> Int { @goes_in + @tray.needs.minutes / 2 }
+
+// A bake of one minute has no minute between its going in and its coming out.
+pub fn Bake.is_turned(self) -> Bool { @tray.turn_halfway and @tray.needs.minutes >= 2 }
+
 // The oven's move from one round's temperature to the next one's, which it makes while it's empty.
 pub data Changeover { from_celsius: Int, starts: Int, ends: Int, vents: Bool }
 

@@ -27,6 +27,27 @@ test "a tray that's shut in to the end isn't disturbed by itself or by the next 
   expect summary(a_kitchen([[a_tray(1, closed: 20)], [a_tray(2, closed: 20)]])).is_empty()
 }
 
+test "a turn disturbs a tray up to the last minute of its closed-door time" {
+  (minutes, is_too_soon) = each((1, false), (2, true), (19, true), (20, false))
+  turned = a_tray(2, minutes: minutes, turn_halfway: true)
+  found = summary(a_kitchen([[a_tray(1, closed: 10), turned]]))
+  expect found.has("turn of 2 disturbs 1") == is_too_soon
+}
+
+test "a turn disturbs its own tray too, once that has an oven" {
+  turned = a_tray(1, closed: 11, turn_halfway: true)
+  expect summary(a_kitchen([[turned]])) == ["turn of 1 disturbs 1"]
+  expect summary(a_kitchen([], bench: [turned])).is_empty()
+  expect summary(a_kitchen([[a_tray(1, closed: 10, turn_halfway: true)]])).is_empty()
+}
+
+test "a turn doesn't disturb a tray in the minute that it goes in" {
+  (ready, expected) = each<(Int, List<Text>)>((610, []), (609, ["turn of 1 disturbs 2"]))
+  var kitchen = a_kitchen([[a_tray(1, turn_halfway: true), a_tray(2, closed: 5, ready: ready)]])
+  kitchen.set_loading(0, 0, :as_ready)
+  expect summary(kitchen) == expected
+}
+
 test "dough is late from the minute after its window" {
   expect summary(a_kitchen([[a_tray(1)], [a_tray(2, keeps: 20)]])).is_empty()
   expect summary(a_kitchen([[a_tray(1)], [a_tray(2, keeps: 19)]])) == ["2 is late"]
