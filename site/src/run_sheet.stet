@@ -8,7 +8,7 @@ import ./rules/timetable { Bake, Firing }
 import ./rules/tray { Tray }
 import ./rules/warnings { Opening, Warning }
 
-// A tray's going in, or its coming out.
+// A tray's going in, its turn, or its coming out.
 pub data Errand { tray: Tray, opening: Opening }
 
 // `caution` is empty unless the job would spoil something.
@@ -63,12 +63,14 @@ fn caution(found: [Warning], bake: Bake, opening: Opening) -> Text {
 
 fn task(firing: Firing, bake: Bake, opening: Opening) -> Text {
   if opening == :removal { return "Take out {bake.tray.title()}" }
+  if opening == :turn { return "Turn {bake.tray.title()} on shelf {bake.shelf + 1}" }
   loading = "Put {bake.tray.title()} on shelf {bake.shelf + 1}"
   until = warnings.shut_until(firing, bake) else return loading
   "{loading}, door shut until {clock.text(until)}"
 }
 
-// The job is this loading or removal, at its time, with a caution just if there's a warning of it.
+// The job is this loading, turn or removal, at its time, with a caution just if there's a warning
+// of it.
 spec fn is_job(
   job: Job,
   oven: Str,
@@ -77,9 +79,15 @@ spec fn is_job(
   bake: Bake,
   opening: Opening,
 ) -> Bool {
+  time = match opening {
+    :loading => bake.goes_in
+    :turn => bake.goes_in + bake.tray.needs.minutes / 2
+    :removal => bake.comes_out
+  }
+
   job.oven == oven
     and job.errand == Errand { tray: bake.tray, opening }
-    and job.time == (if opening == :loading { bake.goes_in } else { bake.comes_out })
+    and job.time == time
     and job.task == task(firing, bake, opening)
     and job.caution.is_empty() == not found.any(warning => is_about(warning, bake, opening))
 }
@@ -100,17 +108,28 @@ fn door_job(oven: Str, found: [Warning], firing: Firing, bake: Bake, opening: Op
 
 spec fn times_done(sheet: [Job], errand: Errand) -> Int { sheet.count(job => job.errand == errand) }
 
+// Every tray in an oven goes in and comes out, but only some are turned.
+spec fn is_needed(tray: Tray, opening: Opening) -> Bool {
+  opening != :turn or (tray.turn_halfway and tray.needs.minutes > 1)
+}
+
 fn door_jobs(oven: Str, found: [Warning], firing: Firing, opening: Opening) -> List<Job> {
   claim every errand: Errand {
     times_done(result, errand)
-      == if errand.opening == opening {
+      == if errand.opening == opening and is_needed(errand.tray, opening) {
         firing.bakes.count(bake => bake.tray == errand.tray)
       } else {
         0
       }
   }
 
-  firing.bakes.map(bake => door_job(oven, found, firing, bake, opening))
+  bakes = if opening == :turn {
+    firing.bakes.filter(bake => bake.is_turned()).sorted_by(bake => bake.shelf)
+  } else {
+    firing.bakes
+  }
+
+  bakes.map(bake => door_job(oven, found, firing, bake, opening))
 }
 
 spec fn has_job(
@@ -128,13 +147,18 @@ spec fn has_jobs(sheet: [Job], oven: Oven, found: [Warning], firings: [Firing]) 
   every firing in firings {
     every bake in firing.bakes {
       has_job(sheet, oven, found, firing, bake, :loading)
+        and (if is_needed(bake.tray, :turn) { has_job(sheet, oven, found, firing, bake, :turn) })
         and has_job(sheet, oven, found, firing, bake, :removal)
     }
   }
 }
 
 fn jobs_at(oven: Oven, lesson: Lesson) -> List<Job> {
-  claim every errand: Errand { times_done(result, errand) == oven.copies(errand.tray) }
+  claim every errand: Errand {
+    times_done(result, errand)
+      == if is_needed(errand.tray, errand.opening) { oven.copies(errand.tray) } else { 0 }
+  }
+
   claim has_jobs(
     result,
     oven,
@@ -149,7 +173,12 @@ fn jobs_at(oven: Oven, lesson: Lesson) -> List<Job> {
   for round, firing in firings {
     invariant has_jobs(jobs, oven, found, firings[..round])
     invariant every errand: Errand {
-      times_done(jobs, errand) == oven.rounds[..round].sum(it => it.copies(errand.tray))
+      times_done(jobs, errand)
+        == if is_needed(errand.tray, errand.opening) {
+          oven.rounds[..round].sum(it => it.copies(errand.tray))
+        } else {
+          0
+        }
     }
 
     prove every tray: Tray {
@@ -158,6 +187,7 @@ fn jobs_at(oven: Oven, lesson: Lesson) -> List<Job> {
 
     jobs.push(Job { time: firing.changeover.starts, oven: name, task: setting(firing, round == 0) })
     jobs.append(door_jobs(name, found, firing, :loading))
+    jobs.append(door_jobs(name, found, firing, :turn))
     jobs.append(door_jobs(name, found, firing, :removal))
   }
 
@@ -171,7 +201,12 @@ fn jobs_at(oven: Oven, lesson: Lesson) -> List<Job> {
 // The sort is stable, so within a minute an oven is emptied, then set, and then filled again.
 fn jobs(plan: Kitchen) -> List<Job> {
   claim every errand: Errand {
-    times_done(result, errand) == plan.ovens.sum(oven => oven.copies(errand.tray))
+    times_done(result, errand)
+      == if is_needed(errand.tray, errand.opening) {
+        plan.ovens.sum(oven => oven.copies(errand.tray))
+      } else {
+        0
+      }
   }
 
   claim every oven in plan.ovens {
@@ -198,7 +233,12 @@ fn jobs(plan: Kitchen) -> List<Job> {
   }
 
   prove every errand: Errand {
-    times_done(in_order, errand) == plan.ovens.sum(oven => oven.copies(errand.tray))
+    times_done(in_order, errand)
+      == if is_needed(errand.tray, errand.opening) {
+        plan.ovens.sum(oven => oven.copies(errand.tray))
+      } else {
+        0
+      }
   }
 
   List.filled_by(in_order.size, number => Job { ..in_order[number], number })

@@ -1,12 +1,63 @@
 // Trays that are turned halfway through their bake.
 import test_tabs { BrowserTab, css, open_tab }
 import ./example
+import ./recipes { Recipe }
+import ./rules/clock { Time, at }
+import ./rules/kitchen { Kitchen, Spot }
+import ./rules/oven { Slot }
+import ./rules/tray { Needs, Tray }
 import ./steps { choose, class_with_only, on_bench, open_with, pick_up, saved_plan, warning_texts }
 
 with test_tabs
 
 // The example class, as the page wrote it before a tray could be turned.
 const example_before_turns: Str = embed "example_before_turns.json"
+
+fn ticked(recipe: Recipe, id: Int, student: Str, ready_at: Time) -> Tray {
+  Tray { ..recipe.tray(id, student, ready_at), turn_halfway: true }
+}
+
+fn baked_for(tray: Tray, minutes: Int) -> Tray {
+  Tray { ..tray, needs: Needs { ..tray.needs, minutes } }
+}
+
+// One round in the Deck, with the trays placed in this order on the shelves with these numbers.
+fn a_round(trays: [(Int, Tray)]) -> Kitchen {
+  var plan = class_with_only("Deck")
+  for i, (number, tray) in trays {
+    plan.save(tray)
+    plan.place(tray.id, Spot {
+      oven: 0,
+      slot: Slot { round: 0, shelf: number - 1, is_new_round: i == 0 },
+    })
+  }
+
+  plan
+}
+
+fn jobs(tab: BrowserTab) -> List<Text> {
+  tab.click("Run sheet")
+  tab.texts(css("tbody td")).chunks(3).map(row => row.join(" "))
+}
+
+fn jobs_at(tab: BrowserTab, time: Str) -> List<Text> {
+  jobs(tab).filter(job => job.starts_with(time))
+}
+
+fn turn_jobs(tab: BrowserTab) -> List<Text> { jobs(tab).filter(job => job.contains("Turn")) }
+
+fn turns_on_slips(tab: BrowserTab) -> List<Text> {
+  tab.click("Slips")
+  tab.texts(css(".slip li")).filter(line => line.contains("Turn"))
+}
+
+// The lines of a slip that come after "Ready".
+fn oven_lines(tab: BrowserTab, student: Str) -> List<Text> {
+  tab.click("Slips")
+  lines = tab.texts(css("[aria-label={student}] li"))
+  ready = lines.find_where(line => line.contains("Ready")) else panic("no such slip")
+  lines[ready + 1..]
+}
 
 fn is_ticked(tab: BrowserTab, student: Str) -> Bool {
   pick_up(tab, student)
@@ -61,6 +112,7 @@ test "the example has nothing ticked, nor has one that was saved or downloaded b
   expect tab.count(css(".alert")) == 0 and tab.count(css(".oven")) == 3
   expect warning_texts(tab).size == 2 and on_bench(tab).size == 3
   expect saved_plan(tab) == example.class()
+  expect turn_jobs(tab).is_empty() and turns_on_slips(tab).is_empty()
   expect not example.class().trays().any(tray => tray.turn_halfway)
 }
 
@@ -74,10 +126,109 @@ test "a turn that opens the door too soon is warned of, until the tray is untick
   tab.click("Save")
   warning = "The door opens at 10:46 to turn Amara’s baguettes, but has to stay shut until 10:55 for Chloé’s country loaf."
   expect warning_texts(tab) == [warning] + before
+  expect turn_jobs(tab)
+    == ["10:46 Deck Turn Amara’s baguettes on shelf 1 Too soon for Chloé’s country loaf."]
+  expect turns_on_slips(tab) == ["10:46 Turn"]
+  expect tab.texts(css("[aria-label=Amara] .caution")) == [warning]
 
+  tab.click("Plan")
   pick_up(tab, "Amara")
   tab.click("Edit")
   tab.click("Turn halfway")
   tab.click("Save")
   expect warning_texts(tab) == before
+}
+
+test "a tray is still turned in its own closed-door time, with a warning" {
+  set_time_limit(120s)
+  tab = open_with(a_round([(1, ticked(:souffles, 1, "Noor", at(10, 0)))]))
+  expect warning_texts(tab) == [
+    "The door opens at 10:07 to turn Noor’s soufflés, but has to stay shut until 10:14 for Noor’s soufflés.",
+  ]
+  expect turn_jobs(tab)
+    == ["10:07 Deck Turn Noor’s soufflés on shelf 1 Too soon for Noor’s soufflés."]
+}
+
+test "a turn is on the run sheet and the slip, and changes no other time" {
+  set_time_limit(120s)
+  tab = open_with(a_round([(1, ticked(:baguettes, 1, "Amara", at(10, 15)))]))
+  expect warning_texts(tab).is_empty()
+  expect jobs(tab) == [
+    "09:38 Deck Switch on and set to 240°C, with steam",
+    "10:15 Deck Put Amara’s baguettes on shelf 1, door shut until 10:25",
+    "10:26 Deck Turn Amara’s baguettes on shelf 1",
+    "10:37 Deck Take out Amara’s baguettes",
+    "10:37 Deck Switch off",
+  ]
+  expect oven_lines(tab, "Amara") == [
+    "10:15 In: Deck, round 1, shelf 1 240°C with steam, door shut until 10:25",
+    "10:26 Turn",
+    "10:37 Out",
+  ]
+  expect tab.texts(css(".start strong")) == ["08:00"]
+}
+
+test "a turn moves with its round, and goes when its tray is back on the bench" {
+  set_time_limit(120s)
+  var plan = a_round([(1, ticked(:baguettes, 1, "Amara", at(10, 15)))])
+  plan.save(Recipe.baguettes.tray(2, "Bruno", at(10, 20)))
+  tab = open_with(plan)
+  pick_up(tab, "Bruno")
+  tab.click("Deck, round 1, shelf 2")
+  expect tab.texts(css(".times")) == ["10:20–10:42", "10:20–10:42"]
+  expect turn_jobs(tab) == ["10:31 Deck Turn Amara’s baguettes on shelf 1"]
+  expect oven_lines(tab, "Amara")[1..] == ["10:31 Turn", "10:42 Out"]
+  expect oven_lines(tab, "Bruno")[1..] == ["10:42 Out"]
+
+  tab.click("Plan")
+  pick_up(tab, "Amara")
+  tab.click("Back to the bench")
+  expect is_ticked(tab, "Amara")
+  expect turn_jobs(tab).is_empty() and turns_on_slips(tab).is_empty()
+}
+
+test "halfway is rounded down, and a bake of one minute has no turn" {
+  set_time_limit(120s)
+  (minutes, times) = each<(Int, List<Text>)>((25, ["10:12"]), (2, ["10:01"]), (1, []))
+  tab = open_with(a_round([(1, baked_for(ticked(:tart, 1, "Léa", at(10, 0)), minutes))]))
+  expect turn_jobs(tab) == times.map(time => "{time} Deck Turn Léa’s lemon tart on shelf 1")
+  expect turns_on_slips(tab) == times.map(time => "{time} Turn")
+}
+
+test "a minute's turns go by shelf, and come before its removals" {
+  set_time_limit(120s)
+  tab = open_with(a_round([
+    (3, ticked(:swirls, 1, "Chloé", at(10, 0))),
+    (1, ticked(:swirls, 2, "Amara", at(10, 0))),
+    (2, baked_for(Recipe.swirls.tray(3, "Bruno", at(10, 0)), 10)),
+  ]))
+  expect jobs_at(tab, "10:10") == [
+    "10:10 Deck Turn Amara’s cinnamon swirls on shelf 1",
+    "10:10 Deck Turn Chloé’s cinnamon swirls on shelf 3",
+    "10:10 Deck Take out Bruno’s cinnamon swirls",
+  ]
+}
+
+test "trays that go in each when ready are turned in their own time, after that minute's loadings" {
+  set_time_limit(120s)
+  var plan = a_round([
+    (1, ticked(:swirls, 1, "Amara", at(10, 0))),
+    (2, ticked(:swirls, 2, "Bruno", at(10, 10))),
+  ])
+  plan.set_loading(0, 0, :as_ready)
+  tab = open_with(plan)
+  expect jobs_at(tab, "10:10") + jobs_at(tab, "10:20") == [
+    "10:10 Deck Put Bruno’s cinnamon swirls on shelf 2",
+    "10:10 Deck Turn Amara’s cinnamon swirls on shelf 1",
+    "10:20 Deck Turn Bruno’s cinnamon swirls on shelf 2",
+    "10:20 Deck Take out Amara’s cinnamon swirls",
+  ]
+}
+
+test "a turn doesn't take its student's hands" {
+  var plan = a_round([(1, ticked(:baguettes, 1, "Amara", at(10, 15)))])
+  plan.save(Recipe.eclairs.tray(2, "Amara", at(11, 0)))
+  tab = open_with(plan)
+  expect warning_texts(tab).is_empty() and turns_on_slips(tab) == ["10:26 Turn"]
+  expect tab.texts(css(".slip li")).has("10:20 Cook the panade 15 min")
 }
