@@ -28,6 +28,20 @@ fn bakes(plan: Kitchen, oven: Oven) -> List<Bake> {
   timetable.firings(oven, plan.lesson.opens).flat_map(firing => firing.bakes)
 }
 
+// The last minute by which no more than half of the bake has passed, if the tray is in by then.
+fn turns(bake: Bake) -> List<Int> {
+  var time = bake.comes_out
+  while time - bake.goes_in > bake.comes_out - time { time -= 1 }
+  if bake.tray.turn_halfway and time > bake.goes_in { [time] } else { [] }
+}
+
+// Each time that the door opens for this bake, and why.
+fn openings(bake: Bake) -> List<(Int, Text)> {
+  var found: List<(Int, Text)> = [(bake.goes_in, "put in"), (bake.comes_out, "take out")]
+  for time in turns(bake) { found.push((time, "turn")) }
+  found
+}
+
 fn shut_in(all: [Bake], time: Int) -> List<Bake> {
   all.filter(bake => bake.goes_in < time < shut_until(bake))
 }
@@ -38,7 +52,7 @@ data Trouble { sentence: Text, ids: List<Int> }
 fn troubles_of(bake: Bake, all: [Bake], closes: Int) -> List<Trouble> {
   (tray, name) = (bake.tray, title(bake.tray))
   var found = List<Trouble>()
-  for (time, errand) in [(bake.goes_in, "put in"), (bake.comes_out, "take out")] {
+  for (time, errand) in openings(bake) {
     for other in shut_in(all, time) {
       sentence = "The door opens at {text(time)} to {errand} {name}, but has to stay shut until "
         + "{text(shut_until(other))} for {title(other.tray)}."
@@ -88,7 +102,8 @@ fn troubles(plan: Kitchen) -> List<Trouble> {
 test "the crowd has what the example lacks" {
   plan = crowd()
   for kind in [
-    "to put in", "to take out", "window ends", "lesson ends", "lesson starts", "doing both",
+    "to put in", "to turn", "to take out", "window ends", "lesson ends", "lesson starts",
+    "doing both",
   ] {
     expect troubles(plan).count(trouble => trouble.sentence.contains(kind)) > 5
   }
@@ -168,10 +183,11 @@ fn oven_lines(plan: Kitchen, tray: Tray) -> List<Text> {
       bake = firing.bakes.first_where(it => it.tray == tray) else continue
       place = "{oven.model.name}, round {round + 1}, shelf {bake.shelf + 1}"
       steam = if firing.has_steam { " with steam" } else { "" }
-      return [
+      var lines: List<Text> = [
         "{text(bake.goes_in)} In: {place} {firing.celsius}°C{steam}{door_note(bake, bakes(plan, oven))}",
-        "{text(bake.comes_out)} Out",
       ]
+      for time in turns(bake) { lines.push("{text(time)} Turn") }
+      return lines + ["{text(bake.comes_out)} Out"]
     }
   }
 
@@ -227,7 +243,8 @@ fn too_soon(all: [Bake], time: Int) -> Text {
   shut_in(all, time).map(bake => " Too soon for {title(bake.tray)}.").join("")
 }
 
-// One oven's jobs and their times. Within a minute, a round is loaded before any of it comes out.
+// One oven's jobs and their times. Within a minute, a round is loaded, then turned shelf by shelf,
+// and then taken out.
 fn jobs(plan: Kitchen, oven: Oven) -> List<(Int, Text)> {
   (firings, all) = (timetable.firings(oven, plan.lesson.opens), bakes(plan, oven))
   var found = List<(Int, Text)>()
@@ -251,6 +268,13 @@ fn jobs(plan: Kitchen, oven: Oven) -> List<(Int, Text)> {
           "Put {title(bake.tray)} on shelf {bake.shelf + 1}{door_note(bake, all)}{too_soon(all, bake.goes_in)}{late}",
         )
       )
+    }
+
+    for shelf in 0..oven.model.shelves {
+      bake = firing.bakes.first_where(it => it.shelf == shelf) else continue
+      for time in turns(bake) {
+        found.push((time, "Turn {title(bake.tray)} on shelf {shelf + 1}{too_soon(all, time)}"))
+      }
     }
 
     for bake in firing.bakes {
@@ -345,7 +369,7 @@ test "the rehearsal charts every bake, late dough and door clash" {
     expect tab.count(css("{chart} .late"))
       == all.count(bake => bake.goes_in > bake.tray.ready.until)
     expect tab.count(css("{chart} .clash"))
-      == all.sum(bake => shut_in(all, bake.goes_in).size + shut_in(all, bake.comes_out).size)
+      == all.sum(bake => openings(bake).sum(opening => shut_in(all, opening.0).size))
   }
 }
 

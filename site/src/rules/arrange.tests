@@ -82,7 +82,7 @@ fn a_mixed_class(seed: Int, trays: Int, students: Int) -> Kitchen {
   for id in 1..=trays {
     recipe = Recipe.all[rng.below(Recipe.all.size)]
     tray = recipe.tray(id, "Student {rng.below(students)}", 600 + rng.below(100))
-    plan.save(Tray { ..tray, is_free: rng.below(4) > 0 })
+    plan.save(Tray { ..tray, is_free: rng.below(4) > 0, turn_halfway: id == 2 })
   }
 
   plan

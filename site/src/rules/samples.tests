@@ -85,7 +85,7 @@ fn a_random_tray(id: Int, students: Int, edit rng: random.Rng) -> Tray {
   })
 
   student = "{["Student", "student"][rng.below(2)]} {rng.below(students)}"
-  Tray { ..tray, student, pastry: "bake {id}", steps }
+  Tray { ..tray, student, pastry: "bake {id}", steps, turn_halfway: id % 3 == 0 }
 }
 
 // A class that's been planned carelessly, in ovens of 8, 5, 2 and 1 shelves. Students have three
