@@ -1,6 +1,7 @@
 // The trays that have no oven yet, and the instructor's jobs at the ovens, in the order that they
 // come.
 import fields
+import ./rules/bookings
 import ./rules/clock
 import ./rules/kitchen { Kitchen, Lesson }
 import ./rules/oven { Oven }
@@ -113,6 +114,20 @@ spec fn is_needed(tray: Tray, opening: Opening) -> Bool {
   opening != :turn or (tray.turn_halfway and tray.needs.minutes > 1)
 }
 
+// The round's trays that are turned, with the lowest shelf number first.
+fn turned_bakes(firing: Firing) -> List<Bake> {
+  claim every bake in firing.bakes {
+    if is_needed(bake.tray, :turn) { result.has(bake) }
+  }
+
+  claim every tray: Tray {
+    result.count(bake => bake.tray == tray)
+      == if is_needed(tray, :turn) { firing.bakes.count(bake => bake.tray == tray) } else { 0 }
+  }
+
+  firing.bakes.filter(bake => bake.is_turned()).sorted_by(bake => bake.shelf)
+}
+
 fn door_jobs(oven: Str, found: [Warning], firing: Firing, opening: Opening) -> List<Job> {
   claim every errand: Errand {
     times_done(result, errand)
@@ -123,12 +138,13 @@ fn door_jobs(oven: Str, found: [Warning], firing: Firing, opening: Opening) -> L
       }
   }
 
-  bakes = if opening == :turn {
-    firing.bakes.filter(bake => bake.is_turned()).sorted_by(bake => bake.shelf)
-  } else {
-    firing.bakes
+  claim every bake in firing.bakes {
+    if is_needed(bake.tray, opening) {
+      result.any(job => is_job(job, oven, found, firing, bake, opening))
+    }
   }
 
+  bakes = if opening == :turn { turned_bakes(firing) } else { firing.bakes }
   bakes.map(bake => door_job(oven, found, firing, bake, opening))
 }
 
@@ -257,5 +273,40 @@ pub fn of(plan: Kitchen) -> Sheet {
     if plan.copies(tray) > 0 { ways == (1, 1, 0) or ways == (0, 0, 1) } else { ways == (0, 0, 0) }
   }
 
+  // A ticked tray that has an oven and bakes for two minutes or more is turned once, and no other.
+  claim every tray: Tray {
+    has_oven = plan.ovens.any(oven => oven.copies(tray) > 0)
+    times_done(result.jobs, Errand { tray, opening: :turn })
+      == Int(tray.turn_halfway and has_oven and tray.needs.minutes >= 2)
+  }
+
   Sheet { no_oven: plan.waiting(), jobs: jobs(plan) }
+}
+
+spec fn is_done_at(sheet: [Job], tray: Tray, opening: Opening, time: Int) -> Bool {
+  sheet.any(job => job.errand == Errand { tray, opening } and job.time == time)
+}
+
+// The harm to rule out: the instructor is told to turn a tray that isn't in the oven, or at another
+// time than its slip gives. A slip is drawn from the tray's booking.
+pub proof fn turns_when_the_slip_says(plan: Kitchen, oven: Oven, firing: Firing, bake: Bake) {
+  require plan.ovens.has(oven) and timetable.firings(oven, plan.lesson.opens).has(firing)
+  require firing.bakes.has(bake)
+
+  (sheet, tray) = (of(plan).jobs, bake.tray)
+
+  claim bookings.by_tray(plan).get(tray.id) is some(booking) and booking.bake == bake
+  claim bake.is_turned() == (times_done(sheet, Errand { tray, opening: :turn }) > 0)
+  claim if bake.is_turned() {
+    is_done_at(sheet, tray, :loading, bake.goes_in)
+      and is_done_at(sheet, tray, :turn, bake.halfway())
+      and is_done_at(sheet, tray, :removal, bake.comes_out)
+      and bake.goes_in < bake.halfway() < bake.comes_out
+  }
+
+  found = warnings.in_oven(oven, plan.lesson)
+  prove has_jobs(sheet, oven, found, timetable.firings(oven, plan.lesson.opens))
+  prove has_job(sheet, oven, found, firing, bake, :loading)
+  prove has_job(sheet, oven, found, firing, bake, :removal)
+  prove if bake.is_turned() { has_job(sheet, oven, found, firing, bake, :turn) }
 }
