@@ -13,7 +13,7 @@ the plan in your browser. It's written in Stet, whose pages are experimental.
 It opens on an example class of sixteen, with three trays to place and two mistakes to mend.
 
 - **Add a tray** for each bake, from a recipe or from nothing: its temperature range, time, steam,
-  closed-door time, ready window and preparation steps.
+  closed-door time, ready window and preparation steps, and whether it's turned halfway.
 - **Plan.** Click or drag a tray, and every free place says what would come of putting it there. Or
   press *Place them for me*, above the bench's cards. The page picks each round's temperature, adds
   heating and cooling time, and lists warnings. The first four offer a remedy, if a single change
@@ -93,17 +93,17 @@ setup.stet and run_sheet.stet. None of those has vars or views. These are proved
    time to heat or cool at its stated rates. One that must stay dry never goes in within 5 minutes
    of a steamed one coming out. With its rounds in their order and at their temperatures, an oven
    keeps no tray waiting longer than all that needs, and than its round's way of loading does.
-3. **No loading or removal opens the door in another tray's closed-door time without a warning.**
+3. **No loading, turn or removal opens the door in a tray's closed-door time without a warning.**
    There's one too for every dough that goes in after its window, every tray that comes out after
    the lesson, and every tray with a step that's begun that day before the lesson. No warning is a
-   false alarm. The run sheet has every loading and removal in order of time, with a caution on just
-   those that open the door too soon or put dough in late.
+   false alarm. The run sheet has every loading, turn and removal in order of time, with a caution
+   on just those that open the door too soon or put dough in late.
 4. **Each student's start time includes every preparation step** of each of their trays, and is no
    earlier than that needs. A student has one slip, with each of their trays once and nobody else's.
    The oven, temperature and times that are looked up for a tray are the timetable's. A tray from
-   the form has the numbers that were typed, and its steps add up to all the minutes typed for them.
-   It's free just if its time was blank, and is then saved with a start no earlier than the
-   lesson's.
+   the form has the numbers that were typed and the form's tick, and its steps add up to all the
+   minutes typed for them. It's free just if its time was blank, and is then saved with a start no
+   earlier than the lesson's.
 5. **No tray is lost or doubled** by a move, by automatic placing, or by emptying, changing or
    removing an oven. A tray's form replaces the tray that it showed and no other, and not even that
    one if it has changed since. A new tray's id is never in use. A moved tray lands on the shelf and
@@ -114,14 +114,17 @@ setup.stet and run_sheet.stet. None of those has vars or views. These are proved
    every tray has an oven.
 7. **Opening the door at the time that a slip gives disturbs no tray that went in before that one,
    or with it.** The time is no later than that needs, and there's none just when the door is free
-   from the loading on. The tray's own removal may be planned before that time, and then has rule
-   3's warning.
+   from the loading on. The tray's own turn or removal may be planned before that time, and then has
+   rule 3's warning.
 8. **Automatic placing changes nothing about a tray but the window of a free one from the bench.**
    So a typed time stays, as do every tray's steps, baking needs and how long it can wait. A window
    that it moves leaves time for every step after the lesson's start, and ends by 23:59.
 9. **No student has hands-on steps of two trays at once without a warning,** wherever the trays are.
    Each such warning is about one student's trays, and gives their first overlapping minute and the
    two steps that are under way in it.
+10. **A ticked tray that has an oven and bakes for 2 minutes or more is turned just once, and no
+    other tray is.** The run sheet has that turn halfway, rounded down, which is after the tray goes
+    in and before it comes out. The turn that's looked up for its slip is at the same time.
 
 ### Where the proofs stop
 
@@ -133,6 +136,9 @@ These are only tested:
   as a time of day. site/src/crowd.tests reads each screen back for a class of sixty trays.
 - The run sheet's lines for switching on, setting, venting and switching off, that it has no other
   lines, that a loading's line gives the slip's "door shut until", and the rehearsal.
+- The order of the run sheet's jobs within a minute.
+- That a recipe and *Save and add another* keep a form's tick, and that a turn takes no student's
+  hands.
 - The count and the order of the trays that have no oven.
 - That the toast after automatic placing never says that every tray has an oven while one hasn't.
 - Which spellings of a name are one student, and the names and the order of a form's steps.
@@ -180,6 +186,7 @@ refused if it has a blank name or two ovens of one name.
 - Automatic placing may miss a clean plan. If it finds none, it would much rather run past the lesson
   than give a student two things at once.
 - A class that's saved or downloaded now can't be opened by a copy of the page from before free times.
+  One from before turns opens it without its ticks.
 - The page is tried only in Chromium.
 
 ## Stet's parts
