@@ -90,71 +90,73 @@ setup.stet and run_sheet.stet. None of those has vars or views. These are proved
    made whenever that allows it, if the oven has the shelf and any steam that the tray needs.
 2. **Every tray gets what it asked for:** a temperature in its range, steam or none as it needs,
    and its own baking time. It never goes in before its dough is ready, or before the oven has had
-   time to heat or cool at its stated rates. One that must stay dry never goes in within 5 minutes
-   of a steamed one coming out. With its rounds in their order and at their temperatures, an oven
-   keeps no tray waiting longer than all that needs, and than its round's way of loading does.
+   time to heat or cool at its stated rates. A round with a tray that must stay dry goes in at least
+   5 minutes after that oven's last round with steam. A tray waits for nothing else, except the
+   oven's earlier rounds, and the other doughs if its round goes in together.
 3. **No loading, turn or removal opens the door in a tray's closed-door time without a warning.**
-   There's one too for every dough that goes in after its window, every tray that comes out after
-   the lesson, and every tray with a step that's begun that day before the lesson. No warning is a
-   false alarm. The run sheet has every loading, turn and removal in order of time, with a caution
-   on just those that open the door too soon or put dough in late.
+   The minute that the tray goes in doesn't count, so another tray may be put in, turned or taken
+   out in that minute with no warning. There's a warning too for every dough that goes in after its
+   window, every tray that comes out after the lesson, and every tray with a step that's begun that
+   day before the lesson. No warning is a false alarm. The run sheet has every loading, turn and
+   removal in order of time, with a caution on just those that open the door too soon or put dough
+   in late.
 4. **Each student's start time includes every preparation step** of each of their trays, and is no
    earlier than that needs. A student has one slip, with each of their trays once and nobody else's.
-   The oven, temperature and times that are looked up for a tray are the timetable's. A tray from
-   the form has the numbers that were typed and the form's tick, and its steps add up to all the
-   minutes typed for them. It's free just if its time was blank, and is then saved with a start no
-   earlier than the lesson's.
+   A slip is given the plan's own oven, temperature and times for each tray. A tray's form gives it
+   the figures and the tick that were entered, and steps that add up to all the minutes typed for
+   them. It's free just if its time was blank, and then the form starts it no earlier than the
+   lesson.
 5. **No tray is lost or doubled** by a move, by automatic placing, or by emptying, changing or
    removing an oven. A tray's form replaces the tray that it showed and no other, and not even that
-   one if it has changed since. A new tray's id is never in use. A moved tray lands on the shelf and
-   in the round that it was sent to, the others keep their shelves and the order of their rounds,
-   and a move that's refused changes nothing.
+   one if it has changed since. A new tray never replaces another. A moved tray lands on the shelf
+   and in the round that it was sent to, the others keep their shelves and the order of their
+   rounds, and a move that's refused changes nothing.
 6. **Every tray is on the run sheet in just one way:** put in once and taken out once, or named once
    as having no oven. The warnings panel gives its all-clear just when there are no warnings and
    every tray has an oven.
-7. **Opening the door at the time that a slip gives disturbs no tray that went in before that one,
-   or with it.** The time is no later than that needs, and there's none just when the door is free
-   from the loading on. The tray's own turn or removal may be planned before that time, and then has
-   rule 3's warning.
-8. **Automatic placing changes nothing about a tray but the window of a free one from the bench.**
-   So a typed time stays, as do every tray's steps, baking needs and how long it can wait. A window
-   that it moves leaves time for every step after the lesson's start, and ends by 23:59.
+7. **At a slip's "door shut until", the door can open without disturbing its tray, or any that went
+   in before it or with it.** A tray that goes in later isn't counted. The time is no later than it
+   has to be, and is left out just when none of those trays needs the door shut. The tray's own turn
+   or removal may be planned before that time, and then has rule 3's warning.
+8. **Automatic placing changes nothing that you entered for a tray.** It only moves the ready window
+   of a free tray from the bench, which for *Plan every tray afresh* is any free tray. The window
+   keeps its length, leaves time for every step after the lesson's start, and ends by 23:59. A tray
+   that already had an oven may still go in at another time, or at another temperature in its range.
 9. **No student has hands-on steps of two trays at once without a warning,** wherever the trays are.
    Each such warning is about one student's trays, and gives their first overlapping minute and the
    two steps that are under way in it.
 10. **A ticked tray that has an oven and bakes for 2 minutes or more is turned just once, and no
     other tray is.** The run sheet has that turn halfway, rounded down, which is after the tray goes
-    in and before it comes out. The turn that's looked up for its slip is at the same time.
+    in and before it comes out. Its slip is given the same time.
 
 ### Where the proofs stop
 
-They end at the lists and figures that the views are given, and say nothing of a call that panics.
-These are only tested:
+The proofs cover the lists and figures that the screens are given, and not how they're shown. Nor do
+they show that the page can't fail with an error. These are only tested:
 
 - **Everything the page draws or prints,** and that each control calls the right rule. That includes
   handing all the trays to the slips, showing all the warnings, every sentence, and writing minutes
   as a time of day. site/src/crowd.tests reads each screen back for a class of sixty trays.
-- The run sheet's lines for switching on, setting, venting and switching off, that it has no other
-  lines, that a loading's line gives the slip's "door shut until", and the rehearsal.
-- The order of the run sheet's jobs within a minute.
-- That a recipe and *Save and add another* keep a form's tick, and that a turn takes no student's
-  hands.
-- The count and the order of the trays that have no oven.
-- That the toast after automatic placing never says that every tray has an oven while one hasn't.
-- Which spellings of a name are one student, and the names and the order of a form's steps.
-- That text which isn't a number, such as "1h", stops a form. The browser does that check.
-- That an edited tray, or one whose oven is changed, keeps its place if it still fits, and that a
-  round keeps its way of loading. That editing or benching a tray leaves the others in their places,
-  and that no change to the trays alters the lesson's hours or an oven's figures.
+- **The rest of the run sheet:** its lines for switching on, setting, venting and switching off,
+  that it has no other lines, the order of its jobs within a minute, that a loading's line gives the
+  slip's "door shut until", and the count and the order of the trays with no oven.
+- **How good a plan automatic placing finds.** It can't break the rules above, but may leave
+  warnings that a better plan would avoid. It's tested to place every tray that an oven can take,
+  to leave placed trays on their shelves, to choose each free start that it can, and to keep no free
+  dough waiting for nothing. Its toast never says that every tray has an oven while one hasn't.
+- **Forecasts, remedies and Rehearse.**
+- **The rest of the forms:** that they accept all that's valid and save it as it is, each step's own
+  name, minutes, kind and place in the order, and the oven form's figures. A recipe and *Save and
+  add another* keep the tick, and an edited free tray keeps its start. Text that isn't a number,
+  such as "1h", is stopped by the browser.
+- **What a change leaves alone.** An edited tray, or one whose oven is changed, keeps its place if
+  it still fits, and a round keeps its way of loading (but not yet when its only tray is edited: see
+  REVIEWS.md). Editing or benching a tray leaves the others in their places, and no change to the
+  trays alters the lesson's hours or an oven's figures.
+- **Students' hands:** which spellings of a name are one student, which of the recipes' steps are
+  waiting, that a turn takes no hands, and that a pair of trays gets only one "Two things at once".
 - That an oven starts at 20°C, and that venting takes no more than 5 minutes.
-- Forecasts and remedies, on generated classes. So is automatic placing, which can't break the rules
-  above, but is a heuristic. That includes that it does choose a start for each free tray that it
-  can, and that no dough it times waits for nothing.
-- That a pair of trays gets no more than one "Two things at once", and that an edited free tray
-  keeps its own start.
-- Reading older classes, and each step's kind in the recipes and the form.
-- That the forms accept all that's valid, that a checked tray is saved as it is, the oven form's
-  figures, saving, two tabs, and undo.
+- Saving, reading older classes, two tabs, and undo.
 
 **Checked at run time:** a saved or opened plan is refused as it's read if a round breaks rule 1, a
 tray doesn't fit its oven, a figure is out of range, or two trays have one id. A file is also
