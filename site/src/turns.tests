@@ -139,14 +139,86 @@ test "a turn that opens the door too soon is warned of, until the tray is untick
   expect warning_texts(tab) == before
 }
 
-test "a tray is still turned in its own closed-door time, with a warning" {
+fn place_for_me(trays: [Tray]) -> BrowserTab {
+  var plan = class_with_only("Deck")
+  for tray in trays { plan.save(tray) }
+  tab = open_with(plan)
+  tab.click("Place them for me")
+  tab
+}
+
+fn times_of(lines: [Text]) -> List<Text> { lines.map(line => line.first_bytes(5)) }
+
+test "ticked éclairs share a round, and are turned when their closed-door time ends" {
+  set_time_limit(120s)
+  students = ["Amara", "Bruno", "Chloé"]
+  tab = place_for_me(List.filled_by(3, i => ticked(:eclairs, i, students[i], at(9, 0))))
+  expect warning_texts(tab).is_empty() and tab.count(css(".round")) == 1
+  expect tab.texts(css(".times")) == ["09:00–09:32", "09:00–09:32", "09:00–09:32"]
+  expect times_of(turn_jobs(tab)) == ["09:25", "09:25", "09:25"]
+  for student in students {
+    expect oven_lines(tab, student)[1..] == ["09:25 Turn", "09:32 Out"]
+  }
+}
+
+test "six ticked, free loaves take two rounds of three" {
+  set_time_limit(120s)
+  loaves = List.filled_by(6, i => ticked(:loaf, i, "Student {i}", at(10, 35)))
+  tab = place_for_me(loaves.map(loaf => Tray { ..loaf, is_free: true }))
+  expect warning_texts(tab).is_empty()
+  expect tab.texts(css(".times"))
+    == ["10:35–11:13", "10:35–11:13", "10:35–11:13", "11:13–11:51", "11:13–11:51", "11:13–11:51"]
+  expect times_of(turn_jobs(tab)) == ["10:55", "10:55", "10:55", "11:33", "11:33", "11:33"]
+}
+
+const not_turned = "The door stays shut for the whole bake, so this tray isn’t turned."
+
+test "a tray that's shut in for its whole bake keeps its tick, and its form says it isn't turned" {
   set_time_limit(120s)
   tab = open_with(a_round([(1, ticked(:souffles, 1, "Noor", at(10, 0)))]))
+  expect warning_texts(tab).is_empty()
+  expect turn_jobs(tab).is_empty() and turns_on_slips(tab).is_empty()
+
+  tab.click("Plan")
+  pick_up(tab, "Noor")
+  tab.click("Edit")
+  expect tab.is_checked("Turn halfway") and tab.is_visible(not_turned)
+  tab.click("Turn halfway")
+  expect not tab.is_visible(not_turned)
+  tab.click("Turn halfway")
+
+  (closed, time) = each((13, "10:13"), (7, "10:07"), (0, "10:07"))
+  tab.type("Door shut for first (min)", "{closed}")
+  expect not tab.is_visible(not_turned)
+  tab.click("Save")
+  expect warning_texts(tab).is_empty()
+  expect turn_jobs(tab) == ["{time} Deck Turn Noor’s soufflés on shelf 1"]
+  expect turns_on_slips(tab) == ["{time} Turn"]
+}
+
+test "the form says that a tray isn't turned just when its figures keep the door shut throughout" {
+  set_time_limit(120s)
+  tab = open_tab("/")
+  tab.click("Add a tray")
+  tab.click("Turn halfway")
+  (minutes, closed, is_said) =
+    each(("1", "1", true), ("1", "0", false), ("0", "0", false), ("", "5", false), ("5", "", false))
+  tab.type("Bakes for (min)", minutes)
+  tab.type("Door shut for first (min)", closed)
+  expect tab.is_visible(not_turned) == is_said
+}
+
+test "a turn in another tray's closed-door time isn't moved, and keeps its warning" {
+  set_time_limit(120s)
+  tab = open_with(a_round([
+    (1, ticked(:tart, 1, "Léa", at(10, 0))),
+    (2, Recipe.eclairs.tray(2, "Mateo", at(10, 0))),
+  ]))
   expect warning_texts(tab) == [
-    "The door opens at 10:07 to turn Noor’s soufflés, but has to stay shut until 10:14 for Noor’s soufflés.",
+    "The door opens at 10:12 to turn Léa’s lemon tart, but has to stay shut until 10:25 for Mateo’s éclairs.",
   ]
   expect turn_jobs(tab)
-    == ["10:07 Deck Turn Noor’s soufflés on shelf 1 Too soon for Noor’s soufflés."]
+    == ["10:12 Deck Turn Léa’s lemon tart on shelf 1 Too soon for Mateo’s éclairs."]
 }
 
 test "a turn is on the run sheet and the slip, and changes no other time" {
