@@ -304,6 +304,9 @@ pub proof fn turns_when_the_slip_says(plan: Kitchen, oven: Oven, firing: Firing,
       and bake.goes_in < bake.halfway() < bake.comes_out
   }
 
+  // Nor is it turned while it needs the door shut itself.
+  claim if bake.is_turned() { bake.halfway() - bake.goes_in >= tray.needs.closed_minutes }
+
   found = warnings.in_oven(oven, plan.lesson)
   prove has_jobs(sheet, oven, found, timetable.firings(oven, plan.lesson.opens))
   prove has_job(sheet, oven, found, firing, bake, :loading)
