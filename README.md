@@ -67,17 +67,16 @@ It opens on an example class of sixteen, with three trays to place and two mista
 
 - "Turn halfway" starts unticked in a new tray's form, in the example and in older classes. Choosing
   a recipe leaves it alone, and *Save and add another* keeps it.
-- A ticked tray is turned once half its baking time has passed, rounded down to the minute. A bake
-  of 1 minute has no turn, and nor has a tray on the bench. A turn takes no time, and no student's
-  hands.
+- A ticked tray is turned once half its baking time has passed, rounded down to the minute, or when
+  its own closed-door time ends, whichever is later. A turn takes no time, and no student's hands.
+- A bake of 1 minute has no turn, and nor has a tray on the bench, or one whose door is shut for its
+  whole bake, like the recipes' soufflés. That one keeps its tick, and its form says why it isn't
+  turned.
 - The turn is on the slip, between In and Out, and on the run sheet. Within a minute, a round's turns
   come after its loadings and before its removals, lowest shelf number first.
-- **A turn opens the door,** as a loading or a removal does. So one that falls in a tray's
+- **A turn opens the door,** as a loading or a removal does. So one that falls in another tray's
   closed-door time gets the warning "Door opened too soon" and a caution on the run sheet, and
   forecasts, remedies and automatic placing count it. The turn isn't moved or dropped.
-- That goes for the turned tray's own closed-door time too, as with the recipes' country loaf,
-  éclairs, soufflés and madeleines. No move mends that, so it has no remedy: untick the tray, or
-  shorten its closed-door time.
 - Rehearse marks a turn that's too soon on its timeline, and otherwise doesn't draw turns.
 
 ## The rules, and what's proved
@@ -125,9 +124,11 @@ setup.stet and run_sheet.stet. None of those has vars or views. These are proved
 9. **No student has hands-on steps of two trays at once without a warning,** wherever the trays are.
    Each such warning is about one student's trays, and gives their first overlapping minute and the
    two steps that are under way in it.
-10. **A ticked tray that has an oven and bakes for 2 minutes or more is turned just once, and no
-    other tray is.** The run sheet has that turn halfway, rounded down, which is after the tray goes
-    in and before it comes out. Its slip is given the same time.
+10. **No tray is turned in its own closed-door time.** A ticked tray that has an oven is turned just
+    once, if it bakes for 2 minutes or more and isn't shut in for all of them, and no other tray is.
+    The run sheet has that turn halfway, rounded down, or when the tray's closed-door time ends if
+    that's later. It's after the tray goes in and before it comes out, and its slip is given the
+    same time.
 
 ### Where the proofs stop
 

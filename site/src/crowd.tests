@@ -28,11 +28,13 @@ fn bakes(plan: Kitchen, oven: Oven) -> List<Bake> {
   timetable.firings(oven, plan.lesson.opens).flat_map(firing => firing.bakes)
 }
 
-// The last minute by which no more than half of the bake has passed, if the tray is in by then.
+// The last minute by which no more than half of the bake has passed, or the first after that in
+// which the tray lets the door open. There's no turn unless the tray is in the oven then.
 fn turns(bake: Bake) -> List<Int> {
   var time = bake.comes_out
   while time - bake.goes_in > bake.comes_out - time { time -= 1 }
-  if bake.tray.turn_halfway and time > bake.goes_in { [time] } else { [] }
+  while time < shut_until(bake) { time += 1 }
+  if bake.tray.turn_halfway and bake.goes_in < time < bake.comes_out { [time] } else { [] }
 }
 
 // Each time that the door opens for this bake, and why.

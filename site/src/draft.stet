@@ -65,6 +65,11 @@ pub fn TrayDraft.follow(edit self, recipe: Recipe) {
   }
 }
 
+// Whether the figures that have been entered leave no time at which the door may open.
+pub fn TrayDraft.is_shut_throughout(self) -> Bool {
+  (@minutes, @closed_minutes) is (some(minutes), some(closed)) and 1 <= minutes <= closed
+}
+
 pub fn TrayDraft.add_step(edit self) -> Int {
   id = (@steps.map(step => step.id).max() else 0) + 1
   @steps.push(StepDraft { id, name: "", minutes: none })

@@ -82,7 +82,7 @@ spec fn is_job(
 ) -> Bool {
   time = match opening {
     :loading => bake.goes_in
-    :turn => bake.goes_in + bake.tray.needs.minutes / 2
+    :turn => bake.goes_in + max(bake.tray.needs.minutes / 2, bake.tray.needs.closed_minutes)
     :removal => bake.comes_out
   }
 
@@ -111,7 +111,7 @@ spec fn times_done(sheet: [Job], errand: Errand) -> Int { sheet.count(job => job
 
 // Every tray in an oven goes in and comes out, but only some are turned.
 spec fn is_needed(tray: Tray, opening: Opening) -> Bool {
-  opening != :turn or (tray.turn_halfway and tray.needs.minutes > 1)
+  opening != :turn or (tray.turn_halfway and tray.needs.minutes > max(1, tray.needs.closed_minutes))
 }
 
 // The round's trays that are turned, with the lowest shelf number first.
@@ -273,11 +273,13 @@ pub fn of(plan: Kitchen) -> Sheet {
     if plan.copies(tray) > 0 { ways == (1, 1, 0) or ways == (0, 0, 1) } else { ways == (0, 0, 0) }
   }
 
-  // A ticked tray that has an oven and bakes for two minutes or more is turned once, and no other.
+  // A ticked tray that has an oven is turned once, if it bakes for two minutes or more and isn't
+  // shut in for all of them. No other is.
   claim every tray: Tray {
     has_oven = plan.ovens.any(oven => oven.copies(tray) > 0)
+    (minutes, closed) = (tray.needs.minutes, tray.needs.closed_minutes)
     times_done(result.jobs, Errand { tray, opening: :turn })
-      == Int(tray.turn_halfway and has_oven and tray.needs.minutes >= 2)
+      == Int(tray.turn_halfway and has_oven and minutes >= 2 and closed < minutes)
   }
 
   Sheet { no_oven: plan.waiting(), jobs: jobs(plan) }
@@ -299,16 +301,15 @@ pub proof fn turns_when_the_slip_says(plan: Kitchen, oven: Oven, firing: Firing,
   claim bake.is_turned() == (times_done(sheet, Errand { tray, opening: :turn }) > 0)
   claim if bake.is_turned() {
     is_done_at(sheet, tray, :loading, bake.goes_in)
-      and is_done_at(sheet, tray, :turn, bake.halfway())
+      and is_done_at(sheet, tray, :turn, bake.turn_time())
       and is_done_at(sheet, tray, :removal, bake.comes_out)
-      and bake.goes_in < bake.halfway() < bake.comes_out
+      and bake.goes_in < bake.turn_time() < bake.comes_out
   }
 
   // Nor is it turned while it needs the door shut itself.
-  claim if bake.is_turned() { bake.halfway() - bake.goes_in >= tray.needs.closed_minutes }
+  claim if bake.is_turned() { bake.turn_time() - bake.goes_in >= tray.needs.closed_minutes }
 
   found = warnings.in_oven(oven, plan.lesson)
-  prove has_jobs(sheet, oven, found, timetable.firings(oven, plan.lesson.opens))
   prove has_job(sheet, oven, found, firing, bake, :loading)
   prove has_job(sheet, oven, found, firing, bake, :removal)
   prove if bake.is_turned() { has_job(sheet, oven, found, firing, bake, :turn) }

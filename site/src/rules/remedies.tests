@@ -21,12 +21,11 @@ test "a staggered loading that opens the door is mended by loading together" {
   expect for_first_warning(plan) == [:change_loading(0, 0, :together)]
 }
 
-test "a move mends a turn that disturbs another tray, and nothing mends one that disturbs its own" {
+test "a move mends a turn that disturbs another tray" {
   var plan = a_kitchen([[a_tray(1, closed: 15), a_tray(2, turn_halfway: true)]])
   [remedy] = for_first_warning(plan) else panic("one remedy")
   remedy.apply(edit plan)
   expect remedy is :move(..) and warnings.in_kitchen(plan).is_empty()
-  expect for_first_warning(a_kitchen([[a_tray(1, closed: 15, turn_halfway: true)]])).is_empty()
 }
 
 test "a start before the lesson moves to its first minute" {

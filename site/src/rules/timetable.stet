@@ -11,10 +11,16 @@ pub const vent_minutes = 5
 // A tray's stay in the oven.
 pub data Bake { tray: Tray, shelf: Size, goes_in: Int, comes_out: Int }
 
-pub fn Bake.halfway(self) -> Int { @goes_in + @tray.needs.minutes / 2 }
+// A turn comes halfway, unless the tray itself still needs the door shut then.
+pub fn Bake.turn_time(self) -> Int {
+  @goes_in + max(@tray.needs.minutes / 2, @tray.needs.closed_minutes)
+}
 
-// A bake of one minute has no minute between its going in and its coming out.
-pub fn Bake.is_turned(self) -> Bool { @tray.turn_halfway and @tray.needs.minutes >= 2 }
+// A bake of one minute has no minute to be turned in, and nor has one that's shut in to the end.
+pub fn Bake.is_turned(self) -> Bool {
+  needs = @tray.needs
+  @tray.turn_halfway and needs.minutes >= 2 and needs.closed_minutes < needs.minutes
+}
 
 // The oven's move from one round's temperature to the next one's, which it makes while it's empty.
 pub data Changeover { from_celsius: Int, starts: Int, ends: Int, vents: Bool }

@@ -18,7 +18,7 @@ pub type Warning =
 pub fn opening_time(bake: Bake, opening: Opening) -> Int {
   match opening {
     :loading => bake.goes_in
-    :turn => bake.halfway()
+    :turn => bake.turn_time()
     :removal => bake.comes_out
   }
 }
@@ -103,11 +103,11 @@ pub fn Warning.weight(self, lesson: Lesson) -> Int {
 // These two give the rules again, without the helpers that the code uses.
 spec fn warns_of_door(warnings: [Warning], opener: Bake, bake: Bake) -> Bool {
   (shut, until) = (bake.goes_in, bake.goes_in + bake.tray.needs.closed_minutes)
-  minutes = opener.tray.needs.minutes
+  (minutes, closed) = (opener.tray.needs.minutes, opener.tray.needs.closed_minutes)
   (if shut < opener.goes_in < until { warnings.has(:door(opener, :loading, bake)) })
     and (if opener.tray.turn_halfway
-        and minutes > 1
-        and shut < opener.goes_in + minutes / 2 < until {
+        and minutes > max(1, closed)
+        and shut < opener.goes_in + max(minutes / 2, closed) < until {
           warnings.has(:door(opener, :turn, bake))
         })
     and (if shut < opener.comes_out < until { warnings.has(:door(opener, :removal, bake)) })
@@ -116,15 +116,15 @@ spec fn warns_of_door(warnings: [Warning], opener: Bake, bake: Bake) -> Bool {
 spec fn is_real(warning: Warning, bakes: [Bake], lesson: Lesson) -> Bool {
   match warning {
     :door(opener, opening, bake) => {
-      minutes = opener.tray.needs.minutes
+      (minutes, closed) = (opener.tray.needs.minutes, opener.tray.needs.closed_minutes)
       time = match opening {
         :loading => opener.goes_in
-        :turn => opener.goes_in + minutes / 2
+        :turn => opener.goes_in + max(minutes / 2, closed)
         :removal => opener.comes_out
       }
 
       bakes.has(opener)
-        and (opening != :turn or (opener.tray.turn_halfway and minutes > 1))
+        and (opening != :turn or (opener.tray.turn_halfway and minutes > max(1, closed)))
         and bakes.has(bake)
         and 0 < time - bake.goes_in < bake.tray.needs.closed_minutes
     }
@@ -134,7 +134,7 @@ spec fn is_real(warning: Warning, bakes: [Bake], lesson: Lesson) -> Bool {
   }
 }
 
-// The warnings about one bake, among all those in its oven. Its own turn can disturb it too.
+// The warnings about one bake, among all those in its oven.
 fn about(bake: Bake, bakes: [Bake], lesson: Lesson) -> List<Warning> {
   claim every opener in bakes { warns_of_door(result, opener, bake) }
   claim if bake.goes_in > bake.tray.ready.until { result.has(:left_too_long(bake)) }
@@ -144,7 +144,7 @@ fn about(bake: Bake, bakes: [Bake], lesson: Lesson) -> List<Warning> {
   var found = List<Warning>()
   for opener in bakes {
     if is_disturbed_at(bake, opener.goes_in) { found.push(:door(opener, :loading, bake)) }
-    if opener.is_turned() and is_disturbed_at(bake, opener.halfway()) {
+    if opener.is_turned() and is_disturbed_at(bake, opener.turn_time()) {
       found.push(:door(opener, :turn, bake))
     }
 

@@ -34,11 +34,16 @@ test "a turn disturbs a tray up to the last minute of its closed-door time" {
   expect found.has("turn of 2 disturbs 1") == is_too_soon
 }
 
-test "a turn disturbs its own tray too, once that has an oven" {
-  turned = a_tray(1, closed: 11, turn_halfway: true)
-  expect summary(a_kitchen([[turned]])) == ["turn of 1 disturbs 1"]
+test "a turn never disturbs its own tray" {
+  turned = a_tray(1, closed: each(0..21), turn_halfway: true)
+  expect summary(a_kitchen([[turned]])).is_empty()
   expect summary(a_kitchen([], bench: [turned])).is_empty()
-  expect summary(a_kitchen([[a_tray(1, closed: 10, turn_halfway: true)]])).is_empty()
+}
+
+test "a turn that waits for its own tray disturbs one that's shut in for longer" {
+  (closed, expected) = each<(Int, List<Text>)>((15, []), (16, ["turn of 1 disturbs 2"]))
+  turned = a_tray(1, closed: 15, turn_halfway: true)
+  expect summary(a_kitchen([[turned, a_tray(2, closed: closed)]])) == expected
 }
 
 test "a turn doesn't disturb a tray in the minute that it goes in" {

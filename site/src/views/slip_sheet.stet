@@ -81,7 +81,7 @@ view OvenLines(booking: Booking) {
       if booking.shut_until is some(time) { ", door shut until {clock.text(time)}" }
     </small>
   </Line>
-  if @bake.is_turned() { <Line time={@bake.halfway()}><b>"Turn"</b></Line> }
+  if @bake.is_turned() { <Line time={@bake.turn_time()}><b>"Turn"</b></Line> }
   <Line time={@bake.comes_out}><b>"Out"</b></Line>
 }
 

@@ -154,6 +154,11 @@ view InTheOven() {
     <label class="whole">
       <input type="checkbox" checked={edit @form.turn_halfway}/>"Turn halfway"
     </label>
+    if @form.turn_halfway and @form.is_shut_throughout() {
+      <small class="whole muted" role="status">
+        "The door stays shut for the whole bake, so this tray isn’t turned."
+      </small>
+    }
   </fieldset>
 }
 
