@@ -281,7 +281,7 @@ test "a minute's turns go by shelf, and come before its removals" {
   ]
 }
 
-test "trays that go in each when ready are turned in their own time, after that minute's loadings" {
+test "trays that go in each when ready are turned in their own time, before that minute's loadings" {
   set_time_limit(120s)
   var plan = a_round([
     (1, ticked(:swirls, 1, "Amara", at(10, 0))),
@@ -290,11 +290,40 @@ test "trays that go in each when ready are turned in their own time, after that 
   plan.set_loading(0, 0, :as_ready)
   tab = open_with(plan)
   expect jobs_at(tab, "10:10") + jobs_at(tab, "10:20") == [
-    "10:10 Deck Put Bruno’s cinnamon swirls on shelf 2",
     "10:10 Deck Turn Amara’s cinnamon swirls on shelf 1",
+    "10:10 Deck Put Bruno’s cinnamon swirls on shelf 2",
     "10:20 Deck Turn Bruno’s cinnamon swirls on shelf 2",
     "10:20 Deck Take out Amara’s cinnamon swirls",
   ]
+}
+
+test "a minute's removals and turns are done before the door is shut on a tray" {
+  set_time_limit(120s)
+  (first, second, time, expected) = each<(Tray, Tray, Text, List<Text>)>(
+    (
+      Recipe.swirls.tray(1, "Amara", at(10, 0)),
+      Recipe.souffles.tray(2, "Noor", at(10, 20)),
+      "10:20",
+      [
+        "10:20 Deck Take out Amara’s cinnamon swirls",
+        "10:20 Deck Put Noor’s soufflés on shelf 2, door shut until 10:34",
+      ],
+    ),
+    (
+      ticked(:swirls, 1, "Amara", at(10, 30)),
+      Recipe.brioche.tray(2, "Hana", at(10, 40)),
+      "10:40",
+      [
+        "10:40 Deck Turn Amara’s cinnamon swirls on shelf 1",
+        "10:40 Deck Put Hana’s brioche on shelf 2, door shut until 10:50",
+      ],
+    ),
+  )
+  var plan = a_round([(1, first), (2, second)])
+  plan.set_loading(0, 0, :as_ready)
+  tab = open_with(plan)
+  expect warning_texts(tab).is_empty()
+  expect jobs_at(tab, time) == expected
 }
 
 test "a turn doesn't take its student's hands" {
