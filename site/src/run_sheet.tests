@@ -1,6 +1,6 @@
 import test_tabs { css, open_tab }
 import ./example
-import ./rules/samples { a_kitchen, a_tray }
+import ./rules/samples { a_crowd, a_kitchen, a_tray }
 
 fn lines(plan: Kitchen, oven: Str) -> List<Text> {
   theirs = jobs(plan).filter(job => job.oven == oven)
@@ -48,6 +48,23 @@ test "a loading is cautioned for each tray that it disturbs, or for being late" 
     "10:02 Put Student 2’s buns on shelf 2, door shut until 10:17. 2 min late.",
     "10:05 Put Student 3’s buns on shelf 3, door shut until 10:17. Too soon for Student 1’s buns. Too soon for Student 2’s buns.",
   ]
+}
+
+// Follows the sheet's words from the top, as the instructor does.
+test "once a line shuts a door, only that minute's loadings open it early with no caution" (
+  seed: u32,
+) {
+  sheet = jobs(a_crowd(seed, 30))
+  for i, shutting in sheet {
+    until = shutting.task.cut_text(", door shut until ").1 else continue
+    var opens_at = shutting.time
+    while clock.text(opens_at) != until { opens_at += 1 }
+    for job in sheet[i + 1..] {
+      if job.oven != shutting.oven or job.time >= opens_at { continue }
+      is_loaded_with_it = job.task.starts_with("Put ") and job.time == shutting.time
+      expect is_loaded_with_it or job.caution.contains("Too soon")
+    }
+  }
 }
 
 test "the page lists all three ovens' jobs by time" with test_tabs {
