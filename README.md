@@ -27,7 +27,9 @@ It opens on an example class of sixteen, with three trays to place and two mista
   has an oven goes as soon as one hasn't.
 - "Door shut until", on a slip and on a loading's line, is the latest end of a closed-door time among
   the trays that are in the oven once that one has gone in. It's left out if it's no later than the
-  loading. A tray that goes in later isn't counted, so it may need the door shut for longer.
+  loading. A tray that goes in later isn't counted, so it may need the door shut for longer. On the
+  run sheet, every later line that opens that door before then has a caution, except loadings in
+  that same minute.
 - The **⋯** menu has the lesson's hours and the ovens, a new class, and downloading or opening one.
   The last 200 changes can be undone, until the page is reloaded or another tab changes the plan.
 - If another tab changes what an open form shows, the form says so and doesn't overwrite it. A
@@ -73,7 +75,7 @@ It opens on an example class of sixteen, with three trays to place and two mista
   whole bake, like the recipes' soufflés. That one keeps its tick, and its form says why it isn't
   turned.
 - The turn is on the slip, between In and Out, and on the run sheet. Within a minute, a round's turns
-  come after its loadings and before its removals, lowest shelf number first.
+  come first, lowest shelf number first, then its removals, and then its loadings.
 - **A turn opens the door,** as a loading or a removal does. So one that falls in another tray's
   closed-door time gets the warning "Door opened too soon" and a caution on the run sheet, and
   forecasts, remedies and automatic placing count it. The turn isn't moved or dropped.

@@ -245,8 +245,8 @@ fn too_soon(all: [Bake], time: Int) -> Text {
   shut_in(all, time).map(bake => " Too soon for {title(bake.tray)}.").join("")
 }
 
-// One oven's jobs and their times. Within a minute, a round is loaded, then turned shelf by shelf,
-// and then taken out.
+// One oven's jobs and their times. Within a minute, a round is turned shelf by shelf, then taken
+// out, and then loaded.
 fn jobs(plan: Kitchen, oven: Oven) -> List<(Int, Text)> {
   (firings, all) = (timetable.firings(oven, plan.lesson.opens), bakes(plan, oven))
   var found = List<(Int, Text)>()
@@ -261,17 +261,6 @@ fn jobs(plan: Kitchen, oven: Oven) -> List<(Int, Text)> {
 
     steam = if firing.has_steam { "with steam" } else { "no steam" }
     found.push((firing.changeover.starts, "{verb} to {firing.celsius}°C, {steam}"))
-    for bake in firing.bakes {
-      overdue = bake.goes_in - bake.tray.ready.until
-      late = if overdue > 0 { " {length(overdue)} late." } else { "" }
-      found.push(
-        (
-          bake.goes_in,
-          "Put {title(bake.tray)} on shelf {bake.shelf + 1}{door_note(bake, all)}{too_soon(all, bake.goes_in)}{late}",
-        )
-      )
-    }
-
     for shelf in 0..oven.model.shelves {
       bake = firing.bakes.first_where(it => it.shelf == shelf) else continue
       for time in turns(bake) {
@@ -281,6 +270,17 @@ fn jobs(plan: Kitchen, oven: Oven) -> List<(Int, Text)> {
 
     for bake in firing.bakes {
       found.push((bake.comes_out, "Take out {title(bake.tray)}{too_soon(all, bake.comes_out)}"))
+    }
+
+    for bake in firing.bakes {
+      overdue = bake.goes_in - bake.tray.ready.until
+      late = if overdue > 0 { " {length(overdue)} late." } else { "" }
+      found.push(
+        (
+          bake.goes_in,
+          "Put {title(bake.tray)} on shelf {bake.shelf + 1}{door_note(bake, all)}{too_soon(all, bake.goes_in)}{late}",
+        )
+      )
     }
   }
 

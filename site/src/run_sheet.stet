@@ -202,9 +202,11 @@ fn jobs_at(oven: Oven, lesson: Lesson) -> List<Job> {
     }
 
     jobs.push(Job { time: firing.changeover.starts, oven: name, task: setting(firing, round == 0) })
-    jobs.append(door_jobs(name, found, firing, :loading))
+
+    // Within a minute, loadings come last, since the door may have to stay shut after one.
     jobs.append(door_jobs(name, found, firing, :turn))
     jobs.append(door_jobs(name, found, firing, :removal))
+    jobs.append(door_jobs(name, found, firing, :loading))
   }
 
   if firings.last() is some(last) {

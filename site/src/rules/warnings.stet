@@ -25,7 +25,8 @@ pub fn opening_time(bake: Bake, opening: Opening) -> Int {
 
 pub fn closed_until(bake: Bake) -> Int { bake.goes_in + bake.tray.needs.closed_minutes }
 
-// The door is open anyway in the minute that a tray goes in, so that minute doesn't count.
+// The door is open anyway in the minute that a tray goes in, so that minute doesn't count. The run
+// sheet has its turns and removals done first.
 pub fn is_disturbed_at(bake: Bake, time: Int) -> Bool { bake.goes_in < time < closed_until(bake) }
 
 // When the door may open again, once this one of the round's trays has gone in. It's none if the
