@@ -118,7 +118,10 @@ setup.stet and run_sheet.stet. None of those has vars or views. These are proved
 7. **At a slip's "door shut until", the door can open without disturbing its tray, or any that went
    in before it or with it.** A tray that goes in later isn't counted. The time is no later than it
    has to be, and is left out just when none of those trays needs the door shut. The tray's own turn
-   or removal may be planned before that time, and then has rule 3's warning.
+   or removal may be planned before that time, and then has rule 3's warning. On the run sheet,
+   every line after that loading's that puts in, turns or takes out a tray of that oven before that
+   time has a caution, except loadings in the same minute. That's proved for a plan whose ovens have
+   different names, as the forms and an opened file require.
 8. **Automatic placing changes nothing that you entered for a tray.** It only moves the ready window
    of a free tray from the bench, which for *Plan every tray afresh* is any free tray. The window
    keeps its length, leaves time for every step after the lesson's start, and ends by 23:59. A tray
@@ -141,8 +144,9 @@ they show that the page can't fail with an error. These are only tested:
   handing all the trays to the slips, showing all the warnings, every sentence, and writing minutes
   as a time of day. site/src/crowd.tests reads each screen back for a class of sixty trays.
 - **The rest of the run sheet:** its lines for switching on, setting, venting and switching off,
-  that it has no other lines, the order of its jobs within a minute, that a loading's line gives the
-  slip's "door shut until", and the count and the order of the trays with no oven.
+  that it has no other lines, the order of a minute's jobs apart from its loadings coming after its
+  turns and removals, that a loading's line gives the slip's "door shut until", and the count and
+  the order of the trays with no oven.
 - **How good a plan automatic placing finds.** It can't break the rules above, but may leave
   warnings that a better plan would avoid. It's tested to place every tray that an oven can take,
   to leave placed trays on their shelves, to choose each free start that it can, and to keep no free

@@ -9,6 +9,8 @@ import ./rules/timetable { Bake, Firing }
 import ./rules/tray { Tray }
 import ./rules/warnings { Opening, Warning }
 
+part proofs/run_sheet
+
 // A tray's going in, its turn, or its coming out.
 pub data Errand { tray: Tray, opening: Opening }
 
@@ -125,6 +127,8 @@ fn turned_bakes(firing: Firing) -> List<Bake> {
       == if is_needed(tray, :turn) { firing.bakes.count(bake => bake.tray == tray) } else { 0 }
   }
 
+  claim every bake in result { firing.bakes.has(bake) }
+
   firing.bakes.filter(bake => bake.is_turned()).sorted_by(bake => bake.shelf)
 }
 
@@ -142,6 +146,12 @@ fn door_jobs(oven: Str, found: [Warning], firing: Firing, opening: Opening) -> L
     if is_needed(bake.tray, opening) {
       result.any(job => is_job(job, oven, found, firing, bake, opening))
     }
+  }
+
+  claim every job in result {
+    job.oven == oven
+      and job.errand?.opening == opening
+      and firing.bakes.any(bake => job.time == warnings.opening_time(bake, opening))
   }
 
   bakes = if opening == :turn { turned_bakes(firing) } else { firing.bakes }
@@ -169,7 +179,25 @@ spec fn has_jobs(sheet: [Job], oven: Oven, found: [Warning], firings: [Firing]) 
   }
 }
 
+spec fn is_loading(job: Job) -> Bool { job.errand?.opening == :loading }
+
+// The later job turns or takes out a tray, at the oven and in the minute of the earlier's loading.
+spec fn reopens(earlier: Job, later: Job) -> Bool {
+  earlier.oven == later.oven
+    and earlier.time == later.time
+    and is_loading(earlier)
+    and later.errand is not none
+    and not is_loading(later)
+}
+
+spec fn loads_last(sheet: [Job]) -> Bool {
+  every j, later in sheet {
+    every i in 0..j { not reopens(sheet[i], later) }
+  }
+}
+
 fn jobs_at(oven: Oven, lesson: Lesson) -> List<Job> {
+  claim loads_last(result) and result.all(job => job.oven == oven.model.name)
   claim every errand: Errand {
     times_done(result, errand)
       == if is_needed(errand.tray, errand.opening) { oven.copies(errand.tray) } else { 0 }
@@ -188,6 +216,11 @@ fn jobs_at(oven: Oven, lesson: Lesson) -> List<Job> {
   var jobs = List<Job>()
   for round, firing in firings {
     invariant has_jobs(jobs, oven, found, firings[..round])
+    invariant loads_last(jobs) and jobs.all(job => job.oven == name)
+    invariant every job in jobs {
+      if is_loading(job) { round > 0 and job.time < firings[round - 1].ends }
+    }
+
     invariant every errand: Errand {
       times_done(jobs, errand)
         == if is_needed(errand.tray, errand.opening) {
@@ -238,7 +271,13 @@ fn jobs(plan: Kitchen) -> List<Job> {
 
   claim every i in 1..result.size { result[i - 1].time <= result[i].time }
 
-  in_order = plan.ovens.flat_map(oven => jobs_at(oven, plan.lesson)).sorted_by(job => job.time)
+  claim if plan.ovens.all_distinct(oven => oven.model.name) { loads_last(result) }
+
+  by_oven = plan.ovens.flat_map(oven => jobs_at(oven, plan.lesson))
+  spec unsorted = by_oven
+  in_order = by_oven.sorted_by(job => job.time)
+  prove if plan.ovens.all_distinct(oven => oven.model.name) { loads_last(unsorted) }
+  prove if loads_last(unsorted) { loads_last(in_order) }
 
   // Sorting loses no job, and numbering them changes nothing else.
   prove every oven in plan.ovens {
@@ -315,4 +354,43 @@ pub proof fn turns_when_the_slip_says(plan: Kitchen, oven: Oven, firing: Firing,
   prove has_job(sheet, oven, found, firing, bake, :loading)
   prove has_job(sheet, oven, found, firing, bake, :removal)
   prove if bake.is_turned() { has_job(sheet, oven, found, firing, bake, :turn) }
+}
+
+// The harm to rule out: line `i` loads a tray and says to keep the door shut, and a later line,
+// `j`, opens that door too soon with no caution. An oven is known on the sheet by its name.
+pub proof fn shut_door_stays_shut(
+  plan: Kitchen,
+  oven: Oven,
+  i: Size,
+  firing: Firing,
+  bake: Bake,
+  j: Size,
+  its_firing: Firing,
+  opener: Bake,
+  opening: Opening,
+) {
+  (sheet, firings) = (of(plan).jobs, timetable.firings(oven, plan.lesson.opens))
+
+  require plan.ovens.all_distinct(it => it.model.name) and plan.ovens.has(oven)
+  require firings.has(firing) and firing.bakes.has(bake)
+  require firings.has(its_firing) and its_firing.bakes.has(opener)
+  require i < j < sheet.size
+  require sheet[i].errand == Errand { tray: bake.tray, opening: :loading }
+  require sheet[j].errand == Errand { tray: opener.tray, opening }
+  require warnings.shut_until(firing, bake) is some(until) and sheet[j].time < until
+
+  found = warnings.in_oven(oven, plan.lesson)
+
+  claim is_job(sheet[i], oven.model.name, found, firing, bake, :loading)
+    and is_job(sheet[j], oven.model.name, found, its_firing, opener, opening)
+    and (not sheet[j].caution.is_empty()
+      or (opening == :loading and sheet[j].time == sheet[i].time))
+
+  line_is_job(plan, oven, firing, bake, :loading, i)
+  line_is_job(plan, oven, its_firing, opener, opening, j)
+  prove sheet[i].time <= sheet[j].time
+  prove not reopens(sheet[i], sheet[j])
+  if sheet[i].time < sheet[j].time {
+    warned_until(oven, plan.lesson, firing, bake, opener, opening)
+  }
 }
