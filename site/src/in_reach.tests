@@ -1,6 +1,6 @@
 // What floats over the page mustn't keep anyone from the controls under it.
-import test_tabs { BrowserTab, wait }
-import ./steps { class_with_only, on_bench, open_with }
+import test_tabs { BrowserTab, css, open_tab, role, wait }
+import ./steps { choose, class_with_only, on_bench, open_with, pick_up }
 
 with test_tabs
 
@@ -29,4 +29,62 @@ test "a class is entered one name after another, and each tray is announced" {
   }
 
   expect on_bench(tab) == ["Ann", "Ben", "Cy", "Dee", "Eve"]
+}
+
+fn add(tab: BrowserTab, student: Str, button: Str) {
+  tab.type("Student", student)
+  tab.press_in(button, "enter")
+}
+
+fn expect_form_clear(tab: BrowserTab) {
+  messages = css(".toast, dialog [role=status]:not(.sr-only)")
+  for (width, height) in windows {
+    tab.resize(width, height)
+    if tab.texts(messages).is_empty() { continue }
+    controls = tab.bounding_boxes(css("dialog :is(input, select, button):not(.toast *)"))
+    for message in tab.bounding_boxes(messages) {
+      expect not controls.any(control => control.overlaps(message))
+    }
+  }
+}
+
+type Message = added | moved_to_bench | deleted | all_placed
+
+test "no message covers a form's field or button, whatever was done just before" {
+  set_time_limit(120s)
+  tab = open_tab("/")
+  match each(Message.all) {
+    :added => {
+      tab.click("Add a tray")
+      tab.click("baguettes")
+      add(tab, "Ann", "Save")
+    }
+    :moved_to_bench => {
+      pick_up(tab, "Amara")
+      tab.click("Edit")
+      tab.type(role(:field, "Steam"), "Must stay dry")
+      tab.click("Save")
+    }
+    :deleted => {
+      pick_up(tab, "Amara")
+      tab.click("Edit")
+      tab.click("Delete")
+    }
+    :all_placed => tab.click("Place them for me")
+  }
+
+  expect tab.texts(css(".toast")).size == 1
+  for form in ["Lesson and ovens", "Open a class"] {
+    choose(tab, form)
+    expect_form_clear(tab)
+    tab.press("escape")
+  }
+
+  tab.click("Add a tray")
+  tab.click("baguettes")
+  expect_form_clear(tab)
+  for student in ["Ben", "Cy", "Maximiliane ".repeat(12)] {
+    add(tab, student, "Save and add another")
+    expect_form_clear(tab)
+  }
 }
