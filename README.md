@@ -14,6 +14,8 @@ It opens on an example class of sixteen, with three trays to place and two mista
 
 - **Add a tray** for each bake, from a recipe or from nothing: its temperature range, time, steam,
   closed-door time, ready window and preparation steps, and whether it's turned halfway.
+  *Save and add another* says which tray it added, under the student's name. No toast shows while a
+  form is open.
 - **Plan.** Click or drag a tray, and every free place says what would come of putting it there. Or
   press *Place them for me*, above the bench's cards. The page picks each round's temperature, adds
   heating and cooling time, and lists warnings. The first four offer a remedy, if a single change
@@ -191,6 +193,8 @@ refused if it has a blank name or two ovens of one name.
 ## Limits
 
 - Escape or a reload discards a half-filled form.
+- The notice that the browser couldn't save a change does show over an open form, until it's
+  dismissed.
 - A saved plan that can't be read isn't offered back, so download a class that's worth keeping.
 - Automatic placing may miss a clean plan. If it finds none, it would much rather run past the lesson
   than give a student two things at once.

@@ -33,6 +33,9 @@ h2 { font-size: 1.3rem }
 
 .panel-title h2 { margin: 0; overflow-wrap: anywhere }
 
+/* A toast would lie over a form's fields and buttons, so a form shows its own messages. */
+:root:has(:modal) .toast { display: none }
+
 /* An oven's temperature display. */
 .readout {
   padding: .05rem .45rem;

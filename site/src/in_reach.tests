@@ -74,17 +74,35 @@ test "no message covers a form's field or button, whatever was done just before"
   }
 
   expect tab.texts(css(".toast")).size == 1
-  for form in ["Lesson and ovens", "Open a class"] {
-    choose(tab, form)
+  for form in ["Lesson and ovens", "Open a class", "Add a tray"] {
+    if form == "Add a tray" { tab.click(form) } else { choose(tab, form) }
     expect_form_clear(tab)
     tab.press("escape")
   }
+}
 
+test "nor does one from adding another, however quickly that's done or long the name is" {
+  set_time_limit(120s)
+  tab = open_tab("/")
   tab.click("Add a tray")
   tab.click("baguettes")
-  expect_form_clear(tab)
   for student in ["Ben", "Cy", "Maximiliane ".repeat(12)] {
     add(tab, student, "Save and add another")
     expect_form_clear(tab)
   }
+}
+
+test "the word that a tray was added is in sight, even in a form that has to scroll" {
+  set_time_limit(120s)
+  tab = open_tab("/")
+  (width, height) = each((360, 640), (640, 360))
+  tab.resize(width, height)
+  tab.click("Add a tray")
+  tab.click("baguettes")
+  tab.type("Student", "Ann")
+  if each(true, false) { tab.focus("Add a step") }
+  click_middle(tab, "Save and add another")
+  said = tab.bounding_box(css(".added"))
+  expect tab.bounding_box(css("dialog")).y <= said.y
+  expect said.y + said.height <= tab.bounding_box(css("dialog footer")).y
 }

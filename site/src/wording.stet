@@ -97,6 +97,8 @@ pub fn spot(place: Spot, kitchen: Kitchen) -> Text {
   }
 }
 
+pub fn added(tray: Tray) -> Text { "Put {tray.title()} on the bench." }
+
 pub fn refusal(reason: Refusal, tray: Tray) -> Text {
   match reason {
     :temperature(other) => {

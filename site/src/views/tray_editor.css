@@ -1,4 +1,6 @@
-.editor { width: 60rem; max-width: calc(100vw - 1rem); padding-bottom: 0 }
+/* A field that takes the focus is brought clear of the footer, with the line under it. */
+.editor { width: 60rem; max-width: calc(100vw - 1rem); padding-bottom: 0; scroll-padding-bottom: 9rem }
+
 form { display: grid; grid-template-columns: minmax(0, 1fr); gap: 1rem; max-width: none }
 h2 { margin: 0; font-size: 1.5rem }
 
@@ -49,6 +51,12 @@ fieldset {
 label { margin: 0 }
 input:not([type=checkbox]), select { width: 100%; min-width: 0 }
 .whole { grid-column: 1 / -1 }
+.not-turned { margin-top: -.5rem }
+
+/* Its line is kept while it's empty, so that the buttons don't move under the pointer. */
+.added { min-height: 1lh; margin-block: -.3rem; overflow-wrap: anywhere }
+.added span { animation: appear .4s }
+@keyframes appear { from { opacity: .2 } }
 
 /* The buttons and any mistake stay in sight while a long form scrolls. */
 footer {

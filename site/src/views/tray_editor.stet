@@ -8,6 +8,7 @@ import ../hand
 import ../plan
 import ../recipes { Recipe }
 import ../rules/clock
+import ../rules/round { Refusal }
 import ../rules/tray { Picture, Steam, Tray }
 import ../wording
 import ./pastry { Pastry }
@@ -21,6 +22,9 @@ var form = TrayDraft {}
 var problem: Problem? = none
 var form_element: HTMLFormElement? = none
 
+// The last tray that was added while the form stayed open.
+var added: Tray? = none
+
 live edited_id = draft.edited_id(plan.kitchen, @original)
 live edited_start = draft.edited_start(plan.kitchen, @original)
 
@@ -30,19 +34,25 @@ pub fn open_for(tray: Tray) { open(copy tray, TrayDraft.of(tray)) }
 
 fn open(take tray: Tray?, fields: TrayDraft) {
   hand.let_go()
-  (@is_open, @original, @form, @problem) = (true, tray, fields, none)
+  (@is_open, @original, @form, @problem, @added) = (true, tray, fields, none, none)
 }
 
-// Returns false if the form has a mistake.
-fn save() -> Bool {
-  is_new = @edited_id is none
-  (tray, lost_place) = plan.save(@form, @original) catch found {
+// Returns none if the form has a mistake.
+fn save() -> (Tray, Refusal?)? {
+  saved = plan.save(@form, @original) catch found {
     Window.focus(found.field)
     @problem = found
-    return false
+    return none
   }
 
   @problem = none
+  saved
+}
+
+fn save_and_close() {
+  is_new = @edited_id is none
+  (tray, lost_place) = save() else return
+  @is_open = false
   if lost_place is some(refusal) {
     toasts.show(
       "Moved to the bench. {wording.refusal(refusal, tray)}",
@@ -50,18 +60,17 @@ fn save() -> Bool {
       duration: 10s,
     )
   } else if is_new {
-    toasts.show("Put {tray.title()} on the bench.", kind: :success)
+    toasts.show(wording.added(tray), kind: :success)
   }
-
-  true
 }
 
 // Several students often make the same thing, so all but the name is kept.
 fn save_and_go_on() {
   // The draft can't tell "1h" from a blank, and the browser checks by itself only on a submit.
   fields = @form_element else panic("the button is in the form")
-  if not fields.report_validity() or not save() { return }
-  (@original, @form.student) = (none, "")
+  if not fields.report_validity() { return }
+  (tray, _) = save() else return
+  (@original, @form.student, @added) = (none, "", tray)
   Window.focus("student")
 }
 
@@ -78,7 +87,7 @@ pub view TrayEditor() {
     <dialog.AlertDialog class="editor" aria-label={@title} on.close={@is_open = false}>
       <form
         on.mount={@form_element = element}
-        on.submit={if save() { @is_open = false }}
+        on.submit={save_and_close()}
         on.input={@problem = none}
       >
         <h2>{@title}</h2>
@@ -123,6 +132,12 @@ view Who() {
     <label class="whole">
       "Student" <input id="student" autofocus autocomplete="off" value={edit @form.student}/>
     </label>
+    if @edited_id is none {
+      <small class="whole added success" role="status">
+        // The key has it said afresh, even for a second tray of the same name.
+        if @added is some(tray) { <span key={tray.id}>{wording.added(tray)}</span> }
+      </small>
+    }
     <label>"Pastry" <input id="pastry" value={edit @form.pastry}/></label>
     <label>
       "Picture"
@@ -155,7 +170,7 @@ view InTheOven() {
       <input type="checkbox" checked={edit @form.turn_halfway}/>"Turn halfway"
     </label>
     if @form.turn_halfway and @form.is_shut_throughout() {
-      <small class="whole muted" role="status">
+      <small class="whole not-turned muted" role="status">
         "The door stays shut for the whole bake, so this tray isn’t turned."
       </small>
     }
