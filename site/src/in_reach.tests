@@ -1,6 +1,9 @@
 // What floats over the page mustn't keep anyone from the controls under it.
-import test_tabs { BrowserTab, css, open_tab, role, wait }
-import ./steps { choose, class_with_only, on_bench, open_with, pick_up }
+import json
+import test_tabs { BrowserTab, css, open_blank_tab, open_tab, role, wait }
+import ./example
+import ./rules/kitchen { Kitchen }
+import ./steps { choose, class_with_only, in_round, on_bench, open_with, pick_up }
 
 with test_tabs
 
@@ -105,4 +108,33 @@ test "the word that a tray was added is in sight, even in a form that has to scr
   said = tab.bounding_box(css(".added"))
   expect tab.bounding_box(css("dialog")).y <= said.y
   expect said.y + said.height <= tab.bounding_box(css("dialog footer")).y
+}
+
+// Taps a tray on a touch screen, and scrolls as far down as the page goes.
+fn hold_at_bottom(plan: Kitchen, id: Int, window: (Int, Int)) -> BrowserTab {
+  tab = open_blank_tab()
+  tab.add_touch_screen()
+  tab.resize(window.0, window.1)
+  tab.visit("/")
+  tab.store(:local, "kitchen", json.encode(plan))
+  tab.tap(css("#tray-{id}"))
+  tab.scroll_by(css("html"), 0.0, 100000.0)
+  wait(1s)
+  tab
+}
+
+const oskar = 15
+
+test "on a phone, the last oven's last place can be seen and tapped" {
+  set_time_limit(120s)
+  var plan = example.class()
+  round = each(3, 1)
+  if round == 1 { plan.empty_ovens() }
+  tab = hold_at_bottom(plan, oskar, each((390, 800), (360, 640)))
+  target = "Convection, new round {round}"
+  place = tab.bounding_box(target)
+  expect 0.0 <= place.y and place.y + place.height <= tab.bounding_box(css(".hand")).y
+  tab.tap(target)
+  expect in_round(tab, "Convection", round) == ["Oskar"]
+  expect tab.texts(css("#tray-{oskar} .times")) == ["10:35–10:55"]
 }
