@@ -3,6 +3,7 @@ import json
 import test_tabs { BrowserTab, css, open_blank_tab, open_tab, role, wait }
 import ./example
 import ./rules/kitchen { Kitchen }
+import ./rules/tray { Tray }
 import ./steps { choose, class_with_only, in_round, on_bench, open_with, pick_up }
 
 with test_tabs
@@ -137,4 +138,27 @@ test "on a phone, the last oven's last place can be seen and tapped" {
   tab.tap(target)
   expect in_round(tab, "Convection", round) == ["Oskar"]
   expect tab.texts(css("#tray-{oskar} .times")) == ["10:35–10:55"]
+}
+
+test "in any window, every place scrolls clear of the bar, however long the tray's name is" {
+  set_time_limit(120s)
+
+  // A tray that has an oven and a closed-door time gives the bar the most to show.
+  var plan = example.class()
+  tray = plan.find(1) else panic("the example has no first tray")
+  student = each<Text>("Amara", "Maximiliane ".repeat(8), "W".repeat(2000))
+  plan.save(Tray { ..tray, student })
+  tab = hold_at_bottom(plan, tray.id, (390, 800))
+  for (width, height) in windows[..] + [(320, 568), (360, 640), (640, 360), (761, 600)] {
+    tab.resize(width, height)
+    tab.scroll_by(css("html"), 0.0, 100000.0)
+    wait(1s)
+    bar = tab.bounding_box(css(".hand"))
+    places = tab.bounding_boxes(css(".target"))
+    expect places.all(place => place.y + place.height <= bar.y and place.height <= bar.y)
+
+    // The room isn't won by cutting off the bar's own buttons.
+    buttons = tab.bounding_box(css(".hand .buttons"))
+    expect buttons.y + buttons.height <= bar.y + bar.height <= F64(height)
+  }
 }
