@@ -19,7 +19,8 @@ It opens on an example class of sixteen, with three trays to place and two mista
 - **Plan.** Click or drag a tray, and every free place says what would come of putting it there. Or
   press *Place them for me*, above the bench's cards. The page picks each round's temperature, adds
   heating and cooling time, and lists warnings. The first four offer a remedy, if a single change
-  would do.
+  would do. Every place can be scrolled clear of the bar for the tray in hand, which cuts a name short
+  after three lines.
 - **Trays** lists all that you've entered, and **Rehearse** plays the lesson through on a timeline.
 - **Slips** tell each student when to start mixing, and the **Run sheet** tells the instructor what
   to do at the ovens. Both print.

@@ -1,4 +1,11 @@
-.app { max-width: 96rem; margin: 0 auto; padding: 0 1.5rem 7rem }
+/* The bar for the tray in hand is never taller than this, so the page's end can scroll clear of it. */
+.app {
+  --hand-height: 9rem;
+
+  max-width: 96rem;
+  margin: 0 auto;
+  padding: 0 1.5rem calc(var(--hand-height) + 1.5rem);
+}
 
 .masthead {
   display: flex;
@@ -36,7 +43,7 @@ hgroup p { margin: 0; color: var(--muted-foreground); font-size: .85rem; overflo
 .alert { margin-bottom: 1rem }
 
 @media (max-width: 760px) {
-  .app { padding-inline: .8rem }
+  .app { --hand-height: min(17rem, 60vh); padding-inline: .8rem }
   .screens { order: 1; width: 100% }
   .screens :global([role=tab]) { flex: auto; padding: 0 .5rem }
   .masthead { column-gap: .6rem }

@@ -8,6 +8,8 @@
   gap: .5rem 1rem;
   width: fit-content;
   max-width: calc(100vw - 1.2rem);
+  max-height: var(--hand-height);
+  overflow-y: auto;
   margin-inline: auto;
   padding: .7rem 1rem;
   border: 2px solid var(--primary);
@@ -17,5 +19,6 @@
 }
 
 .about { display: grid; flex: 1 1 12rem; min-width: 0; overflow-wrap: anywhere }
+strong { display: -webkit-box; -webkit-box-orient: vertical; -webkit-line-clamp: 3; overflow: hidden }
 small { color: var(--muted-foreground) }
 .buttons { display: flex; flex-wrap: wrap; gap: .4rem }
