@@ -1,9 +1,14 @@
 // Picking trays up and putting them down.
 import test_tabs { css, open_tab }
-import ./rules/oven { Model }
+import ./recipes { Recipe }
+import ./rules/clock { at }
+import ./rules/kitchen { Spot }
+import ./rules/oven { Model, Slot }
 import ./rules/samples { a_crowd, a_kitchen, a_tray, deck, places }
 import ./rules/tray { Tray }
-import ./steps { in_round, on_bench, open_with, pick_up, saved_plan, warning_texts }
+import ./steps {
+  class_with_only, in_round, on_bench, open_with, pick_up, saved_plan, warning_texts,
+}
 
 with test_tabs
 
@@ -166,4 +171,39 @@ test "a double click accepts one remedy, and not the next warning's as well" {
   tab = open_tab("/")
   tab.double_click("Start Dev 22 min later")
   expect warning_texts(tab).size == 1
+}
+
+type Touch = saved | reshelved | delayed
+
+test "a round is still loaded each when ready, after its only tray is saved, reshelved or delayed" {
+  set_time_limit(120s)
+  touch = each(Touch.all)
+  var plan = class_with_only("Deck")
+  plan.save(Recipe.swirls.tray(1, "Amara", if touch == :delayed { at(9, 50) } else { at(10, 0) }))
+  plan.save(Recipe.swirls.tray(2, "Bruno", at(10, 30)))
+  plan.place(1, Spot { oven: 0, slot: Slot { round: 0, shelf: 0, is_new_round: true } })
+  plan.place(2, Spot { oven: 0, slot: Slot { round: 0, shelf: 1 } })
+  plan.set_loading(0, 0, :as_ready)
+  tab = open_with(plan)
+  pick_up(tab, "Bruno")
+  tab.click("Back to the bench")
+  match touch {
+    :saved => {
+      pick_up(tab, "Amara")
+      tab.click("Edit")
+      tab.click("Save")
+    }
+    :reshelved => {
+      pick_up(tab, "Amara")
+      tab.click("Deck, round 1, shelf 3")
+    }
+    :delayed => tab.click("Start Amara 10 min later")
+  }
+
+  pick_up(tab, "Bruno")
+  tab.click("Deck, round 1, shelf 2")
+  expect tab.value("Loading of Deck, round 1") == "as_ready"
+  expect tab.texts(css("#tray-1 .times")) == ["10:00–10:20"]
+  expect tab.texts(css("#tray-2 .times")) == ["10:30–10:50"]
+  expect warning_texts(tab).is_empty()
 }
