@@ -35,6 +35,12 @@ pub spec fn Kitchen.has_same_trays_as(self, before: Kitchen) -> Bool {
   every tray: Tray { @copies(tray) == before.copies(tray) }
 }
 
+// Each oven has as many rounds as it had, and each is loaded as it was.
+pub spec fn Kitchen.is_loaded_as(self, before: Kitchen) -> Bool {
+  @ovens.size == before.ovens.size
+    and every number, oven in before.ovens { @ovens[number].loadings() == oven.loadings() }
+}
+
 pub fn Kitchen.trays(self) -> List<Tray> {
   claim every tray: Tray { result.count(other => other == tray) == @copies(tray) }
 
@@ -152,6 +158,14 @@ spec fn Kitchen.allows(self, tray: Tray, spot: Spot) -> Bool {
   }
 }
 
+// The spot is a shelf of the round that this tray is in.
+spec fn Kitchen.is_in_round_of(self, spot: Spot, id: Int) -> Bool {
+  not spot.slot.is_new_round
+    and spot.oven < @ovens.size
+    and spot.slot.round < @ovens[spot.oven].rounds.size
+    and @ovens[spot.oven].rounds[spot.slot.round].load.any(shelved => shelved.tray.id == id)
+}
+
 // Moves a tray to a spot, which is numbered as the plan is before the move.
 pub fn Kitchen.place(edit self, id: Int, spot: Spot) {
   claim if succeeds {
@@ -179,6 +193,9 @@ pub fn Kitchen.place(edit self, id: Int, spot: Spot) {
     }
   }
 
+  // A tray that only changes its shelf changes how no round is loaded.
+  claim if (old self).is_in_round_of(spot, id) { @is_loaded_as(old self) }
+
   target = if @spot_of(id) is some(from) { spot.after_lifting_from(from) } else { spot }
   var moved = copy self
   tray = moved.lift(id) else fail Refusal.no_such_place
@@ -205,6 +222,9 @@ pub fn Kitchen.save(edit self, tray: Tray) -> ignorable Refusal? {
     @copies(other)
       == if other.id == tray.id { Int(other == tray) } else { (old self).copies(other) }
   }
+
+  // Unless the tray loses its place, it changes how no round is loaded.
+  claim if result is none { @is_loaded_as(old self) } else { @bench.has(tray) }
 
   home = @spot_of(tray.id)
   @lift(tray.id)

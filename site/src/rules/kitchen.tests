@@ -1,5 +1,6 @@
 import ./samples { a_crowd, a_kitchen, a_tray, deck, ids_by_round, places }
 import ./oven { ShelfCount }
+import ./remedies { Remedy }
 import ./tray { Steam }
 
 fn shelf(round: Size, number: Size) -> Spot {
@@ -74,11 +75,8 @@ test "whatever is done, each tray is in the plan exactly once" (changes: List<Ch
   }
 }
 
-// A round of one tray is left out, since how it's loaded makes no difference.
 fn loadings(plan: Kitchen) -> List<Loading> {
-  plan.ovens.flat_map(
-    oven => oven.rounds.filter(round => round.load.size > 1).map(round => round.loading)
-  )
+  plan.ovens.flat_map(oven => oven.rounds.map(round => round.loading))
 }
 
 test "saving the trays and the ovens as they are moves nothing" (seed: u32) {
@@ -87,6 +85,21 @@ test "saving the trays and the ovens as they are moves nothing" (seed: u32) {
   for tray in before.trays() { expect plan.save(tray) is none }
   for number, oven in before.ovens { plan.refit_oven(number, oven.model) }
   expect places(plan) == places(before) and loadings(plan) == loadings(before)
+}
+
+test "delaying a tray, or moving it within its round, changes how no round is loaded" (seed: u32) {
+  before = a_crowd(seed, 10)
+  for id, (oven, round, _) in places(before) {
+    var plan = copy before
+    tray = plan.find(id) else panic("a tray is lost")
+    Remedy.start_later(tray, tray.ready.from + 10).apply(edit plan)
+    expect places(plan) == places(before) and loadings(plan) == loadings(before)
+
+    for number in 0..plan.ovens[oven].model.shelves {
+      plan.place(id, Spot { oven, slot: Slot { round, shelf: number } }) catch :shelf_taken(_) {}
+      expect loadings(plan) == loadings(before)
+    }
+  }
 }
 
 test "a smaller oven benches just the trays that no longer fit" (

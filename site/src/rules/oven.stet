@@ -32,6 +32,9 @@ pub spec fn Oven.copies(self, tray: Tray) -> Int { @rounds.sum(round => round.co
 // What's in each round.
 pub spec fn Oven.loads(self) -> [[Shelved]] { @rounds.map(round => round.load[..]) }
 
+// How each round is loaded.
+pub spec fn Oven.loadings(self) -> [Loading] { @rounds.map(round => round.loading) }
+
 // The rounds with one more tray, in this slot.
 pub spec fn with_tray(loads: [[Shelved]], tray: Tray, slot: Slot) -> [[Shelved]] {
   shelved = Shelved { shelf: slot.shelf, tray }
