@@ -137,6 +137,8 @@ setup.stet and run_sheet.stet. None of those has vars or views. These are proved
     The run sheet has that turn halfway, rounded down, or when the tray's closed-door time ends if
     that's later. It's after the tray goes in and before it comes out, and its slip is given the
     same time.
+11. **Saving a tray that keeps its place, or moving it to another shelf of its round, changes how no
+    round is loaded,** even if it's the round's only tray.
 
 ### Where the proofs stop
 
@@ -160,9 +162,9 @@ they show that the page can't fail with an error. These are only tested:
   add another* keep the tick, and an edited free tray keeps its start. Text that isn't a number,
   such as "1h", is stopped by the browser.
 - **What a change leaves alone.** An edited tray, or one whose oven is changed, keeps its place if
-  it still fits, and a round keeps its way of loading (but not yet when its only tray is edited: see
-  REVIEWS.md). Editing or benching a tray leaves the others in their places, and no change to the
-  trays alters the lesson's hours or an oven's figures.
+  it still fits, as a delayed one always does. A round keeps its way of loading when a tray leaves
+  it or its oven is changed. Editing or benching a tray leaves the others in their places, and no
+  change to the trays alters the lesson's hours or an oven's figures.
 - **Students' hands:** which spellings of a name are one student, which of the recipes' steps are
   waiting, that a turn takes no hands, and that a pair of trays gets only one "Two things at once".
 - That an oven starts at 20°C, and that venting takes no more than 5 minutes.
@@ -180,7 +182,9 @@ refused if it has a blank name or two ovens of one name.
   minutes after the last one with steam, even if a very short round comes in between.
 - Closed-door time is the first minutes of a bake. Trays that go in in the same minute don't disturb
   each other, and the door may open in the minute that the time ends.
-- A round's trays go in together when the last is ready, unless it's set to *Each when ready*.
+- A round's trays go in together when the last is ready, unless it's set to *Each when ready*. It
+  keeps that setting while it has one tray, though the choice only shows for two or more. A new round
+  starts as *All in together*, even if its tray has come from a round of its own.
 - A round's temperature is the middle of the shared range, moved to the nearest 5° if that suits,
   even when that makes dough late. The middle leaves room for an oven that runs hot or cold.
 - Ovens are cold, at 20°C, when the lesson starts, and heat and cool at steady rates.

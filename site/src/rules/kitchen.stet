@@ -129,6 +129,17 @@ pub fn Kitchen.lift(edit self, id: Int) -> ignorable Tray? {
     leaves(old self, id, number)
   }
 
+  claim every number, oven in old @ovens {
+    @ovens[number].loadings()
+      == if (old self).spot_of(id) is some(from)
+          and from.oven == number
+          and from.slot.is_new_round {
+            oven.loadings().without(from.slot.round)
+          } else {
+            oven.loadings()
+          }
+  }
+
   if @bench.find_where(tray => tray.id == id) is some(position) { return @bench.remove(position) }
   (oven, round, position) = try @address_of(id)
   @ovens[oven].take_out(round, position)
@@ -156,6 +167,12 @@ spec fn Kitchen.allows(self, tray: Tray, spot: Spot) -> Bool {
   fits and slot.round < oven.rounds.size and every other in oven.rounds[slot.round].load {
     other.tray.id == tray.id or (other.shelf != slot.shelf and tray.can_share_with(other.tray))
   }
+}
+
+// How a tray that's sent to this spot is loaded. A new round's trays go in together.
+fn Kitchen.loading_at(self, spot: Spot) -> Loading {
+  if spot.slot.is_new_round { return :together }
+  @ovens.get(spot.oven)?.rounds.get(spot.slot.round)?.loading else :together
 }
 
 // The spot is a shelf of the round that this tray is in.
@@ -201,8 +218,13 @@ pub fn Kitchen.place(edit self, id: Int, spot: Spot) {
   tray = moved.lift(id) else fail Refusal.no_such_place
   if target.oven >= moved.ovens.size { fail Refusal.no_such_place }
   proof allowed_alike(self, moved.ovens[target.oven], tray, spot, target)
-  moved.ovens[target.oven].put(tray, target.slot)
+
+  // A round goes when its only tray is lifted, so it may have to be made again, as it was.
+  moved.ovens[target.oven].put(tray, target.slot, loading: @loading_at(spot))
+  prove moved.has_same_trays_as(self)
+  prove census.has_distinct_ids(moved.ovens, moved.bench)
   proof lands(self, tray, spot, target)
+  proof remade_alike(self, id, spot, target)
   self = moved
 }
 
@@ -226,10 +248,19 @@ pub fn Kitchen.save(edit self, tray: Tray) -> ignorable Refusal? {
   // Unless the tray loses its place, it changes how no round is loaded.
   claim if result is none { @is_loaded_as(old self) } else { @bench.has(tray) }
 
-  home = @spot_of(tray.id)
+  home = @spot_of(tray.id) else {
+    @lift(tray.id)
+    @bench.push(tray)
+    return none
+  }
+
+  loading = @ovens[home.oven].rounds[home.slot.round].loading
   @lift(tray.id)
-  @bench.push(tray)
-  @place(tray.id, try home) catch refusal { return refusal }
+  @ovens[home.oven].put(tray, home.slot, loading: loading) catch refusal {
+    @bench.push(tray)
+    return refusal
+  }
+
   none
 }
 

@@ -61,7 +61,8 @@ pub spec fn Oven.allows(self, tray: Tray, slot: Slot) -> Bool {
   }
 }
 
-pub fn Oven.put(edit self, tray: Tray, slot: Slot) {
+// `loading` is for the round that's made, if the slot is a new one.
+pub fn Oven.put(edit self, tray: Tray, slot: Slot, loading: Loading = :together) {
   claim succeeds == (old self).allows(tray, slot)
   claim if fails { identical(self, old self) }
   claim if succeeds {
@@ -78,13 +79,19 @@ pub fn Oven.put(edit self, tray: Tray, slot: Slot) {
     }
   }
 
+  spec was = (old self).loadings()
+  claim if succeeds {
+    @loadings()
+      == if slot.is_new_round { was[..slot.round] + [loading] + was[slot.round..] } else { was }
+  }
+
   if slot.shelf >= @model.shelves { fail Refusal.no_such_place }
   if tray.needs.steam == :needed and not @model.has_steam { fail Refusal.oven_has_no_steam }
 
   shelved = Shelved { shelf: slot.shelf, tray }
   if slot.is_new_round {
     if slot.round > @rounds.size { fail Refusal.no_such_place }
-    @rounds.insert(slot.round, Round.of(shelved))
+    @rounds.insert(slot.round, Round.of(shelved, loading: loading))
   } else {
     if slot.round >= @rounds.size { fail Refusal.no_such_place }
     @rounds[slot.round].add(shelved)
@@ -106,6 +113,10 @@ pub fn Oven.take_out(edit self, round: Size, position: Size) -> Tray {
   claim every other: Tray {
     @copies(other) == (old self).copies(other) - Int(other == result)
   }
+
+  spec was = (old self).loadings()
+  claim @loadings()
+    == if (old self).rounds[round].load.size == 1 { was.without(round) } else { was }
 
   if @rounds[round].load.size > 1 { return @rounds[round].remove(position).tray }
   @rounds.remove(round).load[0].tray

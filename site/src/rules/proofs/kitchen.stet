@@ -112,3 +112,19 @@ proof fn allowed_alike(kitchen: Kitchen, lifted: Oven, tray: Tray, spot: Spot, t
     prove lifted.loads()[target.slot.round] == others[spot.slot.round]
   }
 }
+
+// A tray that's sent to its own round goes back where that was, and remakes it just if it had gone.
+proof fn remade_alike(kitchen: Kitchen, id: Int, spot: Spot, target: Spot) {
+  require target
+    == if kitchen.spot_of(id) is some(from) { spot.after_lifting_from(from) } else { spot }
+  claim if kitchen.is_in_round_of(spot, id) {
+    (was, round) = (kitchen.ovens[spot.oven].loadings(), spot.slot.round)
+    others = was.without(round)
+    kitchen.spot_of(id) is some(from)
+      and from.oven == spot.oven
+      and from.slot.round == round
+      and target.slot.round == round
+      and target.slot.is_new_round == from.slot.is_new_round
+      and others[..round] + [kitchen.loading_at(spot)] + others[round..] == was
+  }
+}
