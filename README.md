@@ -18,12 +18,21 @@ It opens on an example class of sixteen, with three trays to place and two mista
   form is open.
 - **Plan.** Click or drag a tray, and every free place says what would come of putting it there. Or
   press *Place them for me*, above the bench's cards. The page picks each round's temperature, adds
-  heating and cooling time, and lists warnings. The first four offer a remedy, if a single change
-  would do. Every place can be scrolled clear of the bar for the tray in hand, which cuts a name short
-  after three lines.
-- **Trays** lists all that you've entered, and **Rehearse** plays the lesson through on a timeline.
+  heating and cooling time, and lists warnings. Every place can be scrolled clear of the bar for the
+  tray in hand, which cuts a name short after three lines.
+- The first four warnings offer a **remedy**, if one of these changes clears the warning without
+  causing or worsening another. No others are tried, so another change may work where none is
+  offered, such as a shorter delay, or moving a tray that the warning doesn't name.
+  - For late dough, delaying that tray until the time that it would go in. For a start before the
+    lesson, or two things at once, delaying the tray by just enough.
+  - For late dough, a door that's opened too soon or a bake that runs past the lesson, moving a tray
+    that the warning names to any free shelf or new round, or changing how its round is loaded. Only
+    the best of those is offered.
+- **Trays** lists each tray's figures and place. It doesn't show the "Turn halfway" tick, which is in
+  the tray's form. **Rehearse** plays the lesson through on a timeline.
 - **Slips** tell each student when to start mixing, and the **Run sheet** tells the instructor what
-  to do at the ovens. Both print.
+  to do at the ovens. Both print. **Print the slips again after any change,** even placing more
+  trays, since that can move the times of trays that already had an oven.
 - While a tray is on the bench, there's no all-clear, and the warnings and Rehearse say how many
   trays have no oven yet. That isn't a warning, and has no remedy. The run sheet names them above
   its jobs, in the bench's order, whichever oven it's filtered to. A toast that says that every tray
@@ -190,7 +199,9 @@ refused if it has a blank name or two ovens of one name.
 - Ovens are cold, at 20°C, when the lesson starts, and heat and cool at steady rates.
 - A step that's begun before the lesson gets a warning. One that's begun on an earlier day is taken
   to be meant, as when dough is mixed the evening before, and gets none.
-- One name, in any case, is one student with one slip, so two students need different names.
+- One name, in any case, is one student with one slip, so two students need different names. Names
+  that differ in their inner spaces or their apostrophes are different students, as O'Neil and O’Neil
+  are, so each gets a slip, and their steps aren't checked against each other.
 - A file with a blank name or two ovens of one name is refused, but a plan that's already saved in
   the browser is still read.
 - Temperatures are Celsius, times are on a 24-hour clock, and the recipes' figures are only typical.
