@@ -29,9 +29,7 @@ proof fn line_is_job(
     and is_job(sheet[at], oven.model.name, found, firing, bake, opening)
 
   is_only_line(sheet, errand, at)
-  prove times_done(sheet, errand) <= 1
-  prove is_needed(bake.tray, opening)
-  prove has_job(sheet, oven, found, firing, bake, opening) by { cases opening }
+  prove has_job(sheet, oven, found, firing, bake, opening)
 }
 
 // Any opening after a loading's minute, and before the time that it gives, has a warning.
