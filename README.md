@@ -156,7 +156,8 @@ they show that the page can't fail with an error. These are only tested:
 
 - **Everything the page draws or prints,** and that each control calls the right rule. That includes
   handing all the trays to the slips, showing all the warnings, every sentence, and writing minutes
-  as a time of day. site/src/crowd.tests reads each screen back for a class of sixty trays.
+  as a time of day. site/src/crowd.tests reads each screen back for a class of sixty trays, and
+  site/src/in_reach.tests checks that no toast covers a form, nor the bar a place.
 - **The rest of the run sheet:** its lines for switching on, setting, venting and switching off,
   that it has no other lines, the order of a minute's jobs apart from its loadings coming after its
   turns and removals, that a loading's line gives the slip's "door shut until", and the count and

@@ -1,4 +1,4 @@
-/* The bar for the tray in hand is never taller than this, so the page's end can scroll clear of it. */
+/* The bar for the tray in hand is never taller than this, so the page can scroll clear of it. */
 .app {
   --hand-height: 9rem;
 

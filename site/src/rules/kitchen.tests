@@ -102,6 +102,19 @@ test "delaying a tray, or moving it within its round, changes how no round is lo
   }
 }
 
+test "a round's way of loading doesn't follow its only tray to a new round, or outlive it" {
+  var plan = a_kitchen([[a_tray(1)], [a_tray(2)]])
+  plan.set_loading(0, 0, :as_ready)
+  if each(true, false) {
+    plan.place(1, gap(each(0..3)))
+  } else {
+    plan.refit_oven(0, Model { ..deck, has_steam: false })
+    expect plan.save(a_tray(1, steam: :needed)) is some(:oven_has_no_steam)
+  }
+
+  expect loadings(plan).all(loading => loading == :together)
+}
+
 test "a smaller oven benches just the trays that no longer fit" (
   seed: u32,
   shelves: ShelfCount,
