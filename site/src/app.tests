@@ -1,9 +1,9 @@
 import json
 import test_tabs { css, open_tab }
 import ./example
+import ./page_helpers { empty_class, open_with }
 import ./recipes { Recipe }
 import ./rules/samples { a_kitchen, a_tray }
-import ./steps { empty_class, open_with }
 
 with test_tabs
 

@@ -1,5 +1,5 @@
 import test_tabs { BrowserTab, css, open_tab }
-import ./steps { in_round, on_bench }
+import ./page_helpers { in_round, on_bench }
 
 with test_tabs
 

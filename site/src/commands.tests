@@ -1,7 +1,7 @@
 // Starting over, and keeping a class in a file.
 import test_tabs { css, open_tab }
+import ./page_helpers { choose, in_round, on_bench, open_file, open_with, saved_plan }
 import ./rules/samples { a_kitchen, a_tray }
-import ./steps { choose, in_round, on_bench, open_with, saved_plan }
 
 with test_tabs
 
@@ -43,18 +43,14 @@ test "a class that's downloaded opens in another browser" {
   expect file.name == "Friday pastry class.json"
 
   other = open_tab("/", browser: "home")
-  other.add_file(file.name, "application/json", file.body)
-  choose(other, "Open a class")
-  other.drop_files(css(".drop-zone"), [file.name])
+  open_file(other, file.name, file.body)
   expect on_bench(other).is_empty() and other.texts(css(".round")) == tab.texts(css(".round"))
 }
 
 test "a file whose trays can't share their round is refused" {
   sound = json.encode(a_kitchen([[a_tray(1, steam: :needed), a_tray(2)]]))
   tab = open_tab("/")
-  tab.add_file("edited.json", "application/json", sound.replace("either", "dry").bytes)
-  choose(tab, "Open a class")
-  tab.drop_files(css(".drop-zone"), ["edited.json"])
+  open_file(tab, "edited.json", sound.replace("either", "dry").bytes)
   expect tab.has_text(css("dialog [role=alert]"), "That isn’t a class from this page")
   expect in_round(tab, "Deck", 1) == ["Amara", "Bruno", "Chloé"]
 }
@@ -62,9 +58,7 @@ test "a file whose trays can't share their round is refused" {
 test "a file that gives two ovens one name is refused, and says why" {
   sound = json.encode(a_kitchen([[a_tray(1)]]))
   tab = open_tab("/")
-  tab.add_file("edited.json", "application/json", sound.replace("Spare", "Deck").bytes)
-  choose(tab, "Open a class")
-  tab.drop_files(css(".drop-zone"), ["edited.json"])
+  open_file(tab, "edited.json", sound.replace("Spare", "Deck").bytes)
   expect tab.texts(css("dialog [role=alert]")) == [
     "That file has been changed in a way that the page doesn’t allow. Two ovens are called “Deck”.",
   ]

@@ -2,6 +2,7 @@
 // they should say is worked out here from the proved timetable, and not by the page's own lists.
 import test_tabs { css, wait }
 import ./example
+import ./page_helpers { open_with, warning_texts }
 import ./recipes { Recipe }
 import ./rules/clock { length, span, text }
 import ./rules/kitchen { Kitchen }
@@ -9,7 +10,6 @@ import ./rules/oven { Oven }
 import ./rules/samples { a_crowd, double_minutes }
 import ./rules/timetable { Bake }
 import ./rules/tray { Tray }
-import ./steps { open_with, warning_texts }
 
 with test_tabs
 

@@ -1,10 +1,10 @@
 // When the slips and the run sheet say that the door may open.
 import test_tabs { BrowserTab, css, open_tab }
+import ./page_helpers { class_with_only, open_with, warning_texts }
 import ./recipes { Recipe }
 import ./rules/clock { Time, at }
 import ./rules/kitchen { Spot }
 import ./rules/oven { Slot }
-import ./steps { class_with_only, open_with, warning_texts }
 
 with test_tabs
 

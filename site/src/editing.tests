@@ -1,7 +1,7 @@
 // Adding, changing and deleting trays.
 import test_tabs { css, open_tab, role }
+import ./page_helpers { edit_tray, in_round, on_bench, pick_up, saved_plan }
 import ./rules/tray { Needs, Step, Tray, Window }
-import ./steps { in_round, on_bench, pick_up, saved_plan }
 
 with test_tabs
 
@@ -96,8 +96,7 @@ test "saving and adding another keeps all but the name, so a second press adds n
 
 test "a longer bake keeps its shelf, and moves the round's end" {
   tab = open_tab("/")
-  pick_up(tab, "Greta")
-  tab.click("Edit")
+  edit_tray(tab, "Greta")
   tab.type("Bakes for (min)", "40")
   tab.click("Save")
   expect in_round(tab, "Combi", 1) == ["Farid", "Greta"]
@@ -106,8 +105,7 @@ test "a longer bake keeps its shelf, and moves the round's end" {
 
 test "a tray that's changed to need steam leaves its dry round" {
   tab = open_tab("/")
-  pick_up(tab, "Greta")
-  tab.click("Edit")
+  edit_tray(tab, "Greta")
   tab.type(role(:field, "Steam"), "Needs steam")
   tab.click("Save")
   expect tab.is_visible(
@@ -118,8 +116,7 @@ test "a tray that's changed to need steam leaves its dry round" {
 
 test "a deleted tray comes back with Undo" {
   tab = open_tab("/")
-  pick_up(tab, "Jun")
-  tab.click("Edit")
+  edit_tray(tab, "Jun")
   tab.click("Delete")
   expect in_round(tab, "Convection", 1) == ["Kofi"]
   tab.click("Undo")
@@ -139,8 +136,7 @@ test "a mistyped closed-door time is never taken for none" {
 
 test "a dry tray is refused by a round that has steam" {
   tab = open_tab("/")
-  pick_up(tab, "Hana")
-  tab.click("Edit")
+  edit_tray(tab, "Hana")
   tab.type(role(:field, "Steam"), "Needs steam")
   tab.click("Save")
   pick_up(tab, "Noor")
@@ -172,11 +168,7 @@ test "the table has a tray's figures, and follows an edit" {
 
 test "a form that's left open never overwrites another tab's new tray" {
   (slow, quick) = (open_tab("/"), open_tab("/"))
-  for tab in [slow, quick] {
-    pick_up(tab, "Priya")
-    tab.click("Edit")
-  }
-
+  for tab in [slow, quick] { edit_tray(tab, "Priya") }
   quick.click("Delete")
   quick.click("Add a tray")
   quick.click("brioche")
@@ -189,11 +181,7 @@ test "a form that's left open never overwrites another tab's new tray" {
 
 test "a tray that another tab has deleted is added again, and the next one doesn't overwrite it" {
   (slow, quick) = (open_tab("/"), open_tab("/"))
-  for tab in [slow, quick] {
-    pick_up(tab, "Priya")
-    tab.click("Edit")
-  }
-
+  for tab in [slow, quick] { edit_tray(tab, "Priya") }
   quick.click("Delete")
   slow.click("Save and add another")
   slow.type("Student", "Quinn")
@@ -203,11 +191,7 @@ test "a tray that another tab has deleted is added again, and the next one doesn
 
 test "a form that's left open doesn't erase a step that another tab has added" {
   (slow, quick) = (open_tab("/"), open_tab("/"))
-  for tab in [slow, quick] {
-    pick_up(tab, "Priya")
-    tab.click("Edit")
-  }
-
+  for tab in [slow, quick] { edit_tray(tab, "Priya") }
   slow.type("Bakes for (min)", "24")
   quick.click("Add a step")
   quick.type("Step 5", "Score")
@@ -220,11 +204,7 @@ test "a form that's left open doesn't erase a step that another tab has added" {
 
 test "a form says so when another tab has renamed its tray, since saving would add a second" {
   (slow, quick) = (open_tab("/"), open_tab("/"))
-  for tab in [slow, quick] {
-    pick_up(tab, "Priya")
-    tab.click("Edit")
-  }
-
+  for tab in [slow, quick] { edit_tray(tab, "Priya") }
   expect slow.count(css(".editor .alert")) == 0
   quick.type("Student", "Priya K")
   quick.click("Save")

@@ -1,14 +1,15 @@
 // Trays whose ready time is left for the page to choose.
 import test_tabs { BrowserTab, css, open_tab }
 import ./draft { TrayDraft }
+import ./page_helpers {
+  choose, class_with_only, edit_tray, empty_class, open_file, open_with, pick_up, saved_plan,
+  warning_texts,
+}
 import ./recipes { Recipe }
 import ./rules/clock { at }
 import ./rules/kitchen { Kitchen }
 import ./rules/oven { Model }
 import ./rules/tray { Tray, Window }
-import ./steps {
-  choose, class_with_only, empty_class, open_with, pick_up, saved_plan, warning_texts,
-}
 
 with test_tabs
 
@@ -32,8 +33,7 @@ test "the form says that the time may be blank, and such a tray starts with the 
   add_free(tab, "Amara", "baguettes")
   expect times(tab) == ["Amara 08:00 10:15–10:35 chosen by the page"]
 
-  pick_up(tab, "Amara")
-  tab.click("Edit")
+  edit_tray(tab, "Amara")
   expect tab.value("Dough is ready at") == "" and tab.is_visible("Start mixing at 08:00")
   expect tab.is_visible("Leave the time blank, and the page chooses it when it places the tray.")
   tab.type("Dough is ready at", "10:30")
@@ -44,8 +44,7 @@ test "the form says that the time may be blank, and such a tray starts with the 
 test "a fixed tray that's saved blank keeps its start, unless it has become a new tray" {
   set_time_limit(120s)
   tab = open_tab("/")
-  pick_up(tab, "Priya")
-  tab.click("Edit")
+  edit_tray(tab, "Priya")
   tab.type("Dough is ready at", "")
   tab.type("Minutes for step 1", "25")
   is_new = each(false, true)
@@ -72,8 +71,7 @@ test "a remedy delays either kind of tray, and leaves its kind alone" {
 test "a free time and a step's kind are downloaded, and open in another browser" {
   set_time_limit(120s)
   tab = open_tab("/")
-  pick_up(tab, "Priya")
-  tab.click("Edit")
+  edit_tray(tab, "Priya")
   tab.type("Dough is ready at", "")
   tab.type("Kind of step 2", "Hands-on")
   tab.type("Kind of step 3", "Waiting")
@@ -82,9 +80,7 @@ test "a free time and a step's kind are downloaded, and open in another browser"
   [file] = tab.downloads() else panic("one download")
 
   other = open_tab("/", browser: "home")
-  other.add_file(file.name, "application/json", file.body)
-  choose(other, "Open a class")
-  other.drop_files(css(".drop-zone"), [file.name])
+  open_file(other, file.name, file.body)
   [free] = saved_plan(other).trays().filter(tray => tray.is_free) else panic("one is free")
   expect free.steps.map(step => step.kind) == [:hands_on, :hands_on, :waiting, :waiting]
 }
@@ -141,8 +137,7 @@ test "a short preparation waits for the oven to heat, and keeps that start when 
 
   for (minutes, baked) in [(30, "08:47–09:09"), (248, "12:25–12:47"), (249, "12:25–12:47")] {
     expect times(tab)[0].starts_with("Amara 08:17")
-    pick_up(tab, "Amara")
-    tab.click("Edit")
+    edit_tray(tab, "Amara")
     expect tab.value("Dough is ready at") == ""
     tab.type("Minutes for step 1", "{minutes}")
     tab.click("Save")

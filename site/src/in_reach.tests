@@ -2,9 +2,9 @@
 import json
 import test_tabs { BrowserTab, css, open_blank_tab, open_tab, role, wait }
 import ./example
+import ./page_helpers { choose, class_with_only, edit_tray, in_round, on_bench, open_with }
 import ./rules/kitchen { Kitchen }
 import ./rules/tray { Tray }
-import ./steps { choose, class_with_only, in_round, on_bench, open_with, pick_up }
 
 with test_tabs
 
@@ -64,14 +64,12 @@ test "no message covers a form's field or button, whatever was done just before"
       add(tab, "Ann", "Save")
     }
     :moved_to_bench => {
-      pick_up(tab, "Amara")
-      tab.click("Edit")
+      edit_tray(tab, "Amara")
       tab.type(role(:field, "Steam"), "Must stay dry")
       tab.click("Save")
     }
     :deleted => {
-      pick_up(tab, "Amara")
-      tab.click("Edit")
+      edit_tray(tab, "Amara")
       tab.click("Delete")
     }
     :all_placed => tab.click("Place them for me")

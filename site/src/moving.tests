@@ -1,14 +1,15 @@
 // Picking trays up and putting them down.
 import test_tabs { css, open_tab }
+import ./page_helpers {
+  choose, class_with_only, edit_tray, in_round, on_bench, open_with, pick_up, saved_plan,
+  warning_texts,
+}
 import ./recipes { Recipe }
 import ./rules/clock { at }
 import ./rules/kitchen { Spot }
 import ./rules/oven { Model, Slot }
 import ./rules/samples { a_crowd, a_kitchen, a_tray, deck, places }
 import ./rules/tray { Tray }
-import ./steps {
-  class_with_only, in_round, on_bench, open_with, pick_up, saved_plan, warning_texts,
-}
 
 with test_tabs
 
@@ -147,11 +148,9 @@ test "the bench is placed at one press, and taken back at one Undo" {
 
 test "planning afresh mends the example, and emptying the ovens benches everyone" {
   tab = open_tab("/")
-  tab.click("More")
-  tab.click("Plan every tray afresh")
+  choose(tab, "Plan every tray afresh")
   expect warning_texts(tab).is_empty() and tab.count(css(".round .tray")) == 16
-  tab.click("More")
-  tab.click("Empty the ovens")
+  choose(tab, "Empty the ovens")
   expect on_bench(tab).size == 16 and tab.count(css(".round")) == 0
 }
 
@@ -189,8 +188,7 @@ test "a round is still loaded each when ready, after its only tray is saved, res
   tab.click("Back to the bench")
   match touch {
     :saved => {
-      pick_up(tab, "Amara")
-      tab.click("Edit")
+      edit_tray(tab, "Amara")
       tab.click("Save")
     }
     :reshelved => {

@@ -1,8 +1,8 @@
 // What the instructor is told of the trays that are still on the bench.
 import test_tabs { BrowserTab, css, open_tab, wait }
+import ./page_helpers { choose, class_with_only, edit_tray, on_bench, open_with, pick_up }
 import ./recipes { Recipe }
 import ./rules/clock { at }
-import ./steps { choose, class_with_only, on_bench, open_with, pick_up }
 
 with test_tabs
 
@@ -100,8 +100,7 @@ test "a tray that no oven can take holds back the all-clear until it's removed" 
   ]
 
   tab.click("Plan")
-  pick_up(tab, "Amara")
-  tab.click("Edit")
+  edit_tray(tab, "Amara")
   tab.click("Delete")
   expect reminder(tab).is_empty() and tab.is_visible(all_clear)
   tab.click("Run sheet")

@@ -1,5 +1,6 @@
 // Playing the lesson through.
 import test_tabs { BrowserTab, css, open_tab, wait }
+import ./page_helpers { choose }
 import ./rules/clock { at }
 
 with test_tabs
@@ -48,8 +49,7 @@ test "playing stops at a pause and at the end, and then starts over" {
 test "emptying the ovens while it plays leaves a message" {
   tab = open_rehearsal()
   tab.click("Play")
-  tab.click("More")
-  tab.click("Empty the ovens")
+  choose(tab, "Empty the ovens")
   wait(1s)
   expect tab.is_visible("There’s nothing to rehearse until a tray has an oven.")
 }

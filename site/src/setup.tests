@@ -1,13 +1,12 @@
 import test_tabs { BrowserTab, css, open_tab }
 import ./example
-import ./steps { in_round, on_bench, pick_up, saved_plan, warning_texts }
+import ./page_helpers { choose, in_round, on_bench, pick_up, saved_plan, warning_texts }
 
 with test_tabs
 
 fn open_setup() -> BrowserTab {
   tab = open_tab("/")
-  tab.click("More")
-  tab.click("Lesson and ovens")
+  choose(tab, "Lesson and ovens")
   tab
 }
 
@@ -122,8 +121,7 @@ test "whatever setting another tab changes, neither that nor what's typed here i
   expect slow.has_text(css(".setup [role=alert]"), "Another tab has changed")
 
   slow.click("Cancel")
-  slow.click("More")
-  slow.click("Lesson and ovens")
+  choose(slow, "Lesson and ovens")
   slow.click("Save")
   expect saved_plan(slow) == theirs and slow.count(css(".setup")) == 0
 }

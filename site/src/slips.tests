@@ -1,6 +1,6 @@
 // What the students are handed.
 import test_tabs { css, open_tab }
-import ./steps { pick_up }
+import ./page_helpers { edit_tray }
 
 with test_tabs
 
@@ -70,8 +70,7 @@ test "both students in a door clash are told, and so is one who has no oven" {
 
 test "a night in the fridge moves the start to the day before" {
   tab = open_tab("/")
-  pick_up(tab, "Hana")
-  tab.click("Edit")
+  edit_tray(tab, "Hana")
   tab.type("Minutes for step 2", "720")
   tab.click("Save")
   tab.click("Slips")
@@ -95,8 +94,7 @@ test "a dry round in an oven that can steam says nothing of steam" {
 
 test "steps that are reordered get new times, from the same start" {
   tab = open_tab("/")
-  pick_up(tab, "Farid")
-  tab.click("Edit")
+  edit_tray(tab, "Farid")
   tab.focus(css(".editor li:first-child button:not(.ghost)"))
   for key in ["space", "down", "space"] { tab.press(key) }
   tab.click("Save")
@@ -107,8 +105,7 @@ test "steps that are reordered get new times, from the same start" {
 
 test "an overnight dough is flagged if its shaping falls before the lesson, and can start later" {
   tab = open_tab("/")
-  pick_up(tab, "Oskar")
-  tab.click("Edit")
+  edit_tray(tab, "Oskar")
   tab.type("Minutes for step 2", "720")
   tab.type("Dough is ready at", "08:30")
   tab.click("Save")

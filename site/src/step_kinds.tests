@@ -1,14 +1,14 @@
 // Hands-on and waiting steps: in the recipes, the form, the slips and older classes.
 import test_tabs { BrowserTab, css, open_tab }
 import ./example
+import ./page_helpers { choose, edit_tray, on_bench, open_file, warning_texts }
 import ./recipes { Recipe }
 import ./rules/plan_file
-import ./steps { choose, on_bench, pick_up, warning_texts }
 
 with test_tabs
 
 // The example class, as the page wrote it before steps had kinds.
-const older_example: Str = embed "older_example.json"
+const older_example: Str = embed "example_before_step_kinds.json"
 
 fn hands_free(tab: BrowserTab, student: Str) -> List<Text> {
   tab.click("Slips")
@@ -23,8 +23,7 @@ test "the recipes have six waiting steps" {
 
 test "a step's kind is set in the form whatever its name, and is kept after a reload" {
   tab = open_tab("/")
-  pick_up(tab, "Priya")
-  tab.click("Edit")
+  edit_tray(tab, "Priya")
   tab.type("Kind of step 2", "Hands-on")
   tab.type("Kind of step 3", "Waiting")
   tab.click("Add a step")
@@ -44,9 +43,7 @@ test "an older class opens as it was, whether it was saved or downloaded" {
     tab.store(:local, "kitchen", older_example)
     tab.reload()
   } else {
-    tab.add_file("older.json", "application/json", older_example.bytes)
-    choose(tab, "Open a class")
-    tab.drop_files(css(".drop-zone"), ["older.json"])
+    open_file(tab, "older.json", older_example.bytes)
   }
 
   expect tab.count(css(".alert")) == 0

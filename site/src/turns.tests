@@ -1,12 +1,15 @@
 // Trays that are turned halfway through their bake.
 import test_tabs { BrowserTab, css, open_tab }
 import ./example
+import ./page_helpers {
+  choose, class_with_only, edit_tray, on_bench, open_file, open_with, pick_up, saved_plan,
+  warning_texts,
+}
 import ./recipes { Recipe }
 import ./rules/clock { Time, at }
 import ./rules/kitchen { Kitchen, Spot }
 import ./rules/oven { Slot }
 import ./rules/tray { Needs, Tray }
-import ./steps { choose, class_with_only, on_bench, open_with, pick_up, saved_plan, warning_texts }
 
 with test_tabs
 
@@ -60,17 +63,10 @@ fn oven_lines(tab: BrowserTab, student: Str) -> List<Text> {
 }
 
 fn is_ticked(tab: BrowserTab, student: Str) -> Bool {
-  pick_up(tab, student)
-  tab.click("Edit")
+  edit_tray(tab, student)
   is_checked = tab.is_checked("Turn halfway")
   tab.click("Cancel")
   is_checked
-}
-
-fn open_file(tab: BrowserTab, body: [u8]) {
-  tab.add_file("class.json", "application/json", body)
-  choose(tab, "Open a class")
-  tab.drop_files(css(".drop-zone"), ["class.json"])
 }
 
 test "the tick outlasts a recipe, adding another, a reload and a download" {
@@ -95,7 +91,7 @@ test "the tick outlasts a recipe, adding another, a reload and a download" {
   choose(tab, "Download this class")
   [file] = tab.downloads() else panic("one download")
   other = open_tab("/", browser: "home")
-  open_file(other, file.body)
+  open_file(other, file.name, file.body)
   expect is_ticked(other, "Amara") and is_ticked(other, "Bruno")
 }
 
@@ -106,7 +102,7 @@ test "the example has nothing ticked, nor has one that was saved or downloaded b
     tab.store(:local, "kitchen", example_before_turns)
     tab.reload()
   } else {
-    open_file(tab, example_before_turns.bytes)
+    open_file(tab, "older.json", example_before_turns.bytes)
   }
 
   expect tab.count(css(".alert")) == 0 and tab.count(css(".oven")) == 3
@@ -120,8 +116,7 @@ test "a turn that opens the door too soon is warned of, until the tray is untick
   set_time_limit(120s)
   tab = open_tab("/")
   before = warning_texts(tab)
-  pick_up(tab, "Amara")
-  tab.click("Edit")
+  edit_tray(tab, "Amara")
   tab.click("Turn halfway")
   tab.click("Save")
   warning = "The door opens at 10:46 to turn Amara’s baguettes, but has to stay shut until 10:55 for Chloé’s country loaf."
@@ -132,8 +127,7 @@ test "a turn that opens the door too soon is warned of, until the tray is untick
   expect tab.texts(css("[aria-label=Amara] .caution")) == [warning]
 
   tab.click("Plan")
-  pick_up(tab, "Amara")
-  tab.click("Edit")
+  edit_tray(tab, "Amara")
   tab.click("Turn halfway")
   tab.click("Save")
   expect warning_texts(tab) == before
@@ -180,8 +174,7 @@ test "a tray that's shut in for its whole bake keeps its tick, and its form says
   expect turn_jobs(tab).is_empty() and turns_on_slips(tab).is_empty()
 
   tab.click("Plan")
-  pick_up(tab, "Noor")
-  tab.click("Edit")
+  edit_tray(tab, "Noor")
   expect tab.is_checked("Turn halfway") and tab.is_visible(not_turned)
   tab.click("Turn halfway")
   expect not tab.is_visible(not_turned)

@@ -1,8 +1,8 @@
 // What the page says when a student would have to do two things at once.
 import test_tabs { BrowserTab, css, role }
+import ./page_helpers { empty_class, open_with, warning_texts }
 import ./recipes { Recipe }
 import ./rules/clock { Time, at }
-import ./steps { empty_class, open_with, warning_texts }
 
 with test_tabs
 

@@ -1,4 +1,4 @@
-// Steps and questions that the page's tests share.
+// What the page's tests share: classes to open, things to do, and ways to read the screen.
 import json
 import test_tabs { BrowserTab, css, open_tab }
 import ./example
@@ -31,7 +31,19 @@ pub fn choose(tab: BrowserTab, item: Str) {
   tab.click(item)
 }
 
+pub fn open_file(tab: BrowserTab, name: Str, body: [u8]) {
+  tab.add_file(name, "application/json", body)
+  choose(tab, "Open a class")
+  tab.drop_files(css(".drop-zone"), [name])
+}
+
 pub fn pick_up(tab: BrowserTab, student: Str) { tab.click(css(".tray strong", text: student)) }
+
+// Leaves the tray's form open.
+pub fn edit_tray(tab: BrowserTab, student: Str) {
+  pick_up(tab, student)
+  tab.click("Edit")
+}
 
 pub fn on_bench(tab: BrowserTab) -> List<Text> { tab.texts(css(".bench .who strong")) }
 
