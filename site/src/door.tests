@@ -1,24 +1,10 @@
 // When the slips and the run sheet say that the door may open.
 import test_tabs { BrowserTab, css, open_tab }
-import ./page_helpers { class_with_only, open_with, warning_texts }
+import ./page_helpers { deck_class, open_with, warning_texts }
 import ./recipes { Recipe }
-import ./rules/clock { Time, at }
-import ./rules/kitchen { Spot }
-import ./rules/oven { Slot }
+import ./rules/clock { at }
 
 with test_tabs
-
-// A round in the Deck whose trays go in each when it's ready.
-fn open_round(trays: [(Text, Recipe, Time)]) -> BrowserTab {
-  var plan = class_with_only("Deck")
-  for shelf, (student, recipe, ready_at) in trays {
-    plan.save(recipe.tray(shelf, student, ready_at))
-    plan.place(shelf, Spot { oven: 0, slot: Slot { round: 0, shelf, is_new_round: shelf == 0 } })
-  }
-
-  plan.set_loading(0, 0, :as_ready)
-  open_with(plan)
-}
 
 fn time_in(line: Str) -> Text {
   if not line.contains("door") { return "nothing" }
@@ -48,7 +34,9 @@ test "in the example, those who go in together are given one time" {
 
 test "a tray that went in earlier counts" {
   set_time_limit(120s)
-  tab = open_round([("Chloé", :loaf, at(10, 40)), ("Amara", :baguettes, at(10, 45))])
+  (first, second) =
+    (Recipe.loaf.tray(1, "Chloé", at(10, 40)), Recipe.baguettes.tray(2, "Amara", at(10, 45)))
+  tab = open_with(deck_class([[first, second]], loading: :as_ready))
   expect warning_texts(tab) == [
     "The door opens at 10:45 to put in Amara’s baguettes, but has to stay shut until 11:00 for Chloé’s country loaf.",
   ]
@@ -57,7 +45,9 @@ test "a tray that went in earlier counts" {
 
 test "a tray that goes in later doesn't count" {
   set_time_limit(120s)
-  tab = open_round([("Amara", :baguettes, at(10, 30)), ("Chloé", :loaf, at(10, 40))])
+  (first, second) =
+    (Recipe.baguettes.tray(1, "Amara", at(10, 30)), Recipe.loaf.tray(2, "Chloé", at(10, 40)))
+  tab = open_with(deck_class([[first, second]], loading: :as_ready))
   warning = "The door opens at 10:52 to take out Amara’s baguettes, but has to stay shut until 11:00 for Chloé’s country loaf."
   expect warning_texts(tab) == [warning]
   expect shut_until(tab, ["Amara", "Chloé"]) == ["10:40", "11:00"]
@@ -68,6 +58,8 @@ test "a tray that goes in later doesn't count" {
 test "nothing is said of the door once the time has run out" {
   set_time_limit(120s)
   (minute, ivos) = each((50, "nothing"), (49, "10:50"))
-  tab = open_round([("Hana", :brioche, at(10, 40)), ("Ivo", :swirls, at(10, minute))])
+  (first, second) =
+    (Recipe.brioche.tray(1, "Hana", at(10, 40)), Recipe.swirls.tray(2, "Ivo", at(10, minute)))
+  tab = open_with(deck_class([[first, second]], loading: :as_ready))
   expect shut_until(tab, ["Hana", "Ivo"]) == ["10:50", ivos]
 }

@@ -1,13 +1,11 @@
 // Picking trays up and putting them down.
 import test_tabs { css, open_tab }
 import ./page_helpers {
-  choose, class_with_only, edit_tray, in_round, on_bench, open_with, pick_up, saved_plan,
-  warning_texts,
+  choose, deck_class, edit_tray, in_round, on_bench, open_with, pick_up, saved_plan, warning_texts,
 }
 import ./recipes { Recipe }
 import ./rules/clock { at }
-import ./rules/kitchen { Spot }
-import ./rules/oven { Model, Slot }
+import ./rules/oven { Model }
 import ./rules/samples { a_crowd, a_kitchen, a_tray, deck, places }
 import ./rules/tray { Tray }
 
@@ -177,13 +175,9 @@ type Touch = saved | reshelved | delayed
 test "a round is still loaded each when ready, after its only tray is saved, reshelved or delayed" {
   set_time_limit(120s)
   touch = each(Touch.all)
-  var plan = class_with_only("Deck")
-  plan.save(Recipe.swirls.tray(1, "Amara", if touch == :delayed { at(9, 50) } else { at(10, 0) }))
-  plan.save(Recipe.swirls.tray(2, "Bruno", at(10, 30)))
-  plan.place(1, Spot { oven: 0, slot: Slot { round: 0, shelf: 0, is_new_round: true } })
-  plan.place(2, Spot { oven: 0, slot: Slot { round: 0, shelf: 1 } })
-  plan.set_loading(0, 0, :as_ready)
-  tab = open_with(plan)
+  amaras = Recipe.swirls.tray(1, "Amara", if touch == :delayed { at(9, 50) } else { at(10, 0) })
+  brunos = Recipe.swirls.tray(2, "Bruno", at(10, 30))
+  tab = open_with(deck_class([[amaras, brunos]], loading: :as_ready))
   pick_up(tab, "Bruno")
   tab.click("Back to the bench")
   match touch {

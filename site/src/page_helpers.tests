@@ -3,6 +3,9 @@ import json
 import test_tabs { BrowserTab, css, open_tab }
 import ./example
 import ./rules/kitchen { Kitchen }
+import ./rules/round { Loading }
+import ./rules/samples { stocked }
+import ./rules/tray { Tray }
 
 // The example's lesson and ovens, with no trays.
 pub fn empty_class() -> Kitchen {
@@ -14,6 +17,11 @@ pub fn empty_class() -> Kitchen {
 pub fn class_with_only(oven: Str) -> Kitchen {
   whole = example.class()
   Kitchen(whole.lesson, whole.ovens.map(it => it.model).filter(model => model.name == oven))
+}
+
+// The example's lesson and its Deck, with these rounds in it.
+pub fn deck_class(rounds: [List<Tray>], bench: [Tray] = [], loading: Loading = :together) -> Kitchen {
+  stocked(class_with_only("Deck"), rounds, bench, loading)
 }
 
 pub fn open_with(plan: Kitchen) -> BrowserTab {

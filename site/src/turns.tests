@@ -2,12 +2,12 @@
 import test_tabs { BrowserTab, css, open_tab }
 import ./example
 import ./page_helpers {
-  choose, class_with_only, edit_tray, on_bench, open_file, open_with, pick_up, saved_plan,
-  warning_texts,
+  choose, class_with_only, deck_class, edit_tray, on_bench, open_file, open_with, pick_up,
+  saved_plan, warning_texts,
 }
 import ./recipes { Recipe }
 import ./rules/clock { Time, at }
-import ./rules/kitchen { Kitchen, Spot }
+import ./rules/kitchen { Spot }
 import ./rules/oven { Slot }
 import ./rules/tray { Needs, Tray }
 
@@ -22,20 +22,6 @@ fn ticked(recipe: Recipe, id: Int, student: Str, ready_at: Time) -> Tray {
 
 fn baked_for(tray: Tray, minutes: Int) -> Tray {
   Tray { ..tray, needs: Needs { ..tray.needs, minutes } }
-}
-
-// One round in the Deck, with the trays placed in this order on the shelves with these numbers.
-fn a_round(trays: [(Int, Tray)]) -> Kitchen {
-  var plan = class_with_only("Deck")
-  for i, (number, tray) in trays {
-    plan.save(tray)
-    plan.place(tray.id, Spot {
-      oven: 0,
-      slot: Slot { round: 0, shelf: number - 1, is_new_round: i == 0 },
-    })
-  }
-
-  plan
 }
 
 fn jobs(tab: BrowserTab) -> List<Text> {
@@ -134,9 +120,7 @@ test "a turn that opens the door too soon is warned of, until the tray is untick
 }
 
 fn place_for_me(trays: [Tray]) -> BrowserTab {
-  var plan = class_with_only("Deck")
-  for tray in trays { plan.save(tray) }
-  tab = open_with(plan)
+  tab = open_with(deck_class([], bench: trays))
   tab.click("Place them for me")
   tab
 }
@@ -169,7 +153,7 @@ const not_turned = "The door stays shut for the whole bake, so this tray isn’t
 
 test "a tray that's shut in for its whole bake keeps its tick, and its form says it isn't turned" {
   set_time_limit(120s)
-  tab = open_with(a_round([(1, ticked(:souffles, 1, "Noor", at(10, 0)))]))
+  tab = open_with(deck_class([[ticked(:souffles, 1, "Noor", at(10, 0))]]))
   expect warning_texts(tab).is_empty()
   expect turn_jobs(tab).is_empty() and turns_on_slips(tab).is_empty()
 
@@ -203,10 +187,8 @@ test "the form says that a tray isn't turned just when its figures keep the door
 
 test "a turn in another tray's closed-door time isn't moved, and keeps its warning" {
   set_time_limit(120s)
-  tab = open_with(a_round([
-    (1, ticked(:tart, 1, "Léa", at(10, 0))),
-    (2, Recipe.eclairs.tray(2, "Mateo", at(10, 0))),
-  ]))
+  trays = [ticked(:tart, 1, "Léa", at(10, 0)), Recipe.eclairs.tray(2, "Mateo", at(10, 0))]
+  tab = open_with(deck_class([trays]))
   expect warning_texts(tab) == [
     "The door opens at 10:12 to turn Léa’s lemon tart, but has to stay shut until 10:25 for Mateo’s éclairs.",
   ]
@@ -216,7 +198,7 @@ test "a turn in another tray's closed-door time isn't moved, and keeps its warni
 
 test "a turn is on the run sheet and the slip, and changes no other time" {
   set_time_limit(120s)
-  tab = open_with(a_round([(1, ticked(:baguettes, 1, "Amara", at(10, 15)))]))
+  tab = open_with(deck_class([[ticked(:baguettes, 1, "Amara", at(10, 15))]]))
   expect warning_texts(tab).is_empty()
   expect jobs(tab) == [
     "09:38 Deck Switch on and set to 240°C, with steam",
@@ -235,7 +217,7 @@ test "a turn is on the run sheet and the slip, and changes no other time" {
 
 test "a turn moves with its round, and goes when its tray is back on the bench" {
   set_time_limit(120s)
-  var plan = a_round([(1, ticked(:baguettes, 1, "Amara", at(10, 15)))])
+  var plan = deck_class([[ticked(:baguettes, 1, "Amara", at(10, 15))]])
   plan.save(Recipe.baguettes.tray(2, "Bruno", at(10, 20)))
   tab = open_with(plan)
   pick_up(tab, "Bruno")
@@ -255,18 +237,24 @@ test "a turn moves with its round, and goes when its tray is back on the bench" 
 test "halfway is rounded down, and a bake of one minute has no turn" {
   set_time_limit(120s)
   (minutes, times) = each<(Int, List<Text>)>((25, ["10:12"]), (2, ["10:01"]), (1, []))
-  tab = open_with(a_round([(1, baked_for(ticked(:tart, 1, "Léa", at(10, 0)), minutes))]))
+  tab = open_with(deck_class([[baked_for(ticked(:tart, 1, "Léa", at(10, 0)), minutes)]]))
   expect turn_jobs(tab) == times.map(time => "{time} Deck Turn Léa’s lemon tart on shelf 1")
   expect turns_on_slips(tab) == times.map(time => "{time} Turn")
 }
 
 test "a minute's turns go by shelf, and come before its removals" {
   set_time_limit(120s)
-  tab = open_with(a_round([
-    (3, ticked(:swirls, 1, "Chloé", at(10, 0))),
-    (1, ticked(:swirls, 2, "Amara", at(10, 0))),
-    (2, baked_for(Recipe.swirls.tray(3, "Bruno", at(10, 0)), 10)),
-  ]))
+  var plan = deck_class([[ticked(:swirls, 1, "Chloé", at(10, 0))]], bench: [
+    ticked(:swirls, 2, "Amara", at(10, 0)),
+    baked_for(Recipe.swirls.tray(3, "Bruno", at(10, 0)), 10),
+  ])
+
+  // Chloé's is the first to join the round, but has the last shelf.
+  for (id, shelf) in [(1, 2), (2, 0), (3, 1)] {
+    plan.place(id, Spot { oven: 0, slot: Slot { round: 0, shelf } })
+  }
+
+  tab = open_with(plan)
   expect jobs_at(tab, "10:10") == [
     "10:10 Deck Turn Amara’s cinnamon swirls on shelf 1",
     "10:10 Deck Turn Chloé’s cinnamon swirls on shelf 3",
@@ -276,12 +264,8 @@ test "a minute's turns go by shelf, and come before its removals" {
 
 test "trays that go in each when ready are turned in their own time, before that minute's loadings" {
   set_time_limit(120s)
-  var plan = a_round([
-    (1, ticked(:swirls, 1, "Amara", at(10, 0))),
-    (2, ticked(:swirls, 2, "Bruno", at(10, 10))),
-  ])
-  plan.set_loading(0, 0, :as_ready)
-  tab = open_with(plan)
+  trays = [ticked(:swirls, 1, "Amara", at(10, 0)), ticked(:swirls, 2, "Bruno", at(10, 10))]
+  tab = open_with(deck_class([trays], loading: :as_ready))
   expect jobs_at(tab, "10:10") + jobs_at(tab, "10:20") == [
     "10:10 Deck Turn Amara’s cinnamon swirls on shelf 1",
     "10:10 Deck Put Bruno’s cinnamon swirls on shelf 2",
@@ -312,15 +296,13 @@ test "a minute's removals and turns are done before the door is shut on a tray" 
       ],
     ),
   )
-  var plan = a_round([(1, first), (2, second)])
-  plan.set_loading(0, 0, :as_ready)
-  tab = open_with(plan)
+  tab = open_with(deck_class([[first, second]], loading: :as_ready))
   expect warning_texts(tab).is_empty()
   expect jobs_at(tab, time) == expected
 }
 
 test "a turn doesn't take its student's hands" {
-  var plan = a_round([(1, ticked(:baguettes, 1, "Amara", at(10, 15)))])
+  var plan = deck_class([[ticked(:baguettes, 1, "Amara", at(10, 15))]])
   plan.save(Recipe.eclairs.tray(2, "Amara", at(11, 0)))
   tab = open_with(plan)
   expect warning_texts(tab).is_empty() and turns_on_slips(tab) == ["10:26 Turn"]

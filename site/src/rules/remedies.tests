@@ -1,5 +1,5 @@
 import ../recipes { Recipe }
-import ./samples { a_crowd, a_kitchen, a_tray, double_minutes }
+import ./samples { a_crowd, a_kitchen, a_tray, double_minutes, gist }
 
 fn for_first_warning(plan: Kitchen) -> List<Remedy> {
   for_warning(plan, warnings.in_kitchen(plan)[0])
@@ -46,16 +46,13 @@ test "no later start is offered past midnight" {
   expect not for_warning(plan, late).any(remedy => remedy is :start_later(..))
 }
 
-// A warning without its times, and how many minutes it's out by.
-fn gist(warning: Warning, plan: Kitchen) -> (Text, Int) {
+fn minutes_out(warning: Warning, plan: Kitchen) -> Int {
   match warning {
-    :door(opener, opening, bake) =>
-      ("{opening.name} of {opener.tray.id} disturbs {bake.tray.id}", 0)
-    :left_too_long(bake) => ("{bake.tray.id} is late", bake.goes_in - bake.tray.ready.until)
-    :after_closing(bake) => ("{bake.tray.id} overruns", bake.comes_out - plan.lesson.closes)
-    :before_opening(tray) => ("{tray.id} is early", plan.lesson.opens - tray.starts_at())
-    :two_at_once(clash) =>
-      ("{clash.one.id} clashes with {clash.other.id}", double_minutes(clash.one, clash.other).size)
+    :door(..) => 0
+    :left_too_long(bake) => bake.goes_in - bake.tray.ready.until
+    :after_closing(bake) => bake.comes_out - plan.lesson.closes
+    :before_opening(tray) => plan.lesson.opens - tray.starts_at()
+    :two_at_once(clash) => double_minutes(clash.one, clash.other).size
   }
 }
 
@@ -68,11 +65,14 @@ test "a remedy clears its warning, harms nobody else, and changes at most a read
     for remedy in for_warning(plan, warning) {
       var mended = copy plan
       remedy.apply(edit mended)
-      after = warnings.in_kitchen(mended).map(left => gist(left, mended))
-      expect after.size < before.size and after.all(left => left.0 != gist(warning, plan).0)
-      expect after.all(
-        left => before.any(was => gist(was, plan).0 == left.0 and gist(was, plan).1 >= left.1)
-      )
+      after = warnings.in_kitchen(mended)
+      expect after.size < before.size and after.all(left => gist(left) != gist(warning))
+      for left in after {
+        expect before.any(
+          was => gist(was) == gist(left) and minutes_out(was, plan) >= minutes_out(left, mended)
+        )
+      }
+
       expect mended.bench.size == plan.bench.size and mended.trays().size == 10
       for tray in plan.trays() {
         kept = mended.find(tray.id) else panic("a tray is lost")

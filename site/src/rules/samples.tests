@@ -1,8 +1,10 @@
-// Short ways for tests to make trays, ovens and kitchens.
+// Short ways for tests to make trays, ovens and kitchens, and to say what's in them.
 import random
 import ./kitchen { Kitchen, Lesson, Spot }
 import ./oven { Model, Oven, Slot }
+import ./round { Loading }
 import ./tray { Needs, Steam, Step, Tray, Window }
+import ./warnings { Warning }
 
 pub fn a_tray(
   id: Int,
@@ -29,26 +31,13 @@ pub fn a_tray(
 
 pub const deck = Model { name: "Deck", shelves: 3, has_steam: true, heats: 10, cools: 4 }
 
-// An oven with these rounds, each filled from the top shelf down.
-pub fn an_oven(rounds: [List<Tray>]) -> Oven {
-  var oven = Oven(deck)
-  for round, trays in rounds {
-    for shelf, tray in trays {
-      oven.put(tray, Slot { round, shelf, is_new_round: shelf == 0 })
-    }
-  }
-
-  oven
-}
-
-pub fn ids_by_round(oven: Oven) -> List<List<Int>> {
-  oven.rounds.map(round => round.load.map(shelved => shelved.tray.id))
-}
-
-// A kitchen that's open from 08:00 to 13:00. Its first oven has these rounds, and its second none.
-pub fn a_kitchen(rounds: [List<Tray>], bench: [Tray] = []) -> Kitchen {
-  lesson = Lesson { title: "Test", opens: 480, closes: 780 }
-  var kitchen = Kitchen(lesson, [deck, Model { ..deck, name: "Spare" }])
+// Gives the first oven these rounds, each filled from the top shelf down, and the bench the rest.
+pub fn stocked(
+  take kitchen: Kitchen,
+  rounds: [List<Tray>],
+  bench: [Tray],
+  loading: Loading,
+) -> Kitchen {
   for round, trays in rounds {
     for shelf, tray in trays {
       kitchen.save(tray)
@@ -57,10 +46,28 @@ pub fn a_kitchen(rounds: [List<Tray>], bench: [Tray] = []) -> Kitchen {
         slot: Slot { round, shelf, is_new_round: shelf == 0 },
       })
     }
+
+    kitchen.set_loading(0, round, loading)
   }
 
   for tray in bench { kitchen.save(tray) }
   kitchen
+}
+
+// A kitchen that's open from 08:00 to 13:00. Its first oven has these rounds, and its second none.
+pub fn a_kitchen(
+  rounds: [List<Tray>],
+  bench: [Tray] = [],
+  loading: Loading = :together,
+) -> Kitchen {
+  lesson = Lesson { title: "Test", opens: 480, closes: 780 }
+  stocked(Kitchen(lesson, [deck, Model { ..deck, name: "Spare" }]), rounds, bench, loading)
+}
+
+pub fn an_oven(rounds: [List<Tray>]) -> Oven { a_kitchen(rounds).ovens[0] }
+
+pub fn ids_by_round(oven: Oven) -> List<List<Int>> {
+  oven.rounds.map(round => round.load.map(shelved => shelved.tray.id))
 }
 
 fn a_random_tray(id: Int, students: Int, edit rng: random.Rng) -> Tray {
@@ -126,6 +133,17 @@ pub fn places(plan: Kitchen) -> Map<Int, (Int, Int, Int)> {
   }
 
   found
+}
+
+// What a warning is about, without its times.
+pub fn gist(warning: Warning) -> Text {
+  match warning {
+    :door(opener, opening, bake) => "{opening.name} of {opener.tray.id} disturbs {bake.tray.id}"
+    :left_too_long(bake) => "{bake.tray.id} is late"
+    :after_closing(bake) => "{bake.tray.id} overruns"
+    :before_opening(tray) => "{tray.id} starts early"
+    :two_at_once(clash) => "{clash.one.id} clashes with {clash.other.id}"
+  }
 }
 
 // The hands-on step that's under way in this minute.

@@ -1,14 +1,6 @@
-import ./samples { a_kitchen, a_tray }
+import ./samples { a_kitchen, a_tray, gist }
 
-fn summary(kitchen: Kitchen) -> List<Text> {
-  in_kitchen(kitchen).map(warning => match warning {
-    :door(opener, opening, bake) => "{opening.name} of {opener.tray.id} disturbs {bake.tray.id}"
-    :left_too_long(bake) => "{bake.tray.id} is late"
-    :after_closing(bake) => "{bake.tray.id} overruns"
-    :before_opening(tray) => "{tray.id} starts early"
-    :two_at_once(clash) => "{clash.one.id} clashes with {clash.other.id}"
-  })
-}
+fn summary(kitchen: Kitchen) -> List<Text> { in_kitchen(kitchen).map(gist) }
 
 test "a removal disturbs a tray up to the last minute of its closed-door time" {
   choux = a_tray(1, minutes: 35, closed: 25)
