@@ -2,7 +2,7 @@
 // they should say is worked out here from the proved timetable, and not by the page's own lists.
 import test_tabs { css, wait }
 import ./example
-import ./page_helpers { open_with, warning_texts }
+import ./page_helpers { open_with, sheet_lines, warning_texts }
 import ./recipes { Recipe }
 import ./rules/clock { length, span, text }
 import ./rules/kitchen { Kitchen }
@@ -290,16 +290,14 @@ fn jobs(plan: Kitchen, oven: Oven) -> List<(Int, Text)> {
 test "the printed run sheet has every job and every caution" {
   set_time_limit(120s)
   plan = crowd()
-  tab = open_with(plan)
-  tab.click("Run sheet")
-  tab.set_printing(true)
+  lines = sheet_lines(open_with(plan), is_printed: true)
   rows = plan.ovens.flat_map(
     oven => jobs(plan, oven).map(((time, task)) => (time, oven.model.name, task))
   )
   expected = rows.sorted_by(row => row.0)
-  expect tab.texts(css("tbody td:nth-child(1)")) == expected.map(row => text(row.0))
-  expect tab.texts(css("tbody td:nth-child(2)")) == expected.map(row => row.1)
-  expect tab.texts(css("tbody td:nth-child(3)")) == expected.map(row => row.2)
+  expect lines.map(line => line.time) == expected.map(row => text(row.0))
+  expect lines.map(line => line.oven) == expected.map(row => row.1)
+  expect lines.map(line => line.task) == expected.map(row => row.2)
 }
 
 test "the printed run sheet puts each tray in and takes it out, or else names it, just once" {
@@ -342,8 +340,7 @@ test "the printed run sheet for one oven has all of its jobs, and no other's" {
   tab.click("Run sheet")
   tab.click("Filter by Oven")
   tab.click(css("label:has(input)", showing: "Rack"))
-  tab.set_printing(true)
-  expect tab.texts(css("tbody td:nth-child(3)"))
+  expect sheet_lines(tab, is_printed: true).map(line => line.task)
     == jobs(plan, plan.ovens[1]).sorted_by(job => job.0).map(job => job.1)
 }
 

@@ -1,6 +1,6 @@
 // When the slips and the run sheet say that the door may open.
 import test_tabs { BrowserTab, css, open_tab }
-import ./page_helpers { deck_class, open_with, warning_texts }
+import ./page_helpers { deck_class, open_with, sheet_lines, warning_texts }
 import ./recipes { Recipe }
 import ./rules/clock { at }
 
@@ -15,10 +15,7 @@ fn time_in(line: Str) -> Text {
 fn shut_until(tab: BrowserTab, students: [Str]) -> List<Text> {
   tab.click("Slips")
   on_slips = students.flat_map(student => tab.texts(css("[aria-label={student}] .setting")))
-  tab.click("Run sheet")
-  tab.set_printing(true)
-  tasks = tab.texts(css("tbody td:nth-child(3)"))
-  tab.set_printing(false)
+  tasks = sheet_lines(tab, is_printed: true).map(line => line.task)
   loadings = students.flat_map(student => tasks.filter(task => task.starts_with("Put {student}’s")))
   expect loadings.map(line => time_in(line)) == on_slips.map(line => time_in(line))
   on_slips.map(line => time_in(line))

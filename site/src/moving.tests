@@ -1,8 +1,6 @@
 // Picking trays up and putting them down.
 import test_tabs { css, open_tab }
-import ./page_helpers {
-  choose, deck_class, edit_tray, in_round, on_bench, open_with, pick_up, saved_plan, warning_texts,
-}
+import ./page_helpers { choose, deck_class, edit_tray, in_round, on_bench, open_with, pick_up, saved_plan, warning_texts }
 import ./recipes { Recipe }
 import ./rules/clock { at }
 import ./rules/oven { Model }

@@ -1,6 +1,8 @@
 // What the instructor is told of the trays that are still on the bench.
 import test_tabs { BrowserTab, css, open_tab, wait }
-import ./page_helpers { choose, class_with_only, edit_tray, on_bench, open_with, pick_up }
+import ./page_helpers {
+  choose, class_with_only, edit_tray, on_bench, open_with, pick_up, sheet_lines,
+}
 import ./recipes { Recipe }
 import ./rules/clock { at }
 
@@ -26,8 +28,6 @@ fn reminder(tab: BrowserTab) -> List<Text> {
 
 fn listed(tab: BrowserTab) -> List<Text> { tab.texts(css(".run-sheet :is(h2, .no-oven li)")) }
 
-fn tasks(tab: BrowserTab) -> List<Text> { tab.texts(css("tbody td:nth-child(3)")) }
-
 test "the example's three trays with no oven are counted, but not as warnings" {
   tab = open_tab("/")
   expect reminder(tab) == ["3 trays have no oven yet."]
@@ -42,7 +42,7 @@ test "the run sheet names them in the bench's order, for any oven and in print" 
   if each(false, true) {
     tab.click("Filter by Oven")
     tab.click(css("label:has(input)", showing: "Deck"))
-    expect tab.texts(css("tbody td:nth-child(2)")) == List.filled(13, Text("Deck"))
+    expect sheet_lines(tab).map(line => line.oven) == List.filled(13, Text("Deck"))
   }
 
   expect listed(tab) == example_list
@@ -55,11 +55,11 @@ test "placing them takes the line and the list away, and Undo brings both back" 
   tab = open_tab("/")
   tab.click("Place them for me")
   expect reminder(tab).is_empty()
-  tab.click("Run sheet")
+  lines = sheet_lines(tab, is_printed: true)
+  expect lines.count(line => line.task.starts_with("Put ")) == 16
+  expect lines.count(line => line.task.starts_with("Take out ")) == 16
   tab.set_printing(true)
   expect listed(tab).is_empty()
-  expect tasks(tab).count(task => task.starts_with("Put ")) == 16
-  expect tasks(tab).count(task => task.starts_with("Take out ")) == 16
 
   tab.set_printing(false)
   tab.click("Undo")
@@ -103,8 +103,7 @@ test "a tray that no oven can take holds back the all-clear until it's removed" 
   edit_tray(tab, "Amara")
   tab.click("Delete")
   expect reminder(tab).is_empty() and tab.is_visible(all_clear)
-  tab.click("Run sheet")
-  expect listed(tab).is_empty() and tasks(tab).size == 4
+  expect sheet_lines(tab).size == 4 and listed(tab).is_empty()
 }
 
 test "a toast doesn't go on giving the all-clear after an undo" {

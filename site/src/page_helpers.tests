@@ -60,3 +60,17 @@ pub fn in_round(tab: BrowserTab, oven: Str, round: Int) -> List<Text> {
 }
 
 pub fn warning_texts(tab: BrowserTab) -> List<Text> { tab.texts(css(".warnings li p")) }
+
+// A line of the run sheet. Its task ends with any caution.
+pub data SheetLine { time: Text, oven: Text, task: Text }
+
+pub fn SheetLine.text(self) -> Text { "{@time} {@oven} {@task}" }
+
+// Goes to the run sheet and reads it. A screen has only the lines that are in view.
+pub fn sheet_lines(tab: BrowserTab, is_printed: Bool = false) -> List<SheetLine> {
+  tab.click("Run sheet")
+  if is_printed { tab.set_printing(true) }
+  cells = tab.texts(css("tbody td"))
+  if is_printed { tab.set_printing(false) }
+  cells.chunks(3).map(row => SheetLine { time: row[0], oven: row[1], task: row[2] })
+}

@@ -1,5 +1,6 @@
-import test_tabs { css, open_tab }
+import test_tabs { open_tab }
 import ./example
+import ./page_helpers { sheet_lines }
 import ./rules/samples { a_crowd, a_kitchen, a_tray }
 
 fn lines(plan: Kitchen, oven: Str) -> List<Text> {
@@ -69,8 +70,8 @@ test "once a line shuts a door, only that minute's loadings open it early with n
 
 test "the page lists all three ovens' jobs by time" with test_tabs {
   tab = open_tab("/")
-  tab.click("Run sheet")
-  expect tab.texts(css("tbody td:nth-child(1)"))[..4] == ["09:08", "09:15", "09:25", "09:25"]
-  expect tab.texts(css("tbody td:nth-child(2)"))[..3] == ["Convection", "Combi", "Convection"]
+  shown = sheet_lines(tab)
+  expect shown.map(line => line.time)[..4] == ["09:08", "09:15", "09:25", "09:25"]
+  expect shown.map(line => line.oven)[..3] == ["Convection", "Combi", "Convection"]
   expect tab.is_visible("Too soon for Farid’s éclairs.")
 }

@@ -3,7 +3,7 @@ import test_tabs { BrowserTab, css, open_tab }
 import ./example
 import ./page_helpers {
   choose, class_with_only, deck_class, edit_tray, on_bench, open_file, open_with, pick_up,
-  saved_plan, warning_texts,
+  saved_plan, sheet_lines, warning_texts,
 }
 import ./recipes { Recipe }
 import ./rules/clock { Time, at }
@@ -24,16 +24,13 @@ fn baked_for(tray: Tray, minutes: Int) -> Tray {
   Tray { ..tray, needs: Needs { ..tray.needs, minutes } }
 }
 
-fn jobs(tab: BrowserTab) -> List<Text> {
-  tab.click("Run sheet")
-  tab.texts(css("tbody td")).chunks(3).map(row => row.join(" "))
-}
-
 fn jobs_at(tab: BrowserTab, time: Str) -> List<Text> {
-  jobs(tab).filter(job => job.starts_with(time))
+  sheet_lines(tab).filter(line => line.time == time).map(line => line.text())
 }
 
-fn turn_jobs(tab: BrowserTab) -> List<Text> { jobs(tab).filter(job => job.contains("Turn")) }
+fn turn_jobs(tab: BrowserTab) -> List<Text> {
+  sheet_lines(tab).filter(line => line.task.contains("Turn")).map(line => line.text())
+}
 
 fn turns_on_slips(tab: BrowserTab) -> List<Text> {
   tab.click("Slips")
@@ -200,7 +197,7 @@ test "a turn is on the run sheet and the slip, and changes no other time" {
   set_time_limit(120s)
   tab = open_with(deck_class([[ticked(:baguettes, 1, "Amara", at(10, 15))]]))
   expect warning_texts(tab).is_empty()
-  expect jobs(tab) == [
+  expect sheet_lines(tab).map(line => line.text()) == [
     "09:38 Deck Switch on and set to 240°C, with steam",
     "10:15 Deck Put Amara’s baguettes on shelf 1, door shut until 10:25",
     "10:26 Deck Turn Amara’s baguettes on shelf 1",
