@@ -2,10 +2,20 @@
 import json
 import test_tabs { BrowserTab, css, open_tab }
 import ./example
+import ./recipes { Recipe }
+import ./rules/clock { Time }
 import ./rules/kitchen { Kitchen }
 import ./rules/round { Loading }
 import ./rules/samples { stocked }
-import ./rules/tray { Tray }
+import ./rules/tray { Needs, Tray }
+
+pub fn ticked(recipe: Recipe, id: Int, student: Str, ready_at: Time) -> Tray {
+  Tray { ..recipe.tray(id, student, ready_at), turn_halfway: true }
+}
+
+pub fn baked_for(tray: Tray, minutes: Int) -> Tray {
+  Tray { ..tray, needs: Needs { ..tray.needs, minutes } }
+}
 
 // The example's lesson and ovens, with no trays.
 pub fn empty_class() -> Kitchen {
@@ -61,6 +71,16 @@ pub fn in_round(tab: BrowserTab, oven: Str, round: Int) -> List<Text> {
 
 pub fn warning_texts(tab: BrowserTab) -> List<Text> { tab.texts(css(".warnings li p")) }
 
+pub fn hands_free(tab: BrowserTab, student: Str) -> List<Text> {
+  tab.click("Slips")
+  tab.texts(css("[aria-label={student}] li")).filter(line => line.contains("hands free"))
+}
+
+pub fn turns_on_slips(tab: BrowserTab) -> List<Text> {
+  tab.click("Slips")
+  tab.texts(css(".slip li")).filter(line => line.contains("Turn"))
+}
+
 // A line of the run sheet. Its task ends with any caution.
 pub data SheetLine { time: Text, oven: Text, task: Text }
 
@@ -73,4 +93,8 @@ pub fn sheet_lines(tab: BrowserTab, is_printed: Bool = false) -> List<SheetLine>
   cells = tab.texts(css("tbody td"))
   if is_printed { tab.set_printing(false) }
   cells.chunks(3).map(row => SheetLine { time: row[0], oven: row[1], task: row[2] })
+}
+
+pub fn turn_jobs(tab: BrowserTab) -> List<Text> {
+  sheet_lines(tab).filter(line => line.task.contains("Turn")).map(line => line.text())
 }

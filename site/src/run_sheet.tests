@@ -1,6 +1,10 @@
-import test_tabs { open_tab }
+import test_tabs { BrowserTab, open_tab }
 import ./example
-import ./page_helpers { sheet_lines }
+import ./page_helpers { baked_for, deck_class, open_with, sheet_lines, ticked, warning_texts }
+import ./recipes { Recipe }
+import ./rules/clock { at }
+import ./rules/kitchen { Spot }
+import ./rules/oven { Slot }
 import ./rules/samples { a_crowd, a_kitchen, a_tray }
 
 fn lines(plan: Kitchen, oven: Str) -> List<Text> {
@@ -74,4 +78,68 @@ test "the page lists all three ovens' jobs by time" with test_tabs {
   expect shown.map(line => line.time)[..4] == ["09:08", "09:15", "09:25", "09:25"]
   expect shown.map(line => line.oven)[..3] == ["Convection", "Combi", "Convection"]
   expect tab.is_visible("Too soon for Farid’s éclairs.")
+}
+
+fn lines_at(tab: BrowserTab, time: Str) -> List<Text> {
+  sheet_lines(tab).filter(line => line.time == time).map(line => line.text())
+}
+
+test "a minute's turns go by shelf, and come before its removals" with test_tabs {
+  set_time_limit(120s)
+  var plan = deck_class([[ticked(:swirls, 1, "Chloé", at(10, 0))]], bench: [
+    ticked(:swirls, 2, "Amara", at(10, 0)),
+    baked_for(Recipe.swirls.tray(3, "Bruno", at(10, 0)), 10),
+  ])
+
+  // Chloé's is the first to join the round, but has the last shelf.
+  for (id, shelf) in [(1, 2), (2, 0), (3, 1)] {
+    plan.place(id, Spot { oven: 0, slot: Slot { round: 0, shelf } })
+  }
+
+  tab = open_with(plan)
+  expect lines_at(tab, "10:10") == [
+    "10:10 Deck Turn Amara’s cinnamon swirls on shelf 1",
+    "10:10 Deck Turn Chloé’s cinnamon swirls on shelf 3",
+    "10:10 Deck Take out Bruno’s cinnamon swirls",
+  ]
+}
+
+test "trays that go in each when ready are turned in their own time, before that minute's loadings"
+    with test_tabs {
+  set_time_limit(120s)
+  trays = [ticked(:swirls, 1, "Amara", at(10, 0)), ticked(:swirls, 2, "Bruno", at(10, 10))]
+  tab = open_with(deck_class([trays], loading: :as_ready))
+  expect lines_at(tab, "10:10") + lines_at(tab, "10:20") == [
+    "10:10 Deck Turn Amara’s cinnamon swirls on shelf 1",
+    "10:10 Deck Put Bruno’s cinnamon swirls on shelf 2",
+    "10:20 Deck Turn Bruno’s cinnamon swirls on shelf 2",
+    "10:20 Deck Take out Amara’s cinnamon swirls",
+  ]
+}
+
+test "a minute's removals and turns are done before the door is shut on a tray" with test_tabs {
+  set_time_limit(120s)
+  (first, second, time, expected) = each<(Tray, Tray, Text, List<Text>)>(
+    (
+      Recipe.swirls.tray(1, "Amara", at(10, 0)),
+      Recipe.souffles.tray(2, "Noor", at(10, 20)),
+      "10:20",
+      [
+        "10:20 Deck Take out Amara’s cinnamon swirls",
+        "10:20 Deck Put Noor’s soufflés on shelf 2, door shut until 10:34",
+      ],
+    ),
+    (
+      ticked(:swirls, 1, "Amara", at(10, 30)),
+      Recipe.brioche.tray(2, "Hana", at(10, 40)),
+      "10:40",
+      [
+        "10:40 Deck Turn Amara’s cinnamon swirls on shelf 1",
+        "10:40 Deck Put Hana’s brioche on shelf 2, door shut until 10:50",
+      ],
+    ),
+  )
+  tab = open_with(deck_class([[first, second]], loading: :as_ready))
+  expect warning_texts(tab).is_empty()
+  expect lines_at(tab, time) == expected
 }

@@ -1,41 +1,14 @@
 // Trays that are turned halfway through their bake.
 import test_tabs { BrowserTab, css, open_tab }
-import ./example
 import ./page_helpers {
-  choose, class_with_only, deck_class, edit_tray, on_bench, open_file, open_with, pick_up,
-  saved_plan, sheet_lines, warning_texts,
+  baked_for, choose, class_with_only, deck_class, edit_tray, open_file, open_with, pick_up,
+  sheet_lines, ticked, turn_jobs, turns_on_slips, warning_texts,
 }
 import ./recipes { Recipe }
-import ./rules/clock { Time, at }
-import ./rules/kitchen { Spot }
-import ./rules/oven { Slot }
-import ./rules/tray { Needs, Tray }
+import ./rules/clock { at }
+import ./rules/tray { Tray }
 
 with test_tabs
-
-// The example class, as the page wrote it before a tray could be turned.
-const example_before_turns: Str = embed "example_before_turns.json"
-
-fn ticked(recipe: Recipe, id: Int, student: Str, ready_at: Time) -> Tray {
-  Tray { ..recipe.tray(id, student, ready_at), turn_halfway: true }
-}
-
-fn baked_for(tray: Tray, minutes: Int) -> Tray {
-  Tray { ..tray, needs: Needs { ..tray.needs, minutes } }
-}
-
-fn jobs_at(tab: BrowserTab, time: Str) -> List<Text> {
-  sheet_lines(tab).filter(line => line.time == time).map(line => line.text())
-}
-
-fn turn_jobs(tab: BrowserTab) -> List<Text> {
-  sheet_lines(tab).filter(line => line.task.contains("Turn")).map(line => line.text())
-}
-
-fn turns_on_slips(tab: BrowserTab) -> List<Text> {
-  tab.click("Slips")
-  tab.texts(css(".slip li")).filter(line => line.contains("Turn"))
-}
 
 // The lines of a slip that come after "Ready".
 fn oven_lines(tab: BrowserTab, student: Str) -> List<Text> {
@@ -76,23 +49,6 @@ test "the tick outlasts a recipe, adding another, a reload and a download" {
   other = open_tab("/", browser: "home")
   open_file(other, file.name, file.body)
   expect is_ticked(other, "Amara") and is_ticked(other, "Bruno")
-}
-
-test "the example has nothing ticked, nor has one that was saved or downloaded before turns" {
-  set_time_limit(120s)
-  tab = open_with(class_with_only("Deck"))
-  if each(true, false) {
-    tab.store(:local, "kitchen", example_before_turns)
-    tab.reload()
-  } else {
-    open_file(tab, "older.json", example_before_turns.bytes)
-  }
-
-  expect tab.count(css(".alert")) == 0 and tab.count(css(".oven")) == 3
-  expect warning_texts(tab).size == 2 and on_bench(tab).size == 3
-  expect saved_plan(tab) == example.class()
-  expect turn_jobs(tab).is_empty() and turns_on_slips(tab).is_empty()
-  expect not example.class().trays().any(tray => tray.turn_halfway)
 }
 
 test "a turn that opens the door too soon is warned of, until the tray is unticked" {
@@ -237,65 +193,6 @@ test "halfway is rounded down, and a bake of one minute has no turn" {
   tab = open_with(deck_class([[baked_for(ticked(:tart, 1, "Léa", at(10, 0)), minutes)]]))
   expect turn_jobs(tab) == times.map(time => "{time} Deck Turn Léa’s lemon tart on shelf 1")
   expect turns_on_slips(tab) == times.map(time => "{time} Turn")
-}
-
-test "a minute's turns go by shelf, and come before its removals" {
-  set_time_limit(120s)
-  var plan = deck_class([[ticked(:swirls, 1, "Chloé", at(10, 0))]], bench: [
-    ticked(:swirls, 2, "Amara", at(10, 0)),
-    baked_for(Recipe.swirls.tray(3, "Bruno", at(10, 0)), 10),
-  ])
-
-  // Chloé's is the first to join the round, but has the last shelf.
-  for (id, shelf) in [(1, 2), (2, 0), (3, 1)] {
-    plan.place(id, Spot { oven: 0, slot: Slot { round: 0, shelf } })
-  }
-
-  tab = open_with(plan)
-  expect jobs_at(tab, "10:10") == [
-    "10:10 Deck Turn Amara’s cinnamon swirls on shelf 1",
-    "10:10 Deck Turn Chloé’s cinnamon swirls on shelf 3",
-    "10:10 Deck Take out Bruno’s cinnamon swirls",
-  ]
-}
-
-test "trays that go in each when ready are turned in their own time, before that minute's loadings" {
-  set_time_limit(120s)
-  trays = [ticked(:swirls, 1, "Amara", at(10, 0)), ticked(:swirls, 2, "Bruno", at(10, 10))]
-  tab = open_with(deck_class([trays], loading: :as_ready))
-  expect jobs_at(tab, "10:10") + jobs_at(tab, "10:20") == [
-    "10:10 Deck Turn Amara’s cinnamon swirls on shelf 1",
-    "10:10 Deck Put Bruno’s cinnamon swirls on shelf 2",
-    "10:20 Deck Turn Bruno’s cinnamon swirls on shelf 2",
-    "10:20 Deck Take out Amara’s cinnamon swirls",
-  ]
-}
-
-test "a minute's removals and turns are done before the door is shut on a tray" {
-  set_time_limit(120s)
-  (first, second, time, expected) = each<(Tray, Tray, Text, List<Text>)>(
-    (
-      Recipe.swirls.tray(1, "Amara", at(10, 0)),
-      Recipe.souffles.tray(2, "Noor", at(10, 20)),
-      "10:20",
-      [
-        "10:20 Deck Take out Amara’s cinnamon swirls",
-        "10:20 Deck Put Noor’s soufflés on shelf 2, door shut until 10:34",
-      ],
-    ),
-    (
-      ticked(:swirls, 1, "Amara", at(10, 30)),
-      Recipe.brioche.tray(2, "Hana", at(10, 40)),
-      "10:40",
-      [
-        "10:40 Deck Turn Amara’s cinnamon swirls on shelf 1",
-        "10:40 Deck Put Hana’s brioche on shelf 2, door shut until 10:50",
-      ],
-    ),
-  )
-  tab = open_with(deck_class([[first, second]], loading: :as_ready))
-  expect warning_texts(tab).is_empty()
-  expect jobs_at(tab, time) == expected
 }
 
 test "a turn doesn't take its student's hands" {

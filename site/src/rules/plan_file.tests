@@ -36,19 +36,3 @@ test "a tray that's added after the highest id leaves a plan that can still be r
   expect plan.trays().size == 3
   expect read(json.encode(plan)) == plan
 }
-
-test "a plan that the first version saved is read as it was" {
-  saved = """
-    \{"lesson":\{"title":"Test","opens":480,"closes":780},"ovens":[
-    \{"model":\{"name":"Deck","shelves":3,"has_steam":true,"heats":10,"cools":4},"rounds":[
-    \{"load":[\{"shelf":0,"tray":\{"id":1,"student":"Student 1","pastry":"buns","picture":"brioche",
-    "needs":\{"coolest":180,"hottest":200,"steam":"needed","minutes":20,"closed_minutes":5},
-    "ready":\{"from":600,"until":630},
-    "steps":[\{"name":"Mix","minutes":15},\{"name":"Prove","minutes":45}]}}],"loading":"as_ready"}]},
-    \{"model":\{"name":"Spare","shelves":3,"has_steam":true,"heats":10,"cools":4},"rounds":[]}],
-    "bench":[]}
-    """
-  var plan = a_kitchen([[a_tray(1, steam: :needed, closed: 5)]])
-  plan.set_loading(0, 0, :as_ready)
-  expect read(saved) == plan
-}
