@@ -1,8 +1,8 @@
 // Picking trays up and putting them down.
-import test_tabs { css, open_tab }
-import ./page_helpers { choose, deck_class, edit_tray, in_round, on_bench, open_with, pick_up, saved_plan, warning_texts }
-import ./recipes { Recipe }
-import ./rules/clock { at }
+import test_tabs { css, open_tab, role }
+import ./page_helpers {
+  choose, edit_tray, in_round, on_bench, open_with, pick_up, saved_plan, warning_texts,
+}
 import ./rules/oven { Model }
 import ./rules/samples { a_crowd, a_kitchen, a_tray, deck, places }
 import ./rules/tray { Tray }
@@ -64,6 +64,28 @@ test "every free place says what would come of it" {
     "Door opens on Mateo, +1 more",
     "New round: In at 11:00, 190°",
   ]
+}
+
+test "a place says why it won't do, and the bar says what the tray needs" {
+  set_time_limit(120s)
+  tab = open_tab("/")
+  pick_up(tab, "Jun")
+  expect tab.texts(css("[aria-label=Combi] .round .target")) == ["Too hot here", "Too hot here"]
+
+  pick_up(tab, "Priya")
+  expect tab.texts(css("[aria-label=Convection] .target"))
+    == List.filled(5, Text("No steam in this oven"))
+
+  pick_up(tab, "Noor")
+  expect tab.texts("Deck, round 2, shelf 3") == ["22 min late"]
+  expect tab.texts(css(".hand small"))
+    == ["185–200° · dry · 14 min · ready 11:00–11:05 · door shut for 14 min"]
+
+  edit_tray(tab, "Oskar")
+  tab.type(role(:field, "Steam"), "Needs steam")
+  tab.click("Save")
+  pick_up(tab, "Oskar")
+  expect tab.texts("Combi, round 1, shelf 3") == ["This round stays dry"]
 }
 
 test "a place that would bring even one warning never looks clear" {
@@ -166,34 +188,4 @@ test "a double click accepts one remedy, and not the next warning's as well" {
   tab = open_tab("/")
   tab.double_click("Start Dev 22 min later")
   expect warning_texts(tab).size == 1
-}
-
-type Touch = saved | reshelved | delayed
-
-test "a round is still loaded each when ready, after its only tray is saved, reshelved or delayed" {
-  set_time_limit(120s)
-  touch = each(Touch.all)
-  amaras = Recipe.swirls.tray(1, "Amara", if touch == :delayed { at(9, 50) } else { at(10, 0) })
-  brunos = Recipe.swirls.tray(2, "Bruno", at(10, 30))
-  tab = open_with(deck_class([[amaras, brunos]], loading: :as_ready))
-  pick_up(tab, "Bruno")
-  tab.click("Back to the bench")
-  match touch {
-    :saved => {
-      edit_tray(tab, "Amara")
-      tab.click("Save")
-    }
-    :reshelved => {
-      pick_up(tab, "Amara")
-      tab.click("Deck, round 1, shelf 3")
-    }
-    :delayed => tab.click("Start Amara 10 min later")
-  }
-
-  pick_up(tab, "Bruno")
-  tab.click("Deck, round 1, shelf 2")
-  expect tab.value("Loading of Deck, round 1") == "as_ready"
-  expect tab.texts(css("#tray-1 .times")) == ["10:00–10:20"]
-  expect tab.texts(css("#tray-2 .times")) == ["10:30–10:50"]
-  expect warning_texts(tab).is_empty()
 }

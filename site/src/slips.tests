@@ -1,6 +1,8 @@
 // What the students are handed.
 import test_tabs { css, open_tab }
-import ./page_helpers { edit_tray }
+import ./page_helpers { deck_class, edit_tray, open_with, warning_texts }
+import ./recipes { Recipe }
+import ./rules/clock { at }
 
 with test_tabs
 
@@ -120,4 +122,13 @@ test "an overnight dough is flagged if its shaping falls before the lesson, and 
   tab.click("Slips")
   expect tab.texts(css("[aria-label=Oskar] li"))[2] == "08:00 Fill and roll 15 min"
   expect tab.count(css("[aria-label=Oskar] .caution")) == 1
+}
+
+test "names that differ in an apostrophe or an inner space are different students" {
+  students = ["O'Neil", "O’Neil", "Anna Lee", "Anna  Lee"]
+  bench = List.filled_by(4, i => Recipe.brioche.tray(i + 1, students[i], at(10, 30)))
+  tab = open_with(deck_class([], bench: bench))
+  expect warning_texts(tab).is_empty()
+  tab.click("Slips")
+  expect tab.texts(css(".slip .start strong")) == ["08:00", "08:00", "08:00", "08:00"]
 }

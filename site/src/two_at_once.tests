@@ -1,8 +1,9 @@
 // What the page says when a student would have to do two things at once.
 import test_tabs { BrowserTab, css, role }
-import ./page_helpers { empty_class, open_with, warning_texts }
+import ./page_helpers { deck_class, empty_class, open_with, warning_texts }
 import ./recipes { Recipe }
 import ./rules/clock { Time, at }
+import ./rules/tray { Tray }
 
 with test_tabs
 
@@ -64,4 +65,34 @@ test "a shelf's forecast leaves the warning out" {
   tab = open_amaras(at(8, 40))
   tab.click(css("#tray-1"))
   expect tab.texts("Deck, new round 1") == ["New round: In at 10:15, 240°"]
+}
+
+fn risen_overnight(take tray: Tray) -> Tray {
+  for edit step in tray.steps {
+    if step.name == "First rise" { step.minutes = 720 }
+  }
+
+  tray
+}
+
+test "two things at once on the day before are listed, put on the slip and remedied" {
+  set_time_limit(120s)
+  tab = open_with(deck_class([], bench: [
+    risen_overnight(Recipe.baguettes.tray(1, "Amara", at(10, 15))),
+    risen_overnight(Recipe.brioche.tray(2, "Amara", at(10, 45))),
+  ]))
+  sentence = "At 21:15 the day before Amara would be doing both “Mix and knead” for baguettes and “Mix in the butter” for brioche."
+  expect warning_texts(tab) == [sentence]
+
+  tab.click("Slips")
+  expect tab.texts(css(".start strong")) == ["21:00 the day before"]
+  for section in 1..=2 {
+    expect tab.texts(css(".slip section:nth-of-type({section}) .caution"))
+      == ["No oven yet. Ask before you start.", sentence]
+  }
+
+  tab.click("Plan")
+  tab.click("Start Amara’s brioche 5 min later")
+  expect warning_texts(tab).is_empty()
+  expect tab.texts(css("#tray-2 .wants span:first-child")) == ["Ready 10:50–11:15"]
 }
