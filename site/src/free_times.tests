@@ -1,7 +1,10 @@
 // Trays whose ready time is left for the page to choose.
 import test_tabs { BrowserTab, css, open_tab }
 import ./draft { TrayDraft }
-import ./page_helpers { choose, class_with_only, edit_tray, empty_class, open_file, open_with, pick_up, saved_plan, warning_texts }
+import ./page_helpers {
+  choose, class_with_only, edit_tray, empty_class, open_file, open_with, pick_up, saved_plan,
+  warning_texts,
+}
 import ./recipes { Recipe }
 import ./rules/clock { at }
 import ./rules/kitchen { Kitchen }

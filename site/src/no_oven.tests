@@ -1,6 +1,8 @@
 // What the instructor is told of the trays that are still on the bench.
 import test_tabs { BrowserTab, css, open_tab, wait }
-import ./page_helpers { choose, class_with_only, edit_tray, on_bench, open_with, pick_up, sheet_lines }
+import ./page_helpers {
+  choose, class_with_only, edit_tray, on_bench, open_with, pick_up, sheet_lines,
+}
 import ./recipes { Recipe }
 import ./rules/clock { at }
 

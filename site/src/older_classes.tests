@@ -1,7 +1,10 @@
 // Classes that earlier versions of the page saved or downloaded.
 import test_tabs { css, open_tab }
 import ./example
-import ./page_helpers { choose, class_with_only, hands_free, on_bench, open_file, open_with, saved_plan, turn_jobs, turns_on_slips, warning_texts }
+import ./page_helpers {
+  choose, class_with_only, hands_free, on_bench, open_file, open_with, saved_plan, turn_jobs,
+  turns_on_slips, warning_texts,
+}
 import ./rules/plan_file
 import ./rules/samples { a_kitchen, a_tray }
 

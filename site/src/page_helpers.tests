@@ -30,7 +30,11 @@ pub fn class_with_only(oven: Str) -> Kitchen {
 }
 
 // The example's lesson and its Deck, with these rounds in it.
-pub fn deck_class(rounds: [List<Tray>], bench: [Tray] = [], loading: Loading = :together) -> Kitchen {
+pub fn deck_class(
+  rounds: [List<Tray>],
+  bench: [Tray] = [],
+  loading: Loading = :together,
+) -> Kitchen {
   stocked(class_with_only("Deck"), rounds, bench, loading)
 }
 

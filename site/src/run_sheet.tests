@@ -104,6 +104,17 @@ test "a minute's turns go by shelf, and come before its removals" with test_tabs
   ]
 }
 
+test "a minute's loadings and removals are in the order that their trays joined the round" {
+  var plan = a_kitchen([[a_tray(1), a_tray(2)]])
+  plan.save(a_tray(1))
+  expect lines(plan, "Deck")[1..5] == [
+    "10:00 Put Student 2’s buns on shelf 2.",
+    "10:00 Put Student 1’s buns on shelf 1.",
+    "10:20 Take out Student 2’s buns.",
+    "10:20 Take out Student 1’s buns.",
+  ]
+}
+
 test "trays that go in each when ready are turned in their own time, before that minute's loadings"
     with test_tabs {
   set_time_limit(120s)

@@ -1,6 +1,9 @@
 // Trays that are turned halfway through their bake.
 import test_tabs { BrowserTab, css, open_tab }
-import ./page_helpers { baked_for, choose, class_with_only, deck_class, edit_tray, open_file, open_with, pick_up, sheet_lines, ticked, turn_jobs, turns_on_slips, warning_texts }
+import ./page_helpers {
+  baked_for, choose, class_with_only, deck_class, edit_tray, open_file, open_with, pick_up,
+  sheet_lines, ticked, turn_jobs, turns_on_slips, warning_texts,
+}
 import ./recipes { Recipe }
 import ./rules/clock { at }
 import ./rules/tray { Tray }
