@@ -22,7 +22,7 @@ pub fn begin(id: Int, press: PointerEvent) { @drag.begin(id, press.handle) }
 
 // The id of the element that stands for a spot.
 pub fn element_id(spot: Spot) -> HtmlName {
-  "spot-{spot.oven}-{spot.slot.round}-{spot.slot.shelf}-{Int(spot.slot.is_new_round)}"
+  "spot-{spot.oven}-{spot.slot.round}-{spot.slot.shelf}-{Int(spot.slot.is_new_round())}"
 }
 
 fn is_over(id: HtmlName, point: Point) -> Bool {

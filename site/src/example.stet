@@ -25,7 +25,7 @@ fn add_to_bench(edit plan: Kitchen, entry: Entry) -> ignorable Int {
 fn add_round(edit plan: Kitchen, oven: Size, entries: [Entry]) {
   round = plan.ovens[oven].rounds.size
   for shelf, entry in entries {
-    spot = Spot { oven, slot: Slot { round, shelf, is_new_round: shelf == 0 } }
+    spot = Spot { oven, slot: if shelf == 0 { Slot.gap(round) } else { Slot { round, shelf } } }
     id = add_to_bench(edit plan, entry)
     plan.place(id, spot) catch _ { panic("the example breaks a rule") }
   }

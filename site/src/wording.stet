@@ -90,7 +90,7 @@ pub fn warning(about: Warning, lesson: Lesson) -> Text {
 
 pub fn spot(place: Spot, kitchen: Kitchen) -> Text {
   (oven, slot) = (kitchen.ovens[place.oven].model.name, place.slot)
-  if slot.is_new_round {
+  if slot.is_new_round() {
     "{oven}, new round {slot.round + 1}"
   } else {
     "{oven}, round {slot.round + 1}, shelf {slot.shelf + 1}"
@@ -144,7 +144,12 @@ fn trouble(about: Warning, held: Tray) -> Text {
 pub fn remedy(offer: Remedy, kitchen: Kitchen) -> Text {
   match offer {
     :move(tray, place) => {
-      target = if place.slot.is_new_round { "a new round" } else { "round {place.slot.round + 1}" }
+      target = if place.slot.is_new_round() {
+        "a new round"
+      } else {
+        "round {place.slot.round + 1}"
+      }
+
       "Move {tray.student} to {target} in {kitchen.ovens[place.oven].model.name}"
     }
     :start_later(tray, ready_at) =>

@@ -6,7 +6,7 @@ fn troubled_ids(plan: Kitchen, id: Int, spot: Spot) -> List<Int> {
   troubles.map(warning => warning.trays()[0].id)
 }
 
-const first_in_deck = Spot { oven: 0, slot: Slot { round: 0, shelf: 0, is_new_round: true } }
+const first_in_deck = Spot { oven: 0, slot: Slot.gap(0) }
 
 test "a forecast has the trouble that a move causes for others" {
   plan = a_kitchen([[a_tray(1, keeps: 5)]], bench: [a_tray(2)])

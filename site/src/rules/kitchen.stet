@@ -96,12 +96,13 @@ fn Kitchen.address_of(self, id: Int) -> (Size, Size, Size)? {
   none
 }
 
-// Where a tray is. If it has a round to itself, the spot is a new round, so putting the tray back
-// there after it's been lifted restores the plan.
+// Where a tray is, as the spot to put it back in once it's been lifted. A round goes with its only
+// tray, so that tray's spot is a new round, which is loaded as the old one was.
 pub fn Kitchen.spot_of(self, id: Int) -> Spot? {
   (oven, round, position) = try @address_of(id)
-  load = @ovens[oven].rounds[round].load
-  Spot { oven, slot: Slot { round, shelf: load[position].shelf, is_new_round: load.size == 1 } }
+  home = @ovens[oven].rounds[round]
+  new_round: Loading? = if home.load.size == 1 { home.loading } else { none }
+  Spot { oven, slot: Slot { round, shelf: home.load[position].shelf, new_round } }
 }
 
 spec fn without_tray(loads: [[Shelved]], id: Int) -> [[Shelved]] {
@@ -133,7 +134,7 @@ pub fn Kitchen.lift(edit self, id: Int) -> ignorable Tray? {
     @ovens[number].loadings()
       == if (old self).spot_of(id) is some(from)
           and from.oven == number
-          and from.slot.is_new_round {
+          and from.slot.is_new_round() {
             oven.loadings().without(from.slot.round)
           } else {
             oven.loadings()
@@ -147,12 +148,14 @@ pub fn Kitchen.lift(edit self, id: Int) -> ignorable Tray? {
 
 // Lifting a tray that's alone removes its round. This gives the spot that was meant, afterward.
 fn Spot.after_lifting_from(self, from: Spot) -> Spot {
-  if from.oven != @oven or not from.slot.is_new_round or @slot.round < from.slot.round {
+  if from.oven != @oven or not from.slot.is_new_round() or @slot.round < from.slot.round {
     return self
   }
 
   if @slot.round == from.slot.round {
-    return Spot { ..self, slot: Slot { ..@slot, is_new_round: true } }
+    // A shelf of the tray's own round makes that round again, and the gap before it a fresh one.
+    if @slot.is_new_round() { return self }
+    return Spot { ..self, slot: Slot { ..from.slot, shelf: @slot.shelf } }
   }
 
   Spot { ..self, slot: Slot { ..@slot, round: @slot.round - 1 } }
@@ -163,21 +166,15 @@ spec fn Kitchen.allows(self, tray: Tray, spot: Spot) -> Bool {
   oven = @ovens.get(spot.oven) else return false
   slot = spot.slot
   fits = slot.shelf < oven.model.shelves and (oven.model.has_steam or tray.needs.steam != :needed)
-  if slot.is_new_round { return fits and slot.round <= oven.rounds.size }
+  if slot.is_new_round() { return fits and slot.round <= oven.rounds.size }
   fits and slot.round < oven.rounds.size and every other in oven.rounds[slot.round].load {
     other.tray.id == tray.id or (other.shelf != slot.shelf and tray.can_share_with(other.tray))
   }
 }
 
-// How a tray that's sent to this spot is loaded. A new round's trays go in together.
-fn Kitchen.loading_at(self, spot: Spot) -> Loading {
-  if spot.slot.is_new_round { return :together }
-  @ovens.get(spot.oven)?.rounds.get(spot.slot.round)?.loading else :together
-}
-
 // The spot is a shelf of the round that this tray is in.
 spec fn Kitchen.is_in_round_of(self, spot: Spot, id: Int) -> Bool {
-  not spot.slot.is_new_round
+  not spot.slot.is_new_round()
     and spot.oven < @ovens.size
     and spot.slot.round < @ovens[spot.oven].rounds.size
     and @ovens[spot.oven].rounds[spot.slot.round].load.any(shelved => shelved.tray.id == id)
@@ -218,9 +215,7 @@ pub fn Kitchen.place(edit self, id: Int, spot: Spot) {
   tray = moved.lift(id) else fail Refusal.no_such_place
   if target.oven >= moved.ovens.size { fail Refusal.no_such_place }
   proof allowed_alike(self, moved.ovens[target.oven], tray, spot, target)
-
-  // A round goes when its only tray is lifted, so it may have to be made again, as it was.
-  moved.ovens[target.oven].put(tray, target.slot, loading: @loading_at(spot))
+  moved.ovens[target.oven].put(tray, target.slot)
   prove moved.has_same_trays_as(self)
   prove census.has_distinct_ids(moved.ovens, moved.bench)
   proof lands(self, tray, spot, target)
@@ -254,9 +249,8 @@ pub fn Kitchen.save(edit self, tray: Tray) -> ignorable Refusal? {
     return none
   }
 
-  loading = @ovens[home.oven].rounds[home.slot.round].loading
   @lift(tray.id)
-  @ovens[home.oven].put(tray, home.slot, loading: loading) catch refusal {
+  @ovens[home.oven].put(tray, home.slot) catch refusal {
     @bench.push(tray)
     return refusal
   }

@@ -7,9 +7,7 @@ fn shelf(round: Size, number: Size) -> Spot {
   Spot { oven: 0, slot: Slot { round, shelf: number } }
 }
 
-fn gap(round: Size) -> Spot {
-  Spot { oven: 0, slot: Slot { round, shelf: 0, is_new_round: true } }
-}
+fn gap(round: Size) -> Spot { Spot { oven: 0, slot: Slot.gap(round) } }
 
 test "a tray that leaves a round of its own still lands where it was sent" {
   (spot, expected) = each<(Spot, List<List<Int>>)>(
@@ -41,7 +39,7 @@ test "an edited tray keeps its place only while it still suits its round" {
 type Few = Int where 0 <= it <= 3
 
 type Change =
-  | place(id: Few, oven: Few, round: Few, shelf: Few, is_new_round: Bool)
+  | place(id: Few, oven: Few, round: Few, shelf: Few, new_round: Loading?)
   | bench(Few)
   | edit_tray(id: Few, heat: Few, steam: Steam)
   | refit(oven: Few, shelves: Few, has_steam: Bool)
@@ -53,11 +51,8 @@ test "whatever is done, each tray is in the plan exactly once" (changes: List<Ch
   var kitchen = a_kitchen([[a_tray(0), a_tray(1)], [a_tray(2)]], bench: [a_tray(3)])
   for change in changes {
     match change {
-      :place(id, oven, round, number, is_new_round) => {
-        kitchen.place(id, Spot {
-          oven,
-          slot: Slot { round, shelf: number, is_new_round },
-        }) catch _ {}
+      :place(id, oven, round, number, new_round) => {
+        kitchen.place(id, Spot { oven, slot: Slot { round, shelf: number, new_round } }) catch _ {}
       }
       :bench(id) => kitchen.send_to_bench(id)
       :edit_tray(id, heat, steam) => {
@@ -121,13 +116,17 @@ test "a smaller oven benches just the trays that no longer fit" (
   has_steam: Bool,
 ) {
   var plan = a_crowd(seed, 30)
-  expected = plan.ovens[0].rounds.map(round => round.load.filter(shelved => {
-    shelved.shelf < shelves and (has_steam or shelved.tray.needs.steam != :needed)
-  }))
+  expected = plan.ovens[0].rounds.map(round => {
+    kept = round.load.filter(shelved => {
+      shelved.shelf < shelves and (has_steam or shelved.tray.needs.steam != :needed)
+    })
+
+    (round.loading, kept)
+  })
 
   plan.refit_oven(0, Model { ..deck, shelves, has_steam })
-  expect plan.ovens[0].rounds.map(round => round.load)
-    == expected.filter(load => not load.is_empty())
+  expect plan.ovens[0].rounds.map(round => (round.loading, round.load))
+    == expected.filter(round => not round.1.is_empty())
 }
 
 test "moving, editing, benching or deleting a tray alters nothing else" (seed: u32) {

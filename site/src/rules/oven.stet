@@ -13,8 +13,14 @@ pub type Rate = Int where 1 <= it <= max_rate
 
 pub data Model { name: Text, shelves: ShelfCount, has_steam: Bool, heats: Rate, cools: Rate }
 
-// A place for a tray. A new round goes before the one that now has its number.
-pub data Slot { round: Size, shelf: Size, is_new_round: Bool = false }
+// A place for a tray: a shelf of a round that's there, or of a new one that goes before the round
+// that now has its number. Only a slot makes a round, so `new_round` says how that's to be loaded.
+pub data Slot { round: Size, shelf: Size, new_round: Loading? = none }
+
+// The place that's offered before a round, or after the last.
+pub fn Slot.gap(round: Size) -> Slot { Slot { round, shelf: 0, new_round: :together } }
+
+pub fn Slot.is_new_round(self) -> Bool { @new_round is not none }
 
 pub type Oven { pub readonly model: Model, pub readonly rounds: List<Round> }
   claim every round in @rounds {
@@ -39,7 +45,7 @@ pub spec fn Oven.loadings(self) -> [Loading] { @rounds.map(round => round.loadin
 pub spec fn with_tray(loads: [[Shelved]], tray: Tray, slot: Slot) -> [[Shelved]] {
   shelved = Shelved { shelf: slot.shelf, tray }
   if slot.round > loads.size { return loads }
-  if slot.is_new_round or slot.round == loads.size {
+  if slot.is_new_round() or slot.round == loads.size {
     return loads[..slot.round] + [[shelved]] + loads[slot.round..]
   }
 
@@ -55,14 +61,13 @@ pub fn Oven.trays(self) -> List<Tray> {
 // Whether the rules allow this, put as plainly as possible. `put` is proved to agree.
 pub spec fn Oven.allows(self, tray: Tray, slot: Slot) -> Bool {
   fits = slot.shelf < @model.shelves and (@model.has_steam or tray.needs.steam != :needed)
-  if slot.is_new_round { return fits and slot.round <= @rounds.size }
+  if slot.is_new_round() { return fits and slot.round <= @rounds.size }
   fits and slot.round < @rounds.size and every other in @rounds[slot.round].load {
     other.shelf != slot.shelf and tray.can_share_with(other.tray)
   }
 }
 
-// `loading` is for the round that's made, if the slot is a new one.
-pub fn Oven.put(edit self, tray: Tray, slot: Slot, loading: Loading = :together) {
+pub fn Oven.put(edit self, tray: Tray, slot: Slot) {
   claim succeeds == (old self).allows(tray, slot)
   claim if fails { identical(self, old self) }
   claim if succeeds {
@@ -82,16 +87,20 @@ pub fn Oven.put(edit self, tray: Tray, slot: Slot, loading: Loading = :together)
   spec was = (old self).loadings()
   claim if succeeds {
     @loadings()
-      == if slot.is_new_round { was[..slot.round] + [loading] + was[slot.round..] } else { was }
+      == if slot.new_round is some(loading) {
+        was[..slot.round] + [loading] + was[slot.round..]
+      } else {
+        was
+      }
   }
 
   if slot.shelf >= @model.shelves { fail Refusal.no_such_place }
   if tray.needs.steam == :needed and not @model.has_steam { fail Refusal.oven_has_no_steam }
 
   shelved = Shelved { shelf: slot.shelf, tray }
-  if slot.is_new_round {
+  if slot.new_round is some(loading) {
     if slot.round > @rounds.size { fail Refusal.no_such_place }
-    @rounds.insert(slot.round, Round.of(shelved, loading: loading))
+    @rounds.insert(slot.round, Round.of(shelved, loading))
   } else {
     if slot.round >= @rounds.size { fail Refusal.no_such_place }
     @rounds[slot.round].add(shelved)
@@ -130,7 +139,7 @@ pub fn Oven.set_loading(edit self, round: Size, loading: Loading) {
 
 spec fn has_if_free(slots: [Slot], round: Round, number: Int, shelf: Int) -> Bool {
   round.load.any(shelved => shelved.shelf == shelf)
-    or slots.any(slot => slot.round == number and slot.shelf == shelf and not slot.is_new_round)
+    or slots.any(slot => slot.round == number and slot.shelf == shelf and not slot.is_new_round())
 }
 
 spec fn has_free_shelves(slots: [Slot], rounds: [Round], shelves: Int) -> Bool {
@@ -143,7 +152,9 @@ spec fn has_free_shelves(slots: [Slot], rounds: [Round], shelves: Int) -> Bool {
 pub fn Oven.free_slots(self) -> List<Slot> {
   // So a drag, the automatic placing and the remedies are offered every place that the rules allow.
   claim every tray: Tray, slot: Slot {
-    if @allows(tray, slot) and (slot.shelf == 0 or not slot.is_new_round) { result.has(slot) }
+    if @allows(tray, slot) and (slot == Slot.gap(slot.round) or not slot.is_new_round()) {
+      result.has(slot)
+    }
   }
 
   var slots = List<Slot>()
@@ -157,11 +168,9 @@ pub fn Oven.free_slots(self) -> List<Slot> {
   }
 
   for number in 0..@rounds.size + 1 {
-    invariant every gap in 0..number {
-      slots.has(Slot { round: gap, shelf: 0, is_new_round: true })
-    }
+    invariant every gap in 0..number { slots.has(Slot.gap(gap)) }
 
-    slots.push(Slot { round: number, shelf: 0, is_new_round: true })
+    slots.push(Slot.gap(number))
   }
 
   slots
@@ -189,17 +198,11 @@ pub fn Oven.refit(edit self, model: Model) -> List<Tray> {
             + round.load[..position].count(it => it.tray == tray)
       }
 
-      is_new_round = refitted.rounds.size == number
-      refitted.put(shelved.tray, Slot {
-        round: number,
-        shelf: shelved.shelf,
-        is_new_round,
-      }) catch _ {
-        evicted.push(shelved.tray)
-      }
+      // The first tray that fits makes the round again.
+      new_round: Loading? = if refitted.rounds.size == number { round.loading } else { none }
+      slot = Slot { round: number, shelf: shelved.shelf, new_round }
+      refitted.put(shelved.tray, slot) catch _ { evicted.push(shelved.tray) }
     }
-
-    refitted.set_loading(number, round.loading)
   }
 
   self = refitted

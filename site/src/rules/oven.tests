@@ -2,13 +2,13 @@ import ./samples { a_tray, an_oven, deck, ids_by_round }
 
 test "a new round goes before the one that had its number" {
   var oven = an_oven([[a_tray(1)], [a_tray(2)]])
-  oven.put(a_tray(3), Slot { round: 1, shelf: 2, is_new_round: true })
+  oven.put(a_tray(3), Slot { round: 1, shelf: 2, new_round: :together })
   expect ids_by_round(oven) == [[1], [3], [2]]
 }
 
 test "an oven without steam refuses a tray that needs it" {
   var oven = Oven(Model { ..deck, has_steam: false })
-  first = Slot { round: 0, shelf: 0, is_new_round: true }
+  first = Slot.gap(0)
   expect oven.put(a_tray(1, steam: :needed), first) fails :oven_has_no_steam
   oven.put(a_tray(1, steam: :either), first)
 }
@@ -22,7 +22,7 @@ test "a round goes with its last tray" {
 
 test "the free slots are the empty shelves and the gaps between rounds" {
   slots = an_oven([[a_tray(1), a_tray(2)]]).free_slots()
-  expect slots.map(slot => (slot.round, slot.shelf, slot.is_new_round))
+  expect slots.map(slot => (slot.round, slot.shelf, slot.is_new_round()))
     == [(0, 2, false), (0, 0, true), (1, 0, true)]
 }
 

@@ -33,9 +33,7 @@ pub type Round { pub readonly load: List<Shelved>, pub loading: Loading }
 
 pub Round is Json
 
-pub fn Round.of(take first: Shelved, loading: Loading = :together) -> Round {
-  Round { load: [first], loading }
-}
+pub fn Round.of(take first: Shelved, loading: Loading) -> Round { Round { load: [first], loading } }
 
 // How many times a tray is in the round. Claims count with this that none is lost or doubled.
 pub spec fn Round.copies(self, tray: Tray) -> Int { @load.count(shelved => shelved.tray == tray) }

@@ -1,7 +1,7 @@
 import ./samples { a_tray }
 
 fn round_of(trays: [Tray]) -> Round {
-  var round = Round.of(Shelved { shelf: 0, tray: trays[0] })
+  var round = Round.of(Shelved { shelf: 0, tray: trays[0] }, :together)
   for shelf in 1..trays.size { round.add(Shelved { shelf, tray: trays[shelf] }) }
   round
 }

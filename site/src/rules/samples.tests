@@ -41,13 +41,9 @@ pub fn stocked(
   for round, trays in rounds {
     for shelf, tray in trays {
       kitchen.save(tray)
-      kitchen.place(tray.id, Spot {
-        oven: 0,
-        slot: Slot { round, shelf, is_new_round: shelf == 0 },
-      })
+      new_round: Loading? = if shelf == 0 { loading } else { none }
+      kitchen.place(tray.id, Spot { oven: 0, slot: Slot { round, shelf, new_round } })
     }
-
-    kitchen.set_loading(0, round, loading)
   }
 
   for tray in bench { kitchen.save(tray) }
@@ -113,7 +109,7 @@ pub fn a_crowd(seed: Int, trays: Int) -> Kitchen {
     oven = [0, 0, 0, 0, 1, 1, 2, 3][rng.below(8)]
     last = kitchen.ovens[oven].rounds.size - 1
     for slot in kitchen.ovens[oven].free_slots() {
-      if slot.round < last + Int(slot.is_new_round) { continue }
+      if slot.round < last + Int(slot.is_new_round()) { continue }
       kitchen.place(id, Spot { oven, slot }) catch _ { continue }
       kitchen.set_loading(oven, slot.round, if rng.below(4) == 0 { :together } else { :as_ready })
       break

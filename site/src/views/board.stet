@@ -47,7 +47,7 @@ view OvenColumn(number: Size, oven: Oven, firings: [Firing]) {
 view Gap(oven: Size, round: Size, children: view()) {
   <div class="gap">
     if hand.held is some(tray) {
-      <Target tray={tray} spot={Spot { oven, slot: Slot { round, shelf: 0, is_new_round: true } }}/>
+      <Target tray={tray} spot={Spot { oven, slot: Slot.gap(round) }}/>
     } else {
       children()
     }

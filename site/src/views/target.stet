@@ -14,14 +14,14 @@ pub view Target(tray: Tray, spot: Spot) {
   live (tone, icon) = match @outcome {
     :refused(_) => ("refused", icons.ban)
     :allowed(_, troubles) if not troubles.is_empty() => ("risky", icons.triangle_alert)
-    :allowed(..) => ("clear", if spot.slot.is_new_round { icons.plus } else { icons.check })
+    :allowed(..) => ("clear", if spot.slot.is_new_round() { icons.plus } else { icons.check })
   }
 
   <button
     id={carry.element_id(spot)}
     class="plain target"
     class.aimed={carry.aimed_at == :oven(spot)}
-    class.in-gap={spot.slot.is_new_round}
+    class.in-gap={spot.slot.is_new_round()}
     data-tone={@tone}
     aria-label={wording.spot(spot, plan.kitchen)}
     aria-description={@summary}
@@ -29,7 +29,7 @@ pub view Target(tray: Tray, spot: Spot) {
   >
     <Icon name={@icon}/>
     <span>
-      if spot.slot.is_new_round and @tone != "refused" { "New round: " } {@summary}
+      if spot.slot.is_new_round() and @tone != "refused" { "New round: " } {@summary}
     </span>
   </button>
 }

@@ -64,22 +64,22 @@ proof fn leaves(kitchen: Kitchen, id: Int, number: Int) {
 // With a gap where the tray's round was, the renumbered slot is the one that was meant.
 proof fn skips_gap(others: [[Shelved]], gap: Size, tray: Tray, slot: Slot, target: Slot) {
   require gap < others.size and every r, load in others { (load.size == 0) == (r == gap) }
-  require slot.round < others.size + Int(slot.is_new_round)
+  require slot.round < others.size + Int(slot.is_new_round())
   require target.shelf == slot.shelf and target.round == slot.round - Int(slot.round > gap)
-  require target.is_new_round == (slot.is_new_round or slot.round == gap)
+  require target.is_new_round() == (slot.is_new_round() or slot.round == gap)
   claim in_use(with_tray(others, tray, slot)) == with_tray(others.without(gap), tray, target)
 
   landed = with_tray(others, tray, slot)
-  if slot.round == gap and not slot.is_new_round {
+  if slot.round == gap and not slot.is_new_round() {
     none_empty(landed)
   } else {
-    one_empty(landed, gap + Int(slot.is_new_round and slot.round <= gap))
+    one_empty(landed, gap + Int(slot.is_new_round() and slot.round <= gap))
   }
 }
 
 proof fn lands(kitchen: Kitchen, tray: Tray, spot: Spot, target: Spot) {
   require spot.oven < kitchen.ovens.size
-  require spot.slot.round < kitchen.ovens[spot.oven].rounds.size + Int(spot.slot.is_new_round)
+  require spot.slot.round < kitchen.ovens[spot.oven].rounds.size + Int(spot.slot.is_new_round())
   require target
     == if kitchen.spot_of(tray.id) is some(from) { spot.after_lifting_from(from) } else { spot }
 
@@ -88,7 +88,9 @@ proof fn lands(kitchen: Kitchen, tray: Tray, spot: Spot, target: Spot) {
   claim in_use(with_tray(others, tray, spot.slot)) == with_tray(in_use(others), tray, target.slot)
 
   leaves(kitchen, tray.id, spot.oven)
-  if kitchen.spot_of(tray.id) is some(from) and from.oven == spot.oven and from.slot.is_new_round {
+  if kitchen.spot_of(tray.id) is some(from)
+      and from.oven == spot.oven
+      and from.slot.is_new_round() {
     skips_gap(others, from.slot.round, tray, spot.slot, target.slot)
   } else {
     none_empty(with_tray(others, tray, spot.slot))
@@ -107,7 +109,7 @@ proof fn allowed_alike(kitchen: Kitchen, lifted: Oven, tray: Tray, spot: Spot, t
   leaves(kitchen, tray.id, spot.oven)
   others = without_tray(kitchen.ovens[spot.oven].loads(), tray.id)
   prove lifted.loads().size == lifted.rounds.size
-  if not target.slot.is_new_round and target.slot.round < lifted.rounds.size {
+  if not target.slot.is_new_round() and target.slot.round < lifted.rounds.size {
     prove lifted.rounds[target.slot.round].load == lifted.loads()[target.slot.round]
     prove lifted.loads()[target.slot.round] == others[spot.slot.round]
   }
@@ -124,7 +126,9 @@ proof fn remade_alike(kitchen: Kitchen, id: Int, spot: Spot, target: Spot) {
       and from.oven == spot.oven
       and from.slot.round == round
       and target.slot.round == round
-      and target.slot.is_new_round == from.slot.is_new_round
-      and others[..round] + [kitchen.loading_at(spot)] + others[round..] == was
+      and target.slot.new_round == from.slot.new_round
+      and if target.slot.new_round is some(loading) {
+        others[..round] + [loading] + others[round..] == was
+      }
   }
 }
