@@ -22,7 +22,7 @@ fn title(tray: Tray) -> Text { "{tray.student}’s {tray.pastry}" }
 
 fn start(tray: Tray) -> Int { tray.ready.from - tray.steps.sum(step => Int(step.minutes)) }
 
-fn shut_until(bake: Bake) -> Int { bake.goes_in + bake.tray.needs.closed_minutes }
+fn tray_shut_until(bake: Bake) -> Int { bake.goes_in + bake.tray.needs.closed_minutes }
 
 fn bakes(plan: Kitchen, oven: Oven) -> List<Bake> {
   timetable.firings(oven, plan.lesson.opens).flat_map(firing => firing.bakes)
@@ -33,7 +33,7 @@ fn bakes(plan: Kitchen, oven: Oven) -> List<Bake> {
 fn turns(bake: Bake) -> List<Int> {
   var time = bake.comes_out
   while time - bake.goes_in > bake.comes_out - time { time -= 1 }
-  while time < shut_until(bake) { time += 1 }
+  while time < tray_shut_until(bake) { time += 1 }
   if bake.tray.turn_halfway and bake.goes_in < time < bake.comes_out { [time] } else { [] }
 }
 
@@ -45,7 +45,7 @@ fn openings(bake: Bake) -> List<(Int, Text)> {
 }
 
 fn shut_in(all: [Bake], time: Int) -> List<Bake> {
-  all.filter(bake => bake.goes_in < time < shut_until(bake))
+  all.filter(bake => bake.goes_in < time < tray_shut_until(bake))
 }
 
 // A warning's sentence, and the trays that it's about.
@@ -57,7 +57,7 @@ fn troubles_of(bake: Bake, all: [Bake], closes: Int) -> List<Trouble> {
   for (time, errand) in openings(bake) {
     for other in shut_in(all, time) {
       sentence = "The door opens at {text(time)} to {errand} {name}, but has to stay shut until "
-        + "{text(shut_until(other))} for {title(other.tray)}."
+        + "{text(tray_shut_until(other))} for {title(other.tray)}."
       found.push(Trouble { sentence, ids: [tray.id, other.tray.id] })
     }
   }
@@ -201,7 +201,7 @@ fn oven_lines(plan: Kitchen, tray: Tray) -> List<Text> {
 fn door_note(bake: Bake, all: [Bake]) -> Text {
   inside = all.filter(other => other.goes_in <= bake.goes_in < other.comes_out)
   var time = bake.goes_in
-  while inside.any(other => time < shut_until(other)) { time += 1 }
+  while inside.any(other => time < tray_shut_until(other)) { time += 1 }
   if time == bake.goes_in { "" } else { ", door shut until {text(time)}" }
 }
 

@@ -12,7 +12,7 @@ fn time_in(line: Str) -> Text {
 }
 
 // The time on each student's slip, which the run sheet has to give too.
-fn shut_until(tab: BrowserTab, students: [Str]) -> List<Text> {
+fn oven_shut_until(tab: BrowserTab, students: [Str]) -> List<Text> {
   tab.click("Slips")
   on_slips = students.flat_map(student => tab.texts(css("[aria-label={student}] .setting")))
   tasks = sheet_lines(tab, is_printed: true).map(line => line.task)
@@ -24,9 +24,11 @@ fn shut_until(tab: BrowserTab, students: [Str]) -> List<Text> {
 test "in the example, those who go in together are given one time" {
   set_time_limit(120s)
   tab = open_tab("/")
-  expect shut_until(tab, ["Amara", "Bruno", "Chloé"]) == ["10:55", "10:55", "10:55"]
-  expect shut_until(tab, ["Hana", "Ivo", "Léa", "Mateo"]) == ["10:50", "10:50", "10:25", "10:25"]
-  expect shut_until(tab, ["Farid", "Greta", "Jun", "Kofi"]) == ["09:55", "09:55", "09:33", "09:33"]
+  expect oven_shut_until(tab, ["Amara", "Bruno", "Chloé"]) == ["10:55", "10:55", "10:55"]
+  expect oven_shut_until(tab, ["Hana", "Ivo", "Léa", "Mateo"])
+    == ["10:50", "10:50", "10:25", "10:25"]
+  expect oven_shut_until(tab, ["Farid", "Greta", "Jun", "Kofi"])
+    == ["09:55", "09:55", "09:33", "09:33"]
 }
 
 test "a tray that went in earlier counts" {
@@ -37,7 +39,7 @@ test "a tray that went in earlier counts" {
   expect warning_texts(tab) == [
     "The door opens at 10:45 to put in Amara’s baguettes, but has to stay shut until 11:00 for Chloé’s country loaf.",
   ]
-  expect shut_until(tab, ["Chloé", "Amara"]) == ["11:00", "11:00"]
+  expect oven_shut_until(tab, ["Chloé", "Amara"]) == ["11:00", "11:00"]
 }
 
 test "a tray that goes in later doesn't count" {
@@ -47,7 +49,7 @@ test "a tray that goes in later doesn't count" {
   tab = open_with(deck_class([[first, second]], loading: :as_ready))
   warning = "The door opens at 10:52 to take out Amara’s baguettes, but has to stay shut until 11:00 for Chloé’s country loaf."
   expect warning_texts(tab) == [warning]
-  expect shut_until(tab, ["Amara", "Chloé"]) == ["10:40", "11:00"]
+  expect oven_shut_until(tab, ["Amara", "Chloé"]) == ["10:40", "11:00"]
   tab.click("Slips")
   expect tab.texts(css(".slip .caution")) == [warning, warning]
 }
@@ -58,5 +60,5 @@ test "nothing is said of the door once the time has run out" {
   (first, second) =
     (Recipe.brioche.tray(1, "Hana", at(10, 40)), Recipe.swirls.tray(2, "Ivo", at(10, minute)))
   tab = open_with(deck_class([[first, second]], loading: :as_ready))
-  expect shut_until(tab, ["Hana", "Ivo"]) == ["10:50", ivos]
+  expect oven_shut_until(tab, ["Hana", "Ivo"]) == ["10:50", ivos]
 }

@@ -5,9 +5,9 @@ import ./rules/bookings
 import ./rules/clock
 import ./rules/kitchen { Kitchen, Lesson }
 import ./rules/oven { Oven }
-import ./rules/timetable { Bake, Firing }
+import ./rules/timetable { Bake, Firing, Opening }
 import ./rules/tray { Tray }
-import ./rules/warnings { Opening, Warning }
+import ./rules/warnings { Warning }
 
 // The claims below are worded in the first part's terms. The second has the harms that are ruled
 // out, and the lemmas.
@@ -140,7 +140,7 @@ fn door_jobs(
   claim every job in result {
     job.oven == oven
       and job.errand?.opening == opening
-      and bakes.any(bake => job.time == warnings.opening_time(bake, opening))
+      and bakes.any(bake => job.time == bake.opening_time(opening))
   }
 
   bakes.map(bake => door_job(oven, found, firing, bake, opening))
@@ -149,7 +149,7 @@ fn door_jobs(
 fn door_job(oven: Str, found: [Warning], firing: Firing, bake: Bake, opening: Opening) -> Job {
   claim is_job(result, oven, found, firing, bake, opening)
 
-  time = warnings.opening_time(bake, opening)
+  time = bake.opening_time(opening)
   errand = Errand { tray: bake.tray, opening }
   Job {
     time,
@@ -176,7 +176,7 @@ fn task(firing: Firing, bake: Bake, opening: Opening) -> Text {
   if opening == :removal { return "Take out {bake.tray.title()}" }
   if opening == :turn { return "Turn {bake.tray.title()} on shelf {bake.shelf + 1}" }
   loading = "Put {bake.tray.title()} on shelf {bake.shelf + 1}"
-  until = warnings.shut_until(firing, bake) else return loading
+  until = firing.oven_shut_until(bake) else return loading
   "{loading}, door shut until {clock.text(until)}"
 }
 

@@ -8,7 +8,7 @@ import ./rules/round { Refusal }
 import ./rules/slips
 import ./rules/timetable { Firing }
 import ./rules/tray { Needs, Tray }
-import ./rules/warnings { Warning, closed_until, opening_time }
+import ./rules/warnings { Warning }
 
 pub fn range(coolest: Int, hottest: Int) -> Text {
   if coolest == hottest { "{coolest}°" } else { "{coolest}–{hottest}°" }
@@ -58,8 +58,8 @@ pub fn warning(about: Warning, lesson: Lesson) -> Text {
         :removal => "take out"
       }
 
-      "The door opens at {clock.text(opening_time(opener, opening))} to {errand} {opener.tray.title()}, "
-        + "but has to stay shut until {clock.text(closed_until(bake))} for {bake.tray.title()}."
+      "The door opens at {clock.text(opener.opening_time(opening))} to {errand} {opener.tray.title()}, "
+        + "but has to stay shut until {clock.text(bake.tray_shut_until())} for {bake.tray.title()}."
     }
     :left_too_long(bake) => {
       late = clock.length(bake.goes_in - bake.tray.ready.until)

@@ -48,7 +48,7 @@ pub proof fn shut_door_stays_shut(
   require i < j < sheet.size
   require sheet[i].errand == Errand { tray: bake.tray, opening: :loading }
   require sheet[j].errand == Errand { tray: opener.tray, opening }
-  require warnings.shut_until(firing, bake) is some(until) and sheet[j].time < until
+  require firing.oven_shut_until(bake) is some(until) and sheet[j].time < until
 
   found = warnings.in_oven(oven, plan.lesson)
 
@@ -105,17 +105,17 @@ proof fn warned_until(
   opener: Bake,
   opening: Opening,
 ) {
-  (firings, time) = (timetable.firings(oven, lesson.opens), warnings.opening_time(opener, opening))
+  (firings, time) = (timetable.firings(oven, lesson.opens), opener.opening_time(opening))
 
   require firings.has(firing) and firing.bakes.has(bake)
   require firings.any(it => it.bakes.has(opener)) and is_needed(opener.tray, opening)
-  require warnings.shut_until(firing, bake) is some(until) and bake.goes_in < time < until
+  require firing.oven_shut_until(bake) is some(until) and bake.goes_in < time < until
 
   claim warnings.in_oven(oven, lesson).any(warning => is_about(warning, opener, opening))
 
-  prove firing.bakes.any(it => warnings.is_disturbed_at(it, time))
+  prove firing.bakes.any(it => it.is_disturbed_at(time))
   prove every shut in firing.bakes {
-    if warnings.is_disturbed_at(shut, time) {
+    if shut.is_disturbed_at(time) {
       warnings.in_oven(oven, lesson).has(:door(opener, opening, shut))
     }
   } by {

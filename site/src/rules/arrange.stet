@@ -55,7 +55,7 @@ fn Search.of(plan: Kitchen) -> Search {
 }
 
 fn Search.bakes(self, oven: Oven) -> List<Bake> {
-  warnings.bakes_in(timetable.firings(oven, @lesson.opens))
+  timetable.bakes_in(timetable.firings(oven, @lesson.opens))
 }
 
 fn Search.oven_cost(self, oven: Oven, bakes: [Bake]) -> Int {

@@ -2,7 +2,6 @@
 import ./kitchen { Kitchen }
 import ./oven { Oven }
 import ./timetable { Bake, Firing }
-import ./warnings
 
 pub data Booking {
   oven: Text,
@@ -10,7 +9,7 @@ pub data Booking {
   celsius: Int,
   has_steam: Bool,
   bake: Bake,
-  shut_until: Int?,
+  oven_shut_until: Int?,
 }
 
 spec fn has_bake(
@@ -26,7 +25,7 @@ spec fn has_bake(
     and booking.celsius == firing.celsius
     and booking.has_steam == firing.has_steam
     and booking.bake == bake
-    and booking.shut_until == warnings.shut_until(firing, bake)
+    and booking.oven_shut_until == firing.oven_shut_until(bake)
 }
 
 spec fn has_oven(all: Map<Int, Booking>, oven: Oven, firings: [Firing]) -> Bool {
@@ -79,14 +78,14 @@ pub fn by_tray(kitchen: Kitchen) -> Map<Int, Booking> {
         }
 
         proof has_own_id(kitchen, number, round, position)
-        shut_until = warnings.shut_until(firing, bake)
+        oven_shut_until = firing.oven_shut_until(bake)
         all[bake.tray.id] = Booking {
           oven: oven.model.name,
           round,
           celsius,
           has_steam,
           bake,
-          shut_until,
+          oven_shut_until,
         }
       }
     }

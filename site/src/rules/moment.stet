@@ -1,6 +1,5 @@
 // What an oven is doing at one minute of the lesson.
 import ./timetable { Bake, Firing }
-import ./warnings
 
 pub type Activity =
   | not_yet_on(until: Int)
@@ -33,7 +32,7 @@ pub fn snapshot(firings: [Firing], time: Int) -> Snapshot {
   }
 
   // One round may come out in the very minute that the next goes in.
-  inside = warnings.bakes_in(firings).filter(bake => bake.goes_in <= time <= bake.comes_out)
+  inside = timetable.bakes_in(firings).filter(bake => bake.goes_in <= time <= bake.comes_out)
   has_steam = firing.has_steam and not inside.is_empty()
   Snapshot { activity: activity(firing, inside, time), celsius: firing.celsius, has_steam, inside }
 }
@@ -44,12 +43,16 @@ fn activity(firing: Firing, inside: [Bake], time: Int) -> Activity {
     return :waiting(next else panic("a round ends with its last tray"))
   }
 
-  shut_in = inside.filter(bake => warnings.is_disturbed_at(bake, time))
+  shut_in = inside.filter(bake => bake.is_disturbed_at(time))
   if inside.any(bake => bake.goes_in == time or bake.comes_out == time) {
     return :door_open(shut_in.first())
   }
 
-  if shut_in.map(warnings.closed_until).max() is some(until) { :door_shut(until) } else { :baking }
+  if shut_in.map(bake => bake.tray_shut_until()).max() is some(until) {
+    :door_shut(until)
+  } else {
+    :baking
+  }
 }
 
 // The corners of a graph of the temperature, as (time, degrees).
@@ -69,7 +72,7 @@ pub data Axis { from: Int, until: Int, step: Int } where from < until and step >
 
 // Returns none if no oven has a tray.
 pub fn Axis.around(firings: [Firing]) -> Axis? {
-  ready_times = warnings.bakes_in(firings).map(bake => Int(bake.tray.ready.from))
+  ready_times = timetable.bakes_in(firings).map(bake => Int(bake.tray.ready.from))
   first = try (firings.map(firing => firing.changeover.starts) + ready_times).min()
   last = try firings.map(firing => firing.ends).max()
 

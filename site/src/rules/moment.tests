@@ -30,4 +30,4 @@ test "when one round follows another at once, both are seen at the door" {
 expect curve(morning()) == [(583, 20), (600, 190), (630, 190), (630, 190), (640, 150), (680, 150)]
 expect Axis.around(morning()) == Axis { from: 570, until: 690, step: 30 }
 expect Axis.around([]) is none
-expect busiest_time(warnings.bakes_in(morning())) == 601
+expect busiest_time(timetable.bakes_in(morning())) == 601

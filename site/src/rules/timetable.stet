@@ -3,6 +3,8 @@ import ./oven { Model, Oven }
 import ./round { Round }
 import ./tray { Tray }
 
+part door_times
+
 pub const room_celsius = 20
 
 // How long steam takes to clear, before a tray that has to stay dry goes in.
@@ -10,17 +12,6 @@ pub const vent_minutes = 5
 
 // A tray's stay in the oven.
 pub data Bake { tray: Tray, shelf: Size, goes_in: Int, comes_out: Int }
-
-// A turn comes halfway, unless the tray itself still needs the door shut then.
-pub fn Bake.turn_time(self) -> Int {
-  @goes_in + max(@tray.needs.minutes / 2, @tray.needs.closed_minutes)
-}
-
-// A bake of one minute has no minute to be turned in, and nor has one that's shut in to the end.
-pub fn Bake.is_turned(self) -> Bool {
-  needs = @tray.needs
-  @tray.turn_halfway and needs.minutes >= 2 and needs.closed_minutes < needs.minutes
-}
 
 // The oven's move from one round's temperature to the next one's, which it makes while it's empty.
 pub data Changeover { from_celsius: Int, starts: Int, ends: Int, vents: Bool }
@@ -251,6 +242,16 @@ pub fn firings(oven: Oven, opens_at: Int) -> List<Firing> {
   }
 
   all
+}
+
+pub fn bakes_in(firings: [Firing]) -> List<Bake> {
+  claim every firing in firings {
+    every bake in firing.bakes { result.has(bake) }
+  }
+
+  claim every bake in result { firings.any(firing => firing.bakes.has(bake)) }
+
+  firings.flat_map(firing => firing.bakes)
 }
 
 // The harm to rule out, whatever a round may be: two trays that are in an oven at the same moment

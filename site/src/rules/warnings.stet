@@ -3,10 +3,8 @@ import ./hands { Clash }
 import ./kitchen { Kitchen, Lesson }
 import ./oven { Oven }
 import ./slips
-import ./timetable { Bake, Firing }
+import ./timetable { Bake, Opening, bakes_in }
 import ./tray { Step, Tray }
-
-pub type Opening = loading | turn | removal
 
 pub type Warning =
   | door(opener: Bake, opening: Opening, disturbed: Bake)
@@ -14,64 +12,6 @@ pub type Warning =
   | after_closing(Bake)
   | before_opening(Tray)
   | two_at_once(Clash)
-
-pub fn opening_time(bake: Bake, opening: Opening) -> Int {
-  match opening {
-    :loading => bake.goes_in
-    :turn => bake.turn_time()
-    :removal => bake.comes_out
-  }
-}
-
-pub fn closed_until(bake: Bake) -> Int { bake.goes_in + bake.tray.needs.closed_minutes }
-
-// The door is open anyway in the minute that a tray goes in, so that minute doesn't count. The run
-// sheet has its turns and removals done first.
-pub fn is_disturbed_at(bake: Bake, time: Int) -> Bool { bake.goes_in < time < closed_until(bake) }
-
-// When the door may open again, once this one of the round's trays has gone in. It's none if the
-// door needn't stay shut at all.
-pub fn shut_until(firing: Firing, bake: Bake) -> Int? {
-  // Any minute from the loading on is free just if it's no earlier than the result.
-  claim every time: Int {
-    if firing.bakes.has(bake) and time >= bake.goes_in {
-      (time >= (result else bake.goes_in)) == are_done_by(firing.bakes, bake.goes_in, time)
-    }
-  }
-
-  claim if result is some(until) { until > bake.goes_in }
-
-  loaded = firing.bakes.filter(other => other.goes_in <= bake.goes_in)
-  loaded.map(closed_until).filter(until => until > bake.goes_in).max()
-}
-
-// No tray that was in by `loaded_at` needs the door shut after `time`.
-spec fn are_done_by(bakes: [Bake], loaded_at: Int, time: Int) -> Bool {
-  bakes.all(
-    bake => bake.goes_in > loaded_at or bake.goes_in + bake.tray.needs.closed_minutes <= time
-  )
-}
-
-// The harm to rule out: a student opens the door when their slip allows, and spoils a tray of any
-// round that went in before theirs or with it.
-pub proof fn opening_when_told_spoils_nothing(
-  oven: Oven,
-  opens_at: Int,
-  round: Size,
-  bake: Bake,
-  time: Int,
-) {
-  all = timetable.firings(oven, opens_at)
-
-  require round < all.size and all[round].bakes.has(bake)
-  require time >= (shut_until(all[round], bake) else bake.goes_in)
-
-  claim every firing in all {
-    every other in firing.bakes {
-      if other.goes_in <= bake.goes_in { time - other.goes_in >= other.tray.needs.closed_minutes }
-    }
-  }
-}
 
 // The trays that a warning is about. The one that would suffer comes first.
 pub fn Warning.trays(self) -> List<Tray> {
@@ -144,27 +84,17 @@ fn about(bake: Bake, bakes: [Bake], lesson: Lesson) -> List<Warning> {
 
   var found = List<Warning>()
   for opener in bakes {
-    if is_disturbed_at(bake, opener.goes_in) { found.push(:door(opener, :loading, bake)) }
-    if opener.is_turned() and is_disturbed_at(bake, opener.turn_time()) {
+    if bake.is_disturbed_at(opener.goes_in) { found.push(:door(opener, :loading, bake)) }
+    if opener.is_turned() and bake.is_disturbed_at(opener.turn_time()) {
       found.push(:door(opener, :turn, bake))
     }
 
-    if is_disturbed_at(bake, opener.comes_out) { found.push(:door(opener, :removal, bake)) }
+    if bake.is_disturbed_at(opener.comes_out) { found.push(:door(opener, :removal, bake)) }
   }
 
   if bake.goes_in > bake.tray.ready.until { found.push(:left_too_long(bake)) }
   if bake.comes_out > lesson.closes { found.push(:after_closing(bake)) }
   found
-}
-
-pub fn bakes_in(firings: [Firing]) -> List<Bake> {
-  claim every firing in firings {
-    every bake in firing.bakes { result.has(bake) }
-  }
-
-  claim every bake in result { firings.any(firing => firing.bakes.has(bake)) }
-
-  firings.flat_map(firing => firing.bakes)
 }
 
 // Every bake in an oven is compared with every other, so this doesn't rest on rounds being apart.

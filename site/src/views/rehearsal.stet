@@ -3,7 +3,7 @@ import icons { Icon }
 import ../plan
 import ../rules/clock
 import ../rules/moment { Axis }
-import ../rules/warnings
+import ../rules/timetable
 import ./oven_window { OvenWindow }
 import ./timeline { Timeline }
 import ./warning_list { Unplaced }
@@ -21,7 +21,7 @@ pub view Rehearsal() {
 }
 
 view Player(axis: Axis) {
-  var chosen = moment.busiest_time(warnings.bakes_in(plan.firings.flatten())) else axis.from
+  var chosen = moment.busiest_time(timetable.bakes_in(plan.firings.flatten())) else axis.from
   var is_playing = false
 
   // An undo can shrink the axis while the player is showing.

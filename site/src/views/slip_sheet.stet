@@ -78,7 +78,7 @@ view OvenLines(booking: Booking) {
     <small class="setting">
       "{booking.celsius}°C"
       if booking.has_steam { " with steam" }
-      if booking.shut_until is some(time) { ", door shut until {clock.text(time)}" }
+      if booking.oven_shut_until is some(time) { ", door shut until {clock.text(time)}" }
     </small>
   </Line>
   if @bake.is_turned() { <Line time={@bake.turn_time()}><b>"Turn"</b></Line> }

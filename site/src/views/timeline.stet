@@ -34,7 +34,7 @@ pub view Timeline(axis: Axis, time: Int) {
 }
 
 view OvenLanes(oven: Oven, firings: [Firing], axis: Axis, hottest: Int) {
-  live bakes = warnings.bakes_in(firings)
+  live bakes = timetable.bakes_in(firings)
 
   <div class="oven-lanes" role="group" aria-label="Timeline of {oven.model.name}">
     <h3>{oven.model.name}</h3>
@@ -49,10 +49,7 @@ view OvenLanes(oven: Oven, firings: [Firing], axis: Axis, hottest: Int) {
       }
       for i, warning in warnings.in_oven(oven, plan.kitchen.lesson) key i {
         if warning is :door(opener, opening, _) {
-          <span
-            class="clash"
-            style.left="{axis.percent(warnings.opening_time(opener, opening))}%"
-          ></span>
+          <span class="clash" style.left="{axis.percent(opener.opening_time(opening))}%"></span>
         }
       }
     </div>
@@ -91,7 +88,7 @@ view Stay(bake: Bake, axis: Axis) {
     <Stretch class="window late" from={@ready.until} until={bake.goes_in} axis={axis}/>
   }
   <Stretch class="bar" from={bake.goes_in} until={bake.comes_out} axis={axis}/>
-  <Stretch class="shut" from={bake.goes_in} until={warnings.closed_until(bake)} axis={axis}/>
+  <Stretch class="shut" from={bake.goes_in} until={bake.tray_shut_until()} axis={axis}/>
   <Stretch
     class="name"
     from={bake.goes_in}
