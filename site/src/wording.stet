@@ -141,7 +141,7 @@ fn trouble(about: Warning, held: Tray) -> Text {
   }
 }
 
-pub fn remedy(offer: Remedy, kitchen: Kitchen) -> Text {
+pub fn remedy(offer: Remedy, about: Warning, kitchen: Kitchen) -> Text {
   match offer {
     :move(tray, place) => {
       target = if place.slot.is_new_round() {
@@ -152,10 +152,11 @@ pub fn remedy(offer: Remedy, kitchen: Kitchen) -> Text {
 
       "Move {tray.student} to {target} in {kitchen.ovens[place.oven].model.name}"
     }
-    :start_later(tray, ready_at) =>
-      "Start {tray.student} {clock.length(ready_at - tray.ready.from)} later"
-    :free_hands(tray, ready_at) =>
-      "Start {tray.title()} {clock.length(ready_at - tray.ready.from)} later"
+    :start_later(tray, ready_at) => {
+      // Two things at once are both one student's, so the name wouldn't say which is delayed.
+      delayed = if about is :two_at_once(_) { tray.title() } else { tray.student }
+      "Start {delayed} {clock.length(ready_at - tray.ready.from)} later"
+    }
     :change_loading(_, _, :together) => "Load the round all together"
     :change_loading(_, _, :as_ready) => "Load each tray when it’s ready"
   }

@@ -72,6 +72,7 @@ fn Search.cost_in_ovens(self, plan: Kitchen) -> Int {
   plan.ovens.sum(oven => @oven_cost(oven, @bakes(oven)))
 }
 
+// While starts are being chosen, the students' hands count too.
 fn Search.cost(self, plan: Kitchen) -> Int {
   if @free_ids.is_empty() { return @cost_in_ovens(plan) }
   trouble = hands.clashes(plan.trays()).sum(clash => warnings.weight_of_overlap(clash.minutes))
@@ -79,7 +80,7 @@ fn Search.cost(self, plan: Kitchen) -> Int {
 }
 
 // Of two plans for the same trays at the same times, the one that costs less is the better.
-pub fn cost(plan: Kitchen) -> Int { Search.of(plan).cost_in_ovens(plan) }
+pub fn cost_in_ovens(plan: Kitchen) -> Int { Search.of(plan).cost_in_ovens(plan) }
 
 // It's none if the tray can't go there.
 fn Search.tried(self, oven: Oven, diary: Diary, tray: Tray, spot: Spot) -> Choice? {
@@ -120,7 +121,8 @@ fn Search.best_choice(self, plan: Kitchen, tray: Tray) -> Choice? {
   choices.min_by(choice => choice.0)?.1
 }
 
-spec fn Search.may_turn(self, was: Tray, tray: Tray) -> Bool {
+// The search may leave a tray as it was, or choose its start.
+spec fn Search.may_become(self, was: Tray, tray: Tray) -> Bool {
   tray == was or (@free_ids.has(was.id) and starts.is_chosen_for(tray, was, @lesson))
 }
 
@@ -128,12 +130,12 @@ spec fn Search.may_turn(self, was: Tray, tray: Tray) -> Bool {
 spec fn Search.only_retimes(self, before: Kitchen, after: Kitchen) -> Bool {
   (every was: Tray {
     if before.copies(was) > 0 {
-      any tray: Tray { after.copies(tray) > 0 and @may_turn(was, tray) }
+      any tray: Tray { after.copies(tray) > 0 and @may_become(was, tray) }
     }
   })
     and every tray: Tray {
       if after.copies(tray) > 0 {
-        any was: Tray { before.copies(was) > 0 and @may_turn(was, tray) }
+        any was: Tray { before.copies(was) > 0 and @may_become(was, tray) }
       }
     }
 }
@@ -197,7 +199,7 @@ fn Search.reshuffled(self, plan: Kitchen, ids: [Int], edit rng: random.Rng) -> K
 }
 
 // Trays that keep their times are placed first, and then the free ones, from the longest down.
-fn Search.turn(self, tray: Tray) -> (Bool, Int, Int) {
+fn Search.placing_order(self, tray: Tray) -> (Bool, Int, Int) {
   if not @free_ids.has(tray.id) { return (false, tray.ready.until, tray.id) }
   (true, tray.starts_at() - tray.ready.from - tray.needs.minutes, tray.id)
 }
@@ -229,7 +231,7 @@ pub fn place_waiting(edit plan: Kitchen) {
   }
 
   search = Search.of(plan)
-  waiting = plan.bench.sorted_by(tray => search.turn(tray))
+  waiting = plan.bench.sorted_by(tray => search.placing_order(tray))
   if waiting.is_empty() { return }
   search.place_each(edit plan, waiting)
 

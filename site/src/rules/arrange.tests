@@ -88,7 +88,8 @@ fn a_mixed_class(seed: Int, trays: Int, students: Int) -> Kitchen {
   plan
 }
 
-// The ticket's rules for a chosen start, without the search's helpers.
+// README.md's rules for a chosen start, without the search's helpers: only a free tray from the
+// bench gets a new time, it starts in the lesson, and its dough waits only to avoid a warning.
 fn expect_well_placed(before: Kitchen) {
   var plan = copy before
   place_waiting(edit plan)

@@ -12,13 +12,12 @@ import ./warnings { Warning }
 pub type Remedy =
   | move(tray: Tray, spot: Spot)
   | start_later(tray: Tray, ready_at: Time)
-  | free_hands(tray: Tray, ready_at: Time)
   | change_loading(oven: Size, round: Size, loading: Loading)
 
 pub fn Remedy.apply(self, edit plan: Kitchen) {
   match self {
     :move(tray, spot) => plan.place(tray.id, spot)
-    :start_later(tray, ready_at) | :free_hands(tray, ready_at) => {
+    :start_later(tray, ready_at) => {
       until = min(ready_at + tray.ready.until - tray.ready.from, minutes_a_day - 1)
       plan.save(Tray { ..tray, ready: Window { from: ready_at, until } })
     }
@@ -38,7 +37,7 @@ fn later_start(plan: Kitchen, warning: Warning) -> Remedy? {
       first = if is_in_order { clash.one } else { clash.other }
       later = if is_in_order { clash.other } else { clash.one }
       delay = hands.delay_to_clear(hands.stints(later), hands.stints(first))
-      :free_hands(later, try Time.of(later.ready.from + delay))
+      :start_later(later, try Time.of(later.ready.from + delay))
     }
     :door(..) | :after_closing(_) => none
   }
@@ -63,7 +62,7 @@ fn rearrangements(plan: Kitchen, warning: Warning) -> List<Remedy> {
 fn cost_if_cured(plan: Kitchen, before: [Warning], warning: Warning, remedy: Remedy) -> Int? {
   var after = copy plan
   remedy.apply(edit after) catch _ { return none }
-  is_delay = remedy is :start_later(..) | :free_hands(..)
+  is_delay = remedy is :start_later(..)
   remaining = if is_delay { warnings.in_kitchen(after) } else { warnings.in_ovens(after) }
   for left in remaining {
     if forecast.are_alike(left, warning) or forecast.is_new_or_worse(left, before, plan.lesson) {
@@ -71,7 +70,7 @@ fn cost_if_cured(plan: Kitchen, before: [Warning], warning: Warning, remedy: Rem
     }
   }
 
-  arrange.cost(after)
+  arrange.cost_in_ovens(after)
 }
 
 // A later start if that helps, and the best rearrangement if any does.

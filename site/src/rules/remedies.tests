@@ -99,7 +99,7 @@ fn adas(id: Int, ready: Int, keeps: Int = 0) -> Tray {
 test "two things at once delay the tray that starts later, or on a tie the later-added" {
   (first, second, id, ready_at) = each((600, 610, 2, 660), (610, 600, 1, 660), (600, 600, 2, 660))
   plan = a_kitchen([], bench: [adas(2, second), adas(1, first)])
-  expect for_first_warning(plan) == [:free_hands(plan.find(id) else panic("lost"), ready_at)]
+  expect for_first_warning(plan) == [:start_later(plan.find(id) else panic("lost"), ready_at)]
 }
 
 type Few = Int where 0 <= it <= 90
@@ -113,7 +113,7 @@ test "the delay is the fewest minutes that clear the pair" (one: Recipe, other: 
 
   plan = a_kitchen([], bench: [first, later])
   expect warnings.in_kitchen(plan).flat_map(warning => for_warning(plan, warning))
-    == if cleared == ready_at { [] } else { [:free_hands(later, cleared)] }
+    == if cleared == ready_at { [] } else { [:start_later(later, cleared)] }
 }
 
 test "no later start is offered that would give a student two things at once" {

@@ -59,7 +59,7 @@ view Remedies(warning: Warning) {
   for i, remedy in @offers key i {
     <button class="small" on.click={accept(remedy, event)}>
       <Icon name={icons.corner_down_right}/>
-      {wording.remedy(remedy, plan.kitchen)}
+      {wording.remedy(remedy, warning, plan.kitchen)}
     </button>
   }
 }
