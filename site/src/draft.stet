@@ -6,7 +6,7 @@ import ./rules/clock { Time }
 import ./rules/kitchen { Kitchen, Lesson }
 import ./rules/round { Refusal }
 import ./rules/tray { Celsius, Minutes, Needs, Picture, Steam, Step, StepKind, Tray, Window }
-import ./rules/tray { max_celsius, max_minutes, min_celsius }
+import ./rules/tray { max_celsius, max_minutes, min_celsius, preparation_minutes }
 
 // The id keeps a row's fields with it when the steps are reordered.
 pub data StepDraft { key id: Int, name: Text, minutes: Int?, kind: StepKind = :hands_on }
@@ -47,7 +47,7 @@ pub fn TrayDraft.of(saved: Tray) -> TrayDraft {
     closed_minutes: saved.needs.closed_minutes,
     turn_halfway: saved.turn_halfway,
     ready_at: if saved.is_free { none } else { time_of_day(saved.ready.from) },
-    keeps: saved.ready.until - saved.ready.from,
+    keeps: saved.keeps(),
     steps: List.filled_by(saved.steps.size, id => {
       step = saved.steps[id]
       StepDraft { id, name: step.name, minutes: step.minutes, kind: step.kind }
@@ -100,7 +100,7 @@ fn TrayDraft.needs(self) -> Needs {
 fn TrayDraft.ready_from(self, lesson: Lesson, kept_start: Int?) -> Time {
   if @ready_at is some(entered) { return minutes_of(entered) }
 
-  preparing = @checked_steps().sum(step => Int(step.minutes))
+  preparing = preparation_minutes(@checked_steps())
   fits = preparing + @needs().minutes <= lesson.closes - lesson.opens
   starts = max(kept_start else lesson.opens, lesson.opens)
   if fits and Time.of(starts + preparing) is some(from) { return from }
@@ -224,5 +224,5 @@ pub fn TrayDraft.starts_at(self, lesson: Lesson, kept_start: Int? = none) -> Int
 
   steps = @checked_steps() catch _ { return none }
   from = @ready_from(lesson, kept_start) catch _ { return none }
-  from - steps.sum(step => Int(step.minutes))
+  from - preparation_minutes(steps)
 }

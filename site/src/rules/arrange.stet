@@ -9,7 +9,7 @@ import ./kitchen { Kitchen, Lesson, Spot }
 import ./oven { Oven }
 import ./starts
 import ./timetable { Bake }
-import ./tray { Tray }
+import ./tray { Tray, preparation_minutes }
 import ./warnings
 
 // A minute that a dough waits within its window costs 1.
@@ -201,7 +201,10 @@ fn Search.reshuffled(self, plan: Kitchen, ids: [Int], edit rng: random.Rng) -> K
 // Trays that keep their times are placed first, and then the free ones, from the longest down.
 fn Search.placing_order(self, tray: Tray) -> (Bool, Int, Int) {
   if not @free_ids.has(tray.id) { return (false, tray.ready.until, tray.id) }
-  (true, tray.starts_at() - tray.ready.from - tray.needs.minutes, tray.id)
+
+  // The sort puts the least first, so a length is negated to put the longest there.
+  length = preparation_minutes(tray.steps) + tray.needs.minutes
+  (true, -length, tray.id)
 }
 
 // Trays that already have an oven keep their shelves, their order and their ready times, though

@@ -18,7 +18,7 @@ pub fn Remedy.apply(self, edit plan: Kitchen) {
   match self {
     :move(tray, spot) => plan.place(tray.id, spot)
     :start_later(tray, ready_at) => {
-      until = min(ready_at + tray.ready.until - tray.ready.from, minutes_a_day - 1)
+      until = min(ready_at + tray.keeps(), minutes_a_day - 1)
       plan.save(Tray { ..tray, ready: Window { from: ready_at, until } })
     }
     :change_loading(oven, round, loading) => plan.set_loading(oven, round, loading)

@@ -2,15 +2,13 @@
 import ./clock { minutes_a_day }
 import ./hands { Stint }
 import ./kitchen { Lesson }
-import ./tray { Tray, Window }
-
-fn keeps(tray: Tray) -> Int { tray.ready.until - tray.ready.from }
+import ./tray { Tray, Window, preparation_minutes }
 
 fn earliest_ready(tray: Tray, lesson: Lesson) -> Int {
-  lesson.opens + tray.ready.from - tray.starts_at()
+  lesson.opens + preparation_minutes(tray.steps)
 }
 
-fn latest_ready(tray: Tray) -> Int { minutes_a_day - 1 - keeps(tray) }
+fn latest_ready(tray: Tray) -> Int { minutes_a_day - 1 - tray.keeps() }
 
 pub fn can_choose(tray: Tray, lesson: Lesson) -> Bool {
   claim result
@@ -40,7 +38,7 @@ pub fn ready_near(tray: Tray, wanted: Int, lesson: Lesson) -> Tray {
 
   if not can_choose(tray, lesson) { return tray }
   from = wanted.clamp(earliest_ready(tray, lesson), latest_ready(tray))
-  Tray { ..tray, ready: Window { from, until: from + keeps(tray) } }
+  Tray { ..tray, ready: Window { from, until: from + tray.keeps() } }
 }
 
 // The tray, ready in the minute that it goes in. If that needs hands that are `busy`, it's ready

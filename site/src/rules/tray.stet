@@ -107,7 +107,12 @@ pub fn Tray.can_share_with(self, other: Tray) -> Bool {
   @needs.overlaps(other.needs) and steam_agrees(@needs.steam, other.needs.steam)
 }
 
+pub fn preparation_minutes(steps: [Step]) -> Int { steps.sum(step => Int(step.minutes)) }
+
+// How many minutes the dough can wait, once it's ready.
+pub fn Tray.keeps(self) -> Int { @ready.until - @ready.from }
+
 // When the student has to begin, so that the last step ends as the dough is due to be ready.
-pub fn Tray.starts_at(self) -> Int { @ready.from - @steps.sum(step => Int(step.minutes)) }
+pub fn Tray.starts_at(self) -> Int { @ready.from - preparation_minutes(@steps) }
 
 pub fn Tray.title(self) -> Text { "{@student}’s {@pastry}" }
