@@ -1,6 +1,6 @@
 // A tray's form while it's being filled in, when any field may be blank or wrong.
 import time { TimeOfDay }
-import unicode
+import ./forms { Problem, filled, minutes_of, time_of_day, within }
 import ./recipes { Recipe }
 import ./rules/clock { Time }
 import ./rules/kitchen { Kitchen, Lesson }
@@ -25,15 +25,6 @@ pub data TrayDraft {
   keeps: Int? = none,
   steps: List<StepDraft> = [StepDraft { id: 0, name: "Mix", minutes: none }],
 }
-
-// What's wrong with a form, and the id of the field to mend.
-pub data Problem { field: Text, message: Text }
-
-pub fn time_of_day(minutes: Time) -> TimeOfDay {
-  TimeOfDay.from_ms_since_midnight(minutes * 60_000)
-}
-
-pub fn minutes_of(entered: TimeOfDay) -> Time { clock.at(entered.hour, entered.minute) }
 
 pub fn TrayDraft.of(saved: Tray) -> TrayDraft {
   TrayDraft {
@@ -74,17 +65,6 @@ pub fn TrayDraft.add_step(edit self) -> Int {
   id = (@steps.map(step => step.id).max() else 0) + 1
   @steps.push(StepDraft { id, name: "", minutes: none })
   id
-}
-
-pub fn filled(text: Str, field: Str, message: Str) -> Text {
-  trimmed = unicode.trim(text)
-  if trimmed.is_empty() { fail Problem { field, message } }
-  trimmed
-}
-
-pub fn within(number: Int?, low: Int, high: Int, field: Str, what: Str) -> Int {
-  if number is some(entered) and low <= entered <= high { return entered }
-  fail Problem { field, message: "{what} has to be from {low} to {high}." }
 }
 
 fn TrayDraft.needs(self) -> Needs {

@@ -1,7 +1,7 @@
 // The form for the lesson and its ovens, while it's being filled in.
 import time { TimeOfDay }
 import unicode
-import ./draft { Problem, filled, minutes_of, time_of_day, within }
+import ./forms { Problem, filled, minutes_of, time_of_day, within }
 import ./rules/kitchen { Kitchen, Lesson }
 import ./rules/oven { Model, max_rate, max_shelves }
 

@@ -2,7 +2,7 @@
 import icons { Icon }
 import widgets/dialog
 import widgets/toasts
-import ../draft { Problem }
+import ../forms { Problem }
 import ../hand
 import ../plan
 import ../setup { OvenDraft, SetupDraft }

@@ -3,7 +3,8 @@ import browser
 import icons { Icon }
 import widgets/dialog
 import widgets/toasts
-import ../draft { Problem, TrayDraft }
+import ../draft { TrayDraft }
+import ../forms { Problem }
 import ../hand
 import ../plan
 import ../recipes { Recipe }
