@@ -152,9 +152,8 @@ spec fn has_free_shelves(slots: [Slot], rounds: [Round], shelves: Int) -> Bool {
 pub fn Oven.free_slots(self) -> List<Slot> {
   // So a drag, the automatic placing and the remedies are offered every place that the rules allow.
   claim every tray: Tray, slot: Slot {
-    if @allows(tray, slot) and (slot == Slot.gap(slot.round) or not slot.is_new_round()) {
-      result.has(slot)
-    }
+    is_offered = slot.new_round is none or (slot.shelf == 0 and slot.new_round == :together)
+    if @allows(tray, slot) and is_offered { result.has(slot) }
   }
 
   var slots = List<Slot>()
