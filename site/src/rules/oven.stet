@@ -160,6 +160,8 @@ pub fn Oven.free_slots(self) -> List<Slot> {
   for number, round in @rounds {
     for shelf in 0..@model.shelves {
       invariant has_free_shelves(slots, @rounds[..number], @model.shelves)
+
+      // This round is done as far down as this shelf.
       invariant every above in 0..shelf { has_if_free(slots, round, number, above) }
 
       if round.on_shelf(shelf) is none { slots.push(Slot { round: number, shelf }) }

@@ -108,9 +108,7 @@ proof fn allowed_alike(kitchen: Kitchen, lifted: Oven, tray: Tray, spot: Spot, t
 
   leaves(kitchen, tray.id, spot.oven)
   others = without_tray(kitchen.ovens[spot.oven].loads(), tray.id)
-  prove lifted.loads().size == lifted.rounds.size
   if not target.slot.is_new_round() and target.slot.round < lifted.rounds.size {
-    prove lifted.rounds[target.slot.round].load == lifted.loads()[target.slot.round]
     prove lifted.loads()[target.slot.round] == others[spot.slot.round]
   }
 }
