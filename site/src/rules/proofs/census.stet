@@ -91,6 +91,15 @@ proof fn only_there(ovens: [Oven], bench: [Tray], a: Int, r: Int, p: Int) {
   counts_in_ovens(ovens, tray)
   counts_in_oven(ovens[a], tray)
   counts_in_round(ovens[a].rounds[r], tray)
+  prove every b, oven in ovens {
+    every s, round in oven.rounds {
+      every q, shelved in round.load {
+        shelved.tray.id != tray.id or (b == a and s == r and q == p)
+      }
+    }
+  } by {
+    counts_in_oven(oven, tray)
+  }
 }
 
 proof fn counts_to_places(ovens: [Oven], bench: [Tray]) {
